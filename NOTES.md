@@ -1,0 +1,16 @@
+# Notes
+
+## Open questions
+- **What if the slack is as long as a period?** One wakeup then serves several ticks of the same timer, and the last wakeup of a horizon could serve ticks of the next. The spec asks for one horizon, so each horizon is counted by itself, and no rate is below one wakeup per horizon. A system that batches across horizons could wake less often than the map says. With a slack below the shortest period, the two agree.
+- **Do several sets run together?** The spec speaks of both "the sets' full common repeat horizon" and "the set's periods". Each set is taken as an alternative, with its own horizon and its own panel.
+- **What if a scaled period isn't a whole number of nanoseconds?** It's rounded to the nearest, as a real timer's would be. That can make the horizon much longer, and so hatch the column.
+- **At which scale is the least slack wanted?** It's printed for both ends of the scale's range, and for scale 1 if that lies between them.
+
+## Rules that must always hold
+1. No timer fires before its due time, or later than its due time plus its slack.
+2. The simulator wakes at the latest moment that still serves the earliest pending timer.
+3. With zero slack, the count equals the number of distinct due times in the horizon.
+4. Skipping from event to event gives the same count as stepping through every nanosecond.
+5. The horizon is the least common multiple of the periods, and never overflows. A set is hatched exactly when its horizon exceeds the cap.
+6. The slack that's printed reaches the target rate, and no smaller slack does.
+7. Each pixel shows the rate for its own scale and slack, in the color that the legend gives that rate.
