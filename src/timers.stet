@@ -1,5 +1,6 @@
 // Periodic timers, and how long a set of them takes to repeat. All times are in nanoseconds.
 import u128 { U128 }
+import ./multiples
 
 // About 31 years. A horizon, a slack and a period of this length still add up to an Int.
 pub const max_nanos = 1_000_000_000_000_000_000
@@ -18,13 +19,54 @@ pub spec fn is_least_common_multiple(periods: [Period], time: Int) -> Bool {
     and every earlier in 1..time { not is_common_multiple(periods, earlier) }
 }
 
+fn greatest_common_divisor(wide: U128, period: Period) -> Period {
+  claim multiples.is_greatest_divisor(wide.value(), period, result)
+
+  // This is the first step of Euclid's algorithm, after which the numbers fit in an Int.
+  (quotient, remainder) = wide.divmod(U128 { low: u64(period) }) else panic("a period isn't 0")
+
+  proof division_is_unique(wide.value(), period, quotient.value(), remainder.low)
+  prove every d in 1..period + 1 {
+    if period % d == 0 { wide.value() % d == remainder.low % d }
+  } by {
+    multiples.remainder_keeps_divisor(wide.value(), period, d)
+  }
+
+  Int(remainder.low).gcd(period)
+}
+
 // Returns none if the answer needs more than 128 bits.
 pub fn least_common_multiple(periods: [Period]) -> U128? {
+  claim if result is some(multiple) { is_least_common_multiple(periods, multiple.value()) }
+  claim if result is none {
+    every time in 1..(1 << 128) { not is_common_multiple(periods, time) }
+  }
+
   var multiple = U128 { low: 1 }
-  for period in periods {
-    (_, remainder) = multiple.divmod(U128 { low: u64(period) }) else panic("a period isn't 0")
-    missing_factor = period / Int(remainder.low).gcd(period)
-    multiple = try multiple.checked_mul(U128 { low: u64(missing_factor) })
+  for at, period in periods {
+    invariant multiple.value() > 0
+    invariant every time in 1..(1 << 128) {
+      is_common_multiple(periods[..at], time) == (time % multiple.value() == 0)
+    }
+
+    divisor = greatest_common_divisor(multiple, period)
+    factor = period / divisor
+
+    spec next = multiple.value() * factor
+    proof multiples.multiples_of_both(multiple.value(), period, divisor, 0)
+    prove every time in 1..(1 << 128) {
+      is_common_multiple(periods[..at + 1], time) == (time % next == 0)
+    } by {
+      multiples.multiples_of_both(multiple.value(), period, divisor, time)
+      prove is_common_multiple(periods[..at + 1], time)
+        == (is_common_multiple(periods[..at], time) and time % period == 0)
+    }
+
+    prove every time in 1..min(next, 1 << 128) { not is_common_multiple(periods, time) } by {
+      prove not is_common_multiple(periods[..at + 1], time)
+    }
+
+    multiple = try multiple.checked_mul(U128 { low: u64(factor) })
   }
 
   multiple
@@ -32,6 +74,14 @@ pub fn least_common_multiple(periods: [Period]) -> U128? {
 
 // The time after which the timers repeat, or none if that exceeds the cap.
 pub fn horizon_within(periods: [Period], cap: Period) -> Period? {
+  claim if result is some(horizon) {
+    horizon <= cap and is_least_common_multiple(periods, horizon)
+  }
+
+  claim if result is none {
+    every time in 1..cap + 1 { not is_common_multiple(periods, time) }
+  }
+
   multiple = try least_common_multiple(periods)
   if multiple > (U128 { low: u64(cap) }) { return none }
   Period(multiple.low)
