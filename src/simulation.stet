@@ -3,6 +3,10 @@
 // pending.
 import ./timers { Nanos, Period }
 
+pub spec fn is_due(periods: [Period], time: Int) -> Bool {
+  any period in periods { time % period == 0 }
+}
+
 // The plain version, which steps through every nanosecond. It's what `count_wakeups` has to match.
 pub fn count_wakeups_by_stepping(periods: [Period], horizon: Period, slack: Nanos) -> Int {
   var count = 0, deadline: Int? = none
@@ -18,15 +22,34 @@ pub fn count_wakeups_by_stepping(periods: [Period], horizon: Period, slack: Nano
   count
 }
 
+fn next_multiple(period: Period, from: Int) -> Int {
+  require 0 <= from <= 2 * timers.max_nanos
+  claim result >= from and result % period == 0
+  claim every time in from..result { time % period != 0 }
+
+  late_by = from % period
+  if late_by == 0 { return from }
+
+  proof division_is_unique(from - late_by + period, period, from / period + 1, 0)
+  prove every time in from..from - late_by + period { time % period != 0 } by {
+    division_is_unique(time, period, from / period, time - from + late_by)
+  }
+
+  from - late_by + period
+}
+
 // The first due time at or after `from`, or the horizon if there's none before that.
 fn next_due(periods: [Period], horizon: Period, from: Int) -> Nanos {
   require 0 <= from <= 2 * timers.max_nanos
+  claim result == horizon or (from <= result < horizon and is_due(periods, result))
+  claim every time in from..result { not is_due(periods, time) }
 
   var earliest: Nanos = horizon
-  for period in periods {
-    late_by = from % period
-    due = if late_by == 0 { from } else { from - late_by + period }
-    earliest = min(earliest, due)
+  for at, period in periods {
+    invariant earliest == horizon or (from <= earliest < horizon and is_due(periods, earliest))
+    invariant every time in from..earliest { not is_due(periods[..at], time) }
+
+    earliest = min(earliest, next_multiple(period, from))
   }
 
   earliest
@@ -34,14 +57,34 @@ fn next_due(periods: [Period], horizon: Period, from: Int) -> Nanos {
 
 // Skips from each wakeup to the next, so its time depends on the count and not on the horizon.
 pub fn count_wakeups(periods: [Period], horizon: Period, slack: Nanos) -> Int {
-  tested claim same as count_wakeups_by_stepping
+  claim same as count_wakeups_by_stepping
 
   var count = 0, unserved_from = 0
   loop {
-    due = next_due(periods, horizon, unserved_from)
-    if due == horizon { return count }
+    invariant 0 <= count <= unserved_from <= horizon + slack
+    invariant count_wakeups_by_stepping.after(unserved_from).count == count
+    invariant count_wakeups_by_stepping.after(unserved_from).deadline is none
 
+    due = next_due(periods, horizon, unserved_from)
+
+    // The plain version is idle until then, or to its end if nothing more is due.
+    spec idle_until = if due == horizon { horizon + slack } else { due }
+    prove every now in unserved_from..idle_until + 1 {
+      count_wakeups_by_stepping.after(now).count == count
+        and count_wakeups_by_stepping.after(now).deadline is none
+    } by {
+      prove if unserved_from < now <= horizon { not is_due(periods, now - 1) }
+    }
+
+    if due == horizon { return count }
     wakeup = due + slack
+
+    // It then holds that deadline, whatever else falls due.
+    prove every now in due + 1..wakeup + 1 {
+      count_wakeups_by_stepping.after(now).count == count
+        and count_wakeups_by_stepping.after(now).deadline == wakeup
+    }
+
     count += 1
     unserved_from = wakeup + 1
   }
