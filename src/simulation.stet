@@ -1,11 +1,8 @@
 // Counts the wakeups that a set of timers causes. Each timer is due at 0 and at every multiple of
 // its period. A run covers the due times below the horizon, and a wakeup serves all that are
 // pending.
-import ./timers { Nanos, Period }
-
-pub spec fn is_due(periods: [Period], time: Int) -> Bool {
-  any period in periods { time % period == 0 }
-}
+import ./schedule { wake_times }
+import ./timers { Nanos, Period, is_due }
 
 // The plain version, which steps through every nanosecond. It's what `count_wakeups` has to match.
 pub fn count_wakeups_by_stepping(periods: [Period], horizon: Period, slack: Nanos) -> Int {
@@ -58,14 +55,23 @@ fn next_due(periods: [Period], horizon: Period, from: Int) -> Nanos {
 // Skips from each wakeup to the next, so its time depends on the count and not on the horizon.
 pub fn count_wakeups(periods: [Period], horizon: Period, slack: Nanos) -> Int {
   claim same as count_wakeups_by_stepping
+  claim result == wake_times(periods, horizon, slack, 0).size
 
   var count = 0, unserved_from = 0
+  spec var woken: [Int] = []
   loop {
+    // The wakeups so far are the start of the schedule, so its rules are about this loop's times.
+    invariant woken + wake_times(periods, horizon, slack, unserved_from)
+      == wake_times(periods, horizon, slack, 0)
+    invariant count == woken.size
     invariant 0 <= count <= unserved_from <= horizon + slack
     invariant count_wakeups_by_stepping.after(unserved_from).count == count
     invariant count_wakeups_by_stepping.after(unserved_from).deadline is none
 
     due = next_due(periods, horizon, unserved_from)
+    prove every now in unserved_from..due + 1 {
+      wake_times(periods, horizon, slack, now) == wake_times(periods, horizon, slack, unserved_from)
+    }
 
     // The plain version is idle until then, or to its end if nothing more is due.
     spec idle_until = if due == horizon { horizon + slack } else { due }
@@ -85,6 +91,7 @@ pub fn count_wakeups(periods: [Period], horizon: Period, slack: Nanos) -> Int {
         and count_wakeups_by_stepping.after(now).deadline == wakeup
     }
 
+    spec woken = woken + [wakeup]
     count += 1
     unserved_from = wakeup + 1
   }

@@ -8,6 +8,11 @@ pub const max_nanos = 1_000_000_000_000_000_000
 pub type Nanos = Int where 0 <= it <= max_nanos
 pub type Period = Int where 1 <= it <= max_nanos
 
+// True if some timer is due at this time.
+pub spec fn is_due(periods: [Period], time: Int) -> Bool {
+  any period in periods { time % period == 0 }
+}
+
 // True if all the timers are due together at this time, as they are at 0.
 pub spec fn is_common_multiple(periods: [Period], time: Int) -> Bool {
   every period in periods { time % period == 0 }
