@@ -1,0 +1,39 @@
+const ms = 1_000_000
+
+type SmallPeriod = Int where 1 <= it <= 12
+type MillionsPerSecond = Int where 1 <= it <= 1000
+
+test "a rate is compared with a level exactly" {
+  expect Rate { wakeups: 1, horizon: 4 * ms }.is_at_most(250)
+  expect not Rate { wakeups: 1, horizon: 4 * ms }.is_at_most(249.999999)
+  expect Rate { wakeups: 1, horizon: 3 * ms }.is_at_most(333.333334)
+  expect not Rate { wakeups: 1, horizon: 3 * ms }.is_at_most(333.333333)
+
+  longest = timers.max_nanos
+  expect Rate { wakeups: longest, horizon: longest }.is_at_most(1_000_000_000)
+  expect not Rate { wakeups: longest, horizon: longest }.is_at_most(999_999_999.999999)
+}
+
+// Timers of 4 ms and 6 ms wake 4, 3, 2 or 1 times in 12 ms.
+test "the least slack is exact to the nanosecond" {
+  expect least_slack([4 * ms, 6 * ms], 12 * ms, 334) == 0
+  expect least_slack([4 * ms, 6 * ms], 12 * ms, 250) == 2 * ms
+  expect least_slack([4 * ms, 6 * ms], 12 * ms, 249) == 4 * ms
+  expect least_slack([4 * ms, 6 * ms], 12 * ms, 84) == 8 * ms
+  expect least_slack([4 * ms, 6 * ms], 12 * ms, 83) is none
+}
+
+test "the search agrees with trying each slack in turn" (
+  a: SmallPeriod,
+  b: SmallPeriod,
+  millions: MillionsPerSecond,
+) {
+  horizon = timers.horizon_within([a, b], 144) else panic("it's at most 12 * 12")
+  var expected: Nanos? = none
+  for slack in reverse 0..horizon + 1 {
+    wakeups = simulation.count_wakeups_by_stepping([a, b], horizon, slack)
+    if wakeups * 1000 <= millions * horizon { expected = slack }
+  }
+
+  expect least_slack([a, b], horizon, Level(millions * 1_000_000)) == expected
+}
