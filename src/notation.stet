@@ -1,0 +1,52 @@
+// How times and timer sets are written, on the command line and in the output.
+import ./timers { Nanos, Period }
+
+// From the largest down, with the power of ten that turns each into nanoseconds.
+table Unit | places: Int {
+  s        | 9
+  ms       | 6
+  us       | 3
+  ns       | 0
+}
+
+// Reads a time such as 2.5ms. A bare number is in nanoseconds, and a part of one is refused.
+pub fn read_time(text: Str) -> Nanos? {
+  number_end = text.skip(0, ascii_set("0123456789."))
+  unit = if number_end == text.size { Unit.ns } else { try Unit.from_name(text[number_end..]) }
+  (whole, fraction) = text[..number_end].cut('.')
+  if whole.is_empty() or fraction == "" { return none }
+
+  var digits = Text(fraction else "")
+  while digits.ends_with("0") { _ = digits.pop() }
+  if digits.size > unit.places { return none }
+  Nanos.of(try "{whole}{digits.pad_end(unit.places, '0')}".to_int())
+}
+
+// Writes a time exactly, in the largest unit that it has a whole one of.
+pub fn time_text(time: Nanos) -> Text {
+  unit = Unit.all.first_where(unit => time >= 10.pow(unit.places)) else return "0"
+  size = 10.pow(unit.places)
+  number = "{time / size}.{(time % size).zero_pad(unit.places)}"
+  "{number.without_trailing_zeros()}{unit.name}"
+}
+
+// Reads items that are separated by commas. It returns none if any of them is wrong.
+pub fn read_list<T>(text: Str, read_item: fn(Str) -> T?) -> List<T>? {
+  var items = List<T>()
+  for item in text.split(',') { items.push(try read_item(item.trim())) }
+  items
+}
+
+pub data TimerSet { periods: List<Period> } where periods.size > 0
+
+pub TimerSet is Shown {
+  fn text(self) -> Text { @periods.map(period => time_text(period)).join(",") }
+}
+
+pub TimerSet is FromText {
+  misfit = "must be periods such as 4ms,2.5us,100ns, in whole nanoseconds from 1 to 10^18"
+
+  fn read(text: Str) -> TimerSet? {
+    TimerSet { periods: try read_list(text, item => Period.of(try read_time(item))) }
+  }
+}

@@ -1,0 +1,37 @@
+test "a time is read exactly, in any unit" {
+  expect read_time("16666667") == 16_666_667
+  expect read_time("7ns") == 7
+  expect read_time("2.5us") == 2500
+  expect read_time("16.666667ms") == 16_666_667
+  expect read_time("1.0000000010s") == 1_000_000_001
+  expect read_time("3.0") == 3
+  expect read_time("0") == 0
+  expect read_time("1000000000s") == timers.max_nanos
+}
+
+test "anything but a whole number of nanoseconds is refused" {
+  expect read_time(
+    each("", "ms", "1.5", "0.0001us", "-1ms", "+1", "1.ms", ".5ms", "1.2.3s", "1.0.0s")
+  ) is none
+  expect read_time(
+    each("1 ms", "1min", "1e3", "5µs", "1000000000.000000001s", "99999999999999999999")
+  ) is none
+}
+
+test "a time is written in its largest unit" {
+  expect time_text(0) == "0"
+  expect time_text(100) == "100ns"
+  expect time_text(1000) == "1us"
+  expect time_text(16_666_667) == "16.666667ms"
+  expect time_text(60_050_000_000) == "60.05s"
+}
+
+test "a time reads back as it was written" (time: Nanos) {
+  expect read_time(time_text(time)) == time
+}
+
+test "a set is a list of periods" {
+  expect TimerSet.read("4ms, 2500us") == TimerSet { periods: [4_000_000, 2_500_000] }
+  expect "{TimerSet { periods: [4_000_000, 2_500_000] }}" == "4ms,2.5ms"
+  expect TimerSet.read(each("", "4ms,", "4ms,0", "4ms;5ms")) is none
+}
