@@ -1,0 +1,88 @@
+// The two ranges that a map covers, and what a scale does to a set's periods.
+import ./notation
+import ./timers { Nanos, Period }
+
+// Scales are whole thousandths, so a period of whole microseconds is never rounded. Rounding can
+// turn a short horizon into a very long one.
+pub type Thousandths = Decimal(3)
+pub type Scale = Thousandths where it > 0
+
+pub data ScaleRange { low: Scale, high: Scale } where low <= high
+pub data SlackRange { low: Nanos, high: Nanos } where low <= high
+
+// How many pixels there are along an axis.
+pub type Extent = Int where 2 <= it <= 4096
+
+// The number that's nearest to pixel `index`, when `extent` pixels run evenly from low to high.
+fn spread(low: Int, high: Int, extent: Extent, index: Int) -> Int {
+  require 0 <= low <= high, 0 <= index < extent
+  claim low <= result <= high
+  claim if index == 0 { result == low }
+  claim if index == extent - 1 { result == high }
+
+  low + ((high - low).mul_div(index, extent - 1, :half_up) else panic("a share of an Int fits"))
+}
+
+pub fn ScaleRange.at(self, extent: Extent, index: Int) -> Scale {
+  require 0 <= index < extent
+
+  Thousandths.units(spread(@low.units, @high.units, extent, index))
+}
+
+pub fn SlackRange.at(self, extent: Extent, index: Int) -> Nanos {
+  require 0 <= index < extent
+
+  spread(@low, @high, extent, index)
+}
+
+pub fn scale_text(scale: Scale) -> Text { scale.text().without_trailing_zeros() }
+
+pub data PeriodOutOfRange { period: Period, scale: Scale }
+
+pub PeriodOutOfRange is Shown {
+  fn text(self) -> Text {
+    "at scale {scale_text(@scale)}, a period of {notation.time_text(@period)} falls outside 1 to 10^18 ns"
+  }
+}
+
+// Each period is rounded to the nearest nanosecond, with a half going up.
+pub fn scaled(periods: [Period], scale: Scale) -> List<Period> {
+  periods.map(period => {
+    product = period.mul_div(scale.units, 1000, :half_up)
+      else fail PeriodOutOfRange { period, scale }
+    Period.of(product) else fail PeriodOutOfRange { period, scale }
+  })
+}
+
+fn read_ends<T: Ordered + Copy>(text: Str, read_end: fn(Str) -> T?) -> (T, T)? {
+  (before, after) = text.cut_text("..")
+  low = try read_end(before)
+  high = try read_end(try after)
+  if low <= high { (low, high) } else { none }
+}
+
+pub ScaleRange is Shown {
+  fn text(self) -> Text { "{scale_text(@low)}..{scale_text(@high)}" }
+}
+
+pub ScaleRange is FromText {
+  misfit = "must be LOW..HIGH, such as 0.5..2, above 0 and with at most three decimals"
+
+  fn read(text: Str) -> ScaleRange? {
+    (low, high) = try read_ends(text, end => Scale.of(try Thousandths.read(end)))
+    ScaleRange { low, high }
+  }
+}
+
+pub SlackRange is Shown {
+  fn text(self) -> Text { "{notation.time_text(@low)}..{notation.time_text(@high)}" }
+}
+
+pub SlackRange is FromText {
+  misfit = "must be LOW..HIGH, such as 0..2.5ms, in whole nanoseconds up to 10^18"
+
+  fn read(text: Str) -> SlackRange? {
+    (low, high) = try read_ends(text, end => notation.read_time(end))
+    SlackRange { low, high }
+  }
+}

@@ -1,0 +1,30 @@
+test "a range is read from its two ends" {
+  expect ScaleRange.read("0.5..2") == ScaleRange { low: 0.5, high: 2 }
+  expect ScaleRange.read("1..1") == ScaleRange { low: 1, high: 1 }
+  expect SlackRange.read("0..2.5us") == SlackRange { low: 0, high: 2500 }
+  expect ScaleRange.read(each("1", "2..1", "0..1", "-1..1", "1..", "1..1.0005", "1..2..3", "1...2"))
+    is none
+  expect SlackRange.read(each("1ms", "1ms..1us", "..1ms", "0..0.5")) is none
+}
+
+test "pixels are spread evenly from one end to the other" {
+  scales = ScaleRange { low: 1, high: 2 }
+  expect List.filled_by(4, column => scale_text(scales.at(4, column)))
+    == ["1", "1.333", "1.667", "2"]
+
+  slacks = SlackRange { low: 10, high: 13 }
+  expect List.filled_by(5, row => slacks.at(5, row)) == [10, 11, 12, 12, 13]
+  expect SlackRange { low: 0, high: timers.max_nanos }.at(4096, 4095) == timers.max_nanos
+}
+
+test "a scaled period is rounded to the nearest nanosecond" {
+  expect scaled([4000, 6000], 1.333) == [5332, 7998]
+  expect scaled([1, 3, 5, 10], 0.5) == [1, 2, 3, 5]
+  expect scaled([10], 1.04) == [10]
+}
+
+test "a scale can't make a period vanish or overflow" {
+  expect scaled([5, 1], 0.499) fails PeriodOutOfRange { period: 1, .. }
+  expect scaled([timers.max_nanos], 1.001) fails PeriodOutOfRange { .. }
+  expect scaled([timers.max_nanos], 1_000_000) fails PeriodOutOfRange { .. }
+}
