@@ -50,3 +50,16 @@ pub TimerSet is FromText {
     TimerSet { periods: try read_list(text, item => Period.of(try read_time(item))) }
   }
 }
+
+// The longest horizon that's simulated.
+pub data Cap { horizon: Period }
+
+pub Cap is Shown {
+  fn text(self) -> Text { time_text(@horizon) }
+}
+
+pub Cap is FromText {
+  misfit = "must be a time such as 60s, in whole nanoseconds from 1 to 10^18"
+
+  fn read(text: Str) -> Cap? { Cap { horizon: try Period.of(try read_time(text)) } }
+}

@@ -8,7 +8,9 @@ pub const nanos_per_second = 1_000_000_000
 pub type Millionths = Decimal(6)
 
 // A rate that the user names, as a target or a contour level.
-pub type Level = Millionths where it > 0
+pub type Level = Millionths where it > 0, "must be above 0"
+
+pub fn level_text(level: Level) -> Text { level.text().without_trailing_zeros() }
 
 // No two wakeups share a nanosecond, so the rate is at most a billion per second.
 pub data Rate { wakeups: Int, horizon: Period } where 1 <= wakeups <= horizon
