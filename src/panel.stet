@@ -1,0 +1,61 @@
+// Paints one timer set's map, with a pixel for each simulation.
+import shading { Rgb, srgb }
+import ./canvas { Canvas }
+import ./palette { Palette }
+import ./rates { Level, Rate }
+import ./sweep { Grid, PhaseMap }
+
+// Neither of these is in the palette's ramp, so they can't be taken for a rate.
+pub const target_color = srgb(0x5ff5ff)
+
+pub fn hatch_color(x: Int, y: Int) -> Rgb {
+  srgb(if (x + y) % 8 < 2 { 0x80848e } else { 0x2c2e36 })
+}
+
+// A contour line is a darker shade of its pixel's own color.
+pub fn contour_color(color: Rgb) -> Rgb { color * 0.3 }
+
+// True if one of the four pixels around this one has a rate that passes the test.
+fn has_neighbor(map: PhaseMap, grid: Grid, column: Int, row: Int, test: fn(Rate) -> Bool) -> Bool {
+  [(column - 1, row), (column + 1, row), (column, row - 1), (column, row + 1)].any(((x, y)) => {
+    0 <= x < grid.width and 0 <= y < grid.height and map.rate_at(x, y) is some(rate) and test(rate)
+  })
+}
+
+// A line is drawn on its lower side, so each pixel of the target's line does reach the target.
+fn pixel_color(
+  map: PhaseMap,
+  grid: Grid,
+  colors: Palette,
+  target: Level,
+  column: Int,
+  row: Int,
+) -> Rgb {
+  rate = map.rate_at(column, row) else return hatch_color(column, grid.height - 1 - row)
+  if rate.is_at_most(target)
+      and has_neighbor(map, grid, column, row, other => not other.is_at_most(target)) {
+    return target_color
+  }
+
+  shade = colors.shade_of(rate)
+  is_on_contour =
+    has_neighbor(map, grid, column, row, other => colors.levels.band_of(other) > shade.band)
+  if is_on_contour { contour_color(colors.color(shade)) } else { colors.color(shade) }
+}
+
+pub fn paint(
+  edit image: Canvas,
+  left: Int,
+  top: Int,
+  map: PhaseMap,
+  grid: Grid,
+  colors: Palette,
+  target: Level,
+) {
+  for column in 0..grid.width {
+    for row in 0..grid.height {
+      color = pixel_color(map, grid, colors, target, column, row)
+      image.set(left + column, top + grid.height - 1 - row, color)
+    }
+  }
+}
