@@ -2,27 +2,53 @@
 import cli
 import io
 import system
-import ./axes { ScaleRange }
+import ./axes { Extent, ScaleRange, SlackRange }
 import ./notation { Cap, TimerSet }
+import ./palette { Levels }
+import ./picture
 import ./rates { Level }
 import ./report
+import ./sweep { Grid }
 
 type TimerSets = List<TimerSet> where it.size > 0
 
-// Prints the least slack at which each timer set wakes no more often than a target rate.
+// Draws each timer set's wakeups per second as scale and slack vary, and prints the least slack
+// that reaches a target rate.
 data Options {
   sets: TimerSets,  // a timer set's periods, such as 4ms,10ms,25ms
   scale: ScaleRange,  // what the periods are multiplied by, such as 0.5..2
+  slack: SlackRange,  // how long a timer may be delayed, such as 0..10ms
   target: Level,  // the wakeups per second to reach
+  out: cli.File,  // where to save the PPM picture
+  levels: Levels?,  // the contours' rates, such as 50,100,200 (round ones by default)
   cap: Cap = Cap { horizon: 60 * rates.nanos_per_second },  // the longest horizon to simulate
+  width: Extent = 600,  // how many scales to simulate
+  height: Extent = 400,  // how many slacks to simulate
 }
 
 Options is cli.Cli {
-  sets as "SET", scale as "--scale LOW..HIGH", target as "--target RATE", cap as "--cap TIME"
+  sets as "SET",
+  scale as "--scale LOW..HIGH",
+  slack as "--slack LOW..HIGH",
+  target as "--target RATE",
+  out as "-o --out FILE",
+  levels as "--levels RATES",
+  cap as "--cap TIME"
 }
 
 fn run(options: Options) {
-  table = report.least_slacks(options.sets, options.scale, options.cap.horizon, options.target)
+  grid = Grid {
+    scales: options.scale,
+    slacks: options.slack,
+    width: options.width,
+    height: options.height,
+    cap: options.cap.horizon,
+  }
+
+  // The table comes first, since it's quick and finds any period that a scale puts out of range.
+  table = report.least_slacks(options.sets, grid.scales, grid.cap, options.target)
+  maps = options.sets.map(set => sweep.simulate_set(set, grid))
+  io.save(options.out.path(), picture.draw(maps, grid, options.levels, options.target).to_ppm())
   io.with_stdout(add => add(table))
 }
 

@@ -1,12 +1,18 @@
 // These tests run the real main on a simulated machine.
-import server/scenarios { CommandResult, run_command }
+import server/scenarios { CommandResult, read_file_bytes, run_command }
 
 fn with_tool(scene: fn()) { scenarios.run(main, autostart: false, scene) }
 
+// Runs the command with a tiny picture. A later option replaces an earlier one.
+fn run_small(arguments: Str) -> CommandResult {
+  run_command("--slack 0..1ms --width 3 --height 3 -o map.ppm {arguments}")
+}
+
 fn expect_refusal(arguments: Str, message: Str) {
-  result = run_command(arguments)
+  result = run_small(arguments)
   expect result.exit_code == 2 and result.stdout == ""
   expect result.stderr.contains(message)
+  expect read_file_bytes("map.ppm") is none
 }
 
 test "the least slack is printed for each set, at both ends of the range and at scale 1"
@@ -23,7 +29,7 @@ test "the least slack is printed for each set, at both ends of the range and at 
 
     """
   with_tool(() => {
-    expect run_command("--scale 0.5..2 --target 200 4ms,6ms 5ms")
+    expect run_small("--scale 0.5..2 --target 200 4ms,6ms 5ms")
       == CommandResult { stdout: expected }
   })
 }
@@ -39,11 +45,11 @@ test "a set over the cap gets its horizon, and no rate" with scenarios {
     """
   with_tool(() => {
     sets = "3600s 3601s 10s,10.000000001s"
-    expect run_command("--scale 1..1 --target 1 --cap 3600s {sets}")
+    expect run_small("--scale 1..1 --target 1 --cap 3600s {sets}")
       == CommandResult { stdout: expected }
 
     sets_past_128_bits = "10000000000001,10000000000002,10000000000003"
-    expect run_command("--scale 1..1 --target 1 {sets_past_128_bits}").stdout
+    expect run_small("--scale 1..1 --target 1 {sets_past_128_bits}").stdout
       .contains("2^128ns or more")
   })
 }
@@ -55,6 +61,25 @@ test "a wrong command line is refused" with scenarios {
     expect_refusal("--scale 2..1 --target 1 4ms", "--scale must be LOW..HIGH")
     expect_refusal("--scale 1..2 --target 0 4ms", "--target: must be above 0")
     expect_refusal("--scale 1..2 --target 1 --cap 0 4ms", "--cap must be a time")
+    expect_refusal("--scale 1..2 --target 1 --slack 5ms 4ms", "--slack must be LOW..HIGH")
+    expect_refusal("--scale 1..2 --target 1 --levels 5,0 4ms", "--levels must be rates")
+    expect_refusal("--scale 1..2 --target 1 --width 1 4ms", "--width")
     expect_refusal("--scale 0.1..2 --target 1 4ns", "at scale 0.1, a period of 4ns falls outside")
+  })
+}
+
+test "a picture is saved, even if it's all hatched or all one rate" with scenarios {
+  with_tool(() => {
+    expect run_small("--scale 1..1 --target 1 {each("4ms,6ms", "61s", "5ms")}").exit_code == 0
+    expect read_file_bytes("map.ppm") is some(ppm) and ppm.starts_with("P6\n")
+  })
+}
+
+test "a picture that can't be saved is an error" with scenarios {
+  with_tool(() => {
+    expect run_small("--scale 1..2 --target 1 -o missing/map.ppm 4ms") == CommandResult {
+      exit_code: 1,
+      stderr: "slack-map: \"missing/map.ppm\": no such file or folder\n",
+    }
   })
 }
