@@ -1,6 +1,7 @@
 // Lays out the whole picture, with a panel for each timer set.
 import shading { srgb }
 import ./canvas { Canvas }
+import ./frame { Frame }
 import ./palette { Levels, Palette, Spread }
 import ./panel
 import ./rates { Level }
@@ -39,17 +40,19 @@ pub fn draw(maps: [PhaseMap], grid: Grid, levels: Levels?, target: Level) -> Can
   require maps.size > 0
 
   colors = choose_palette(maps, levels, target)
+  border = Frame.new(grid)
 
   // The panels go in reading order, as near to a square as they can.
   across = (maps.size - 1).isqrt() + 1
   down = maps.size.ceil_div(across)
-  cell_width = grid.width + margin
-  cell_height = grid.height + margin
+  cell_width = border.left + grid.width + border.right + margin
+  cell_height = border.top + grid.height + border.bottom + margin
 
   var image = Canvas.new(margin + across * cell_width, margin + down * cell_height, background)
   for index, map in maps {
-    left = margin + index % across * cell_width
-    top = margin + index / across * cell_height
+    left = margin + index % across * cell_width + border.left
+    top = margin + index / across * cell_height + border.top
+    border.draw(edit image, left, top, map.set)
     panel.paint(edit image, left, top, map, grid, colors, target)
   }
 
