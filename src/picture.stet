@@ -1,7 +1,8 @@
-// Lays out the whole picture, with a panel for each timer set.
+// Lays out the whole picture, with a panel for each timer set and the legend below them.
 import shading { srgb }
 import ./canvas { Canvas }
 import ./frame { Frame }
+import ./legend { Legend }
 import ./palette { Levels, Palette, Spread }
 import ./panel
 import ./rates { Level }
@@ -41,6 +42,7 @@ pub fn draw(maps: [PhaseMap], grid: Grid, levels: Levels?, target: Level) -> Can
 
   colors = choose_palette(maps, levels, target)
   border = Frame.new(grid)
+  key = Legend { colors, target, cap: grid.cap }
 
   // The panels go in reading order, as near to a square as they can.
   across = (maps.size - 1).isqrt() + 1
@@ -48,7 +50,12 @@ pub fn draw(maps: [PhaseMap], grid: Grid, levels: Levels?, target: Level) -> Can
   cell_width = border.left + grid.width + border.right + margin
   cell_height = border.top + grid.height + border.bottom + margin
 
-  var image = Canvas.new(margin + across * cell_width, margin + down * cell_height, background)
+  legend_left = margin + border.left
+  legend_top = margin + down * cell_height
+  legend_width = max(across * cell_width - border.left - border.right - margin, key.least_width())
+
+  width = legend_left + legend_width + border.right + margin
+  var image = Canvas.new(width, legend_top + legend.height + margin, background)
   for index, map in maps {
     left = margin + index % across * cell_width + border.left
     top = margin + index / across * cell_height + border.top
@@ -56,5 +63,6 @@ pub fn draw(maps: [PhaseMap], grid: Grid, levels: Levels?, target: Level) -> Can
     panel.paint(edit image, left, top, map, grid, colors, target)
   }
 
+  key.draw(edit image, legend_left, legend_top, legend_width)
   image
 }
