@@ -56,7 +56,7 @@ pub type Frame {
   slack_ticks: List<Tick>,
   pub readonly left: Int,
   pub readonly right: Int,
-  pub readonly top: Int = text_height + 2 * gap,
+  pub readonly top: Int = 2 * (text_height + gap),
   pub readonly bottom: Int = tick_length + 2 * text_height + 2 * gap,
 }
 
@@ -90,9 +90,19 @@ fn shortened(text: Str, width: Int) -> Text {
 // Draws around the panel whose top left pixel is at (left, top).
 pub fn Frame.draw(self, edit image: Canvas, left: Int, top: Int, set: TimerSet) {
   bottom = top + @grid.height
-  font.write(edit image, left, top - @top, shortened("{set}", @grid.width + @right), title_color)
+  title = shortened("periods {set}", @left + @grid.width + @right)
+  title_width = text_width(title)
+  title_left =
+    min(left + (@grid.width - title_width) / 2, left + @grid.width + @right - title_width)
+  font.write(edit image, title_left, top - @top, title, title_color)
 
-  font.write(edit image, left - gap - text_width("slack"), top - @top, "slack", label_color)
+  font.write(
+    edit image,
+    left - gap - text_width("slack"),
+    top - text_height - 3 * gap / 2,
+    "slack",
+    label_color,
+  )
   for tick in @slack_ticks {
     y = bottom - 1 - tick.offset
     image.fill(left - tick_length, y, tick_length, 1, label_color)
