@@ -9,3 +9,13 @@ code=0
 "$PROGRAM" --scale 1..1 --slack 0..10ms -o map.ppm --target 150 4.5ns 2> err || code=$?
 test "$code" = 2
 grep -q 'whole nanoseconds' err
+
+# The largest picture.
+"$PROGRAM" --scale 0.5..2 --slack 0..10ms --target 150 --width 4096 --height 4096 -o big.ppm 4ms,6ms
+test "$(wc -c < big.ppm)" -gt $((4096 * 4096 * 3))
+
+# The longest horizon and the most slack.
+longest=1000000000s
+"$PROGRAM" --scale 1..1 --slack "0..$longest" --cap $longest --target 0.000001 -o long.ppm \
+  "$longest,500000000s" > out
+grep -q " $longest  *0.000000002/s  *0  *0.000000002/s$" out
