@@ -6,6 +6,8 @@ import ./timers { Nanos, Period, is_due }
 
 // The plain version, which steps through every nanosecond. It's what `count_wakeups` has to match.
 pub fn count_wakeups_by_stepping(periods: [Period], horizon: Period, slack: Nanos) -> Int {
+  claim never panics
+
   var count = 0, deadline: Int? = none
   for now in 0..horizon + slack {
     is_any_due = now < horizon and periods.any(period => now % period == 0)
@@ -54,6 +56,7 @@ fn next_due(periods: [Period], horizon: Period, from: Int) -> Nanos {
 
 // Skips from each wakeup to the next, so its time depends on the count and not on the horizon.
 pub fn count_wakeups(periods: [Period], horizon: Period, slack: Nanos) -> Int {
+  claim never panics
   claim same as count_wakeups_by_stepping
   claim result == wake_times(periods, horizon, slack, 0).size
 

@@ -79,6 +79,7 @@ pub fn least_common_multiple(periods: [Period]) -> U128? {
 
 // The time after which the timers repeat, or none if that exceeds the cap.
 pub fn horizon_within(periods: [Period], cap: Period) -> Period? {
+  claim never panics
   claim if result is some(horizon) {
     horizon <= cap and is_least_common_multiple(periods, horizon)
   }
