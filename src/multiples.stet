@@ -3,14 +3,6 @@
 pub proof fn remainder_keeps_divisor(n: Int, multiple: Int, divisor: Int) {
   require n >= 0, multiple > 0, divisor > 0, multiple % divisor == 0
   claim (n % multiple) % divisor == n % divisor
-
-  rest = n % multiple
-  division_is_unique(
-    n,
-    divisor,
-    (n / multiple) * (multiple / divisor) + rest / divisor,
-    rest % divisor,
-  )
 }
 
 pub spec fn is_greatest_divisor(a: Int, b: Int, greatest: Int) -> Bool {
@@ -28,20 +20,14 @@ proof fn no_smaller_multiple(a: Int, b: Int, greatest: Int, n: Int) {
 
   rest = (a * b) % n
   if rest > 0 {
-    division_is_unique(a * b, a, b, 0)
-    division_is_unique(a * b, b, a, 0)
-    remainder_keeps_divisor(a * b, n, a)
-    remainder_keeps_divisor(a * b, n, b)
     no_smaller_multiple(a, b, greatest, rest)
   } else {
     d = (a * b) / n
-    prove d > 0 and d * n == a * b
     prove a == (n / b) * d
-    prove b == (n / a) * d
-    division_is_unique(a, d, n / b, 0)
     division_is_unique(b, d, n / a, 0)
+
+    // So n, which is a * b / d, is at least a * b / greatest.
     prove d <= greatest
-    prove a * (b / greatest) * greatest <= n * greatest
   }
 }
 
@@ -52,10 +38,6 @@ pub proof fn multiples_of_both(a: Int, b: Int, greatest: Int, n: Int) {
   claim (n % (a * (b / greatest)) == 0) == (n % a == 0 and n % b == 0)
 
   least = a * (b / greatest)
-  prove least > 0
-  division_is_unique(least, a, b / greatest, 0)
-  division_is_unique(least, b, a / greatest, 0)
   remainder_keeps_divisor(n, least, a)
-  remainder_keeps_divisor(n, least, b)
   if n % a == 0 and n % b == 0 and n % least > 0 { no_smaller_multiple(a, b, greatest, n % least) }
 }

@@ -50,7 +50,11 @@ pub fn least_slack(periods: [Period], horizon: Period, target: Level) -> Nanos? 
   var low = 0, high = timers.max_nanos + 1
   while low < high {
     invariant 0 <= low <= high <= timers.max_nanos + 1
+
+    // Everything below `low` is too little.
     invariant every less in 0..low { not reaches(periods, horizon, less, target) }
+
+    // `high` is enough, once any slack has been found to be.
     invariant high > timers.max_nanos or reaches(periods, horizon, high, target)
 
     middle = (low + high) / 2

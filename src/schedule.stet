@@ -88,15 +88,6 @@ pub proof fn zero_slack_wakes_once_for_each_due_time(periods: [Period], horizon:
 
   if from < horizon {
     zero_slack_wakes_once_for_each_due_time(periods, horizon, from + 1)
-    prove range_list(from, horizon) == [from] + range_list(from + 1, horizon)
-  }
-}
-
-proof fn later_start_leaves_fewer(wakeups: [Int], from: Int, later: Int) {
-  require from <= later
-  claim wakeups.count(wakeup => wakeup >= later) <= wakeups.count(wakeup => wakeup >= from)
-  claim if any wakeup in wakeups { from <= wakeup < later } {
-    wakeups.count(wakeup => wakeup >= later) < wakeups.count(wakeup => wakeup >= from)
   }
 }
 
@@ -116,7 +107,6 @@ pub proof fn no_schedule_wakes_less(
   if from < horizon {
     next = if is_due(periods, from) { from + slack + 1 } else { from + 1 }
     no_schedule_wakes_less(other, periods, horizon, slack, next)
-    later_start_leaves_fewer(other, from, next)
   }
 }
 

@@ -29,11 +29,6 @@ fn next_multiple(period: Period, from: Int) -> Int {
   late_by = from % period
   if late_by == 0 { return from }
 
-  proof division_is_unique(from - late_by + period, period, from / period + 1, 0)
-  prove every time in from..from - late_by + period { time % period != 0 } by {
-    division_is_unique(time, period, from / period, time - from + late_by)
-  }
-
   from - late_by + period
 }
 
@@ -44,12 +39,7 @@ fn next_due(periods: [Period], horizon: Period, from: Int) -> Nanos {
   claim every time in from..result { not is_due(periods, time) }
 
   var earliest: Nanos = horizon
-  for at, period in periods {
-    invariant earliest == horizon or (from <= earliest < horizon and is_due(periods, earliest))
-    invariant every time in from..earliest { not is_due(periods[..at], time) }
-
-    earliest = min(earliest, next_multiple(period, from))
-  }
+  for period in periods { earliest = min(earliest, next_multiple(period, from)) }
 
   earliest
 }
@@ -66,8 +56,8 @@ pub fn count_wakeups(periods: [Period], horizon: Period, slack: Nanos) -> Int {
     // The wakeups so far are the start of the schedule, so its rules are about this loop's times.
     invariant woken + wake_times(periods, horizon, slack, unserved_from)
       == wake_times(periods, horizon, slack, 0)
-    invariant count == woken.size
-    invariant 0 <= count <= unserved_from <= horizon + slack
+
+    // The plain version gets here with the same count, and with nothing pending.
     invariant count_wakeups_by_stepping.after(unserved_from).count == count
     invariant count_wakeups_by_stepping.after(unserved_from).deadline is none
 

@@ -31,11 +31,6 @@ fn greatest_common_divisor(wide: U128, period: Period) -> Period {
   (quotient, remainder) = wide.divmod(U128 { low: u64(period) }) else panic("a period isn't 0")
 
   proof division_is_unique(wide.value(), period, quotient.value(), remainder.low)
-  prove every d in 1..period + 1 {
-    if period % d == 0 { wide.value() % d == remainder.low % d }
-  } by {
-    multiples.remainder_keeps_divisor(wide.value(), period, d)
-  }
 
   Int(remainder.low).gcd(period)
 }
@@ -49,7 +44,6 @@ pub fn least_common_multiple(periods: [Period]) -> U128? {
 
   var multiple = U128 { low: 1 }
   for at, period in periods {
-    invariant multiple.value() > 0
     invariant every time in 1..(1 << 128) {
       is_common_multiple(periods[..at], time) == (time % multiple.value() == 0)
     }
