@@ -13,4 +13,14 @@
 4. Skipping from event to event gives the same count as stepping through every nanosecond.
 5. The horizon is the least common multiple of the periods, and never overflows. A set is hatched exactly when its horizon exceeds the cap.
 6. The slack that's printed reaches the target rate, and no smaller slack does.
-7. Each pixel shows the rate for its own scale and slack, in the color that the legend gives that rate.
+7. Each pixel shows the rate for its own scale and slack, in the color that the legend gives that rate, unless a contour or the target's line runs through it.
+
+## Other rules
+- A rate reaches the target if it's at or below it, and a rate that equals a level is in the band below that level. Both are decided without rounding, though printed rates are rounded.
+- The least slack is exact to the nanosecond, and may lie outside the range that the picture shows.
+- A horizon that equals the cap is simulated.
+- All the panels share one legend, in which every band is the same width.
+- Rates that the user gives have at most six decimals, and levels may come in any order.
+- A scale that rounds a period to 0, or takes it past 10^18 ns, is refused.
+- The picture is saved whole or not at all, and replaces any file of that name. The table then goes to standard output, so the picture shouldn't be sent there.
+- The exit code is 2 for a wrong command line, and 1 if the picture can't be saved. A hatched set or a target that's out of reach isn't an error.
