@@ -1,0 +1,116 @@
+#!/usr/bin/env python3
+# Reads every label in the built program's picture, and checks what it says and where it stands.
+import random
+from fractions import Fraction
+
+from reader import CYAN, DIGIT_HEIGHT, HATCH, Picture, middle, nanos
+
+
+def check_axis(ticks, low, high, extent):
+    """Each (offset, value) is on the pixel that's nearest to its value, and in the range."""
+    assert ticks, "an axis has no ticks"
+    for offset, value in ticks:
+        assert low <= value <= high, f"a tick says {value}, outside {low}..{high}"
+        exact = (value - low) * (extent - 1) / (high - low) if low < high else 0
+        assert abs(offset - exact) <= Fraction(1, 2), f"{value} is at {offset}, not {float(exact)}"
+
+
+def check_title(picture, panel, periods):
+    title = picture.take_label(
+        lambda it: it.text.startswith("periods")
+        and it.left <= middle(panel)[0] < it.right
+        and 0 < panel.top - it.bottom < 3 * DIGIT_HEIGHT
+    )
+    whole = f"periods {periods}"
+    is_cut = title.endswith("..") and whole.startswith(title[:-2])
+    assert title == whole or is_cut and len(title) * 12 > panel.right - panel.left, (title, whole)
+
+
+def check_legend(picture, target, cap, levels):
+    strip = picture.strip
+    assert all(panel.bottom < strip.top for panel in picture.panels)
+    title = picture.take_label(lambda it: it.left == strip.left and 0 < strip.top - it.bottom < 12)
+    assert title == "wakeups per second"
+
+    shown = picture.take_levels()
+    wanted = map(Fraction, levels.split(",")) if levels else shown
+    assert shown == sorted(set(wanted)), f"the legend's levels are {shown}"
+
+    # The levels' ticks cut the strip into bands of the same width.
+    ends = [strip.left] + [x + 1 for x in picture.level_ticks] + [strip.right]
+    assert shown and len({end - start for start, end in zip(ends, ends[1:])}) == 1, ends
+
+    for swatch, colors, label in [
+        (picture.target_swatch, {CYAN}, f"target {target}"),
+        (picture.hatch_swatch, HATCH, f"horizon over {cap}"),
+    ]:
+        assert picture.colors(swatch) == colors
+        assert picture.take_label_right_of(swatch.right, middle(swatch)[1]) == label
+
+
+def check(sets, scale, slack, width, height, target="150", cap="60s", levels=None):
+    """Returns the labels of the scale's ticks and of the slack's, from the low end."""
+    arguments = f"--scale {scale} --slack {slack} --target {target} --cap {cap} {sets}"
+    arguments += f" --width {width} --height {height}" + (f" --levels {levels}" if levels else "")
+    print(arguments)
+    picture = Picture(arguments)
+    assert len(picture.panels) == len(sets.split())
+
+    axes = set()
+    for index, (panel, periods) in enumerate(zip(picture.panels, sets.split())):
+        assert (panel.right - panel.left, panel.bottom - panel.top) == (width, height)
+        check_title(picture, panel, periods)
+
+        xs, ys = picture.scale_ticks[index], picture.slack_ticks[index][::-1]
+        scales = [picture.take_label_below(x, panel.bottom) for x in xs]
+        slacks = [picture.take_label_left_of(panel.left, y) for y in ys]
+        across = [(x - panel.left, Fraction(label)) for x, label in zip(xs, scales)]
+        up = [(panel.bottom - 1 - y, nanos(label)) for y, label in zip(ys, slacks)]
+        check_axis(across, *map(Fraction, scale.split("..")), width)
+        check_axis(up, *map(nanos, slack.split("..")), height)
+        axes.add((" ".join(scales), " ".join(slacks)))
+
+        # Each axis is named just beyond its numbers.
+        assert picture.take_label_below(middle(panel)[0], panel.bottom + 20) == "scale"
+        assert "slack" == picture.take_label(
+            lambda it: 0 < panel.left - it.right < 12 and 0 < panel.top - it.bottom < 20
+        )
+
+    check_legend(picture, target, cap, levels)
+    assert picture.labels == [], f"these labels belong to nothing: {picture.labels}"
+    assert len(axes) == 1, axes
+    return axes.pop()
+
+
+assert check("4ms,10ms,25ms 5ms,8ms", "0.5..2", "0..10ms", 600, 400) == (
+    "0.5 1 1.5 2",
+    "0 2ms 4ms 6ms 8ms 10ms",
+)
+
+# Ranges that don't start at round values, on two rows of panels, with every digit in a title.
+sets = "1.234us,567ns 89us 2s,3s 7ms,1ms 16.666667ms"
+assert check(sets, "0.93..1.21", "130ns..1.7us", 400, 200, "0.25", "1.5ms", "300,0.5,20,300") == (
+    "1 1.1 1.2",
+    "500ns 1us 1.5us",
+)
+
+# The smallest panels, where the titles are cut, and axes that have only one value.
+assert check("4ms,6ms 5ms", "1.1..1.9", "11ns..19ns", 2, 2) == ("1.1", "11ns")
+assert check("4ms,6ms", "3..3", "1ms..1ms", 300, 100) == ("3", "1ms")
+
+# The longest labels.
+check("1ns", "1..1000000000", "0..1000000000s", 700, 90, "9000000000000", "1000000000s", "0.000001")
+check("1s", "1..1.002", "999999999.999999997s..1000000000s", 300, 300, levels="999999999.999999")
+
+rng = random.Random(1)
+for _ in range(25):
+    scales = sorted(rng.randint(1, 10 ** rng.randint(1, 6)) for _ in range(2))
+    slacks = sorted(rng.randint(0, 10 ** rng.randint(0, 18)) for _ in range(2))
+    periods = rng.sample(range(1, 99), rng.randint(1, 4))
+    check(
+        " ".join(f"{period}ms,{2 * period}ms" for period in periods),
+        "..".join(f"{units // 1000}.{units % 1000:03}" for units in scales),
+        "..".join(map(str, slacks)),
+        rng.randint(2, 400),
+        rng.randint(2, 200),
+    )
