@@ -7,6 +7,27 @@ type SetCount = Int where 1 <= it <= 3
 type ScaleUnits = Int where 500 <= it <= 1_000_000_000
 type ShortPeriod = Int where 1 <= it <= 1_000_000_000
 
+test "the legend covers the rates of every set, wherever it is in the list" {
+  grid = Grid {
+    scales: ScaleRange { low: 1, high: 2 },
+    slacks: SlackRange { low: 0, high: 0 },
+    width: 2,
+    height: 2,
+    cap: 1_000_000_000,
+  }
+
+  // The last of these is hatched. The others run from 1000 wakeups a second down to 5.
+  periods: [Period; 4] = [10_000_000, 1_000_000, 100_000_000, 2_000_000_000]
+  first = each(0..4)
+  maps = List.filled_by(4, index => {
+    sweep.simulate_set(TimerSet { periods: [periods[(first + index) % 4]] }, grid)
+  })
+
+  colors = choose_palette(maps, none, 150)
+  expect colors.spread == Spread { lowest: 5.0, highest: 1000.0 }
+  expect "{colors.levels}" == "10,15,20,50,70,100,200,300,500"
+}
+
 // The canvas panics if anything is drawn outside it, and so does the font on a missing character.
 test "every label fits in the picture, whatever its numbers" (
   width: SmallExtent,

@@ -1,84 +1,106 @@
 #!/usr/bin/env python3
-# Reads the built program's picture as a user would, by matching each pixel with the legend strip,
-# and compares it with a model that lists every tick.
-import os
-import re
-import subprocess
+# Reads the built program's picture as a user would, by matching each pixel with the legend strip
+# and the levels that are written under it, and compares it with a model that lists every tick.
 from fractions import Fraction
-from math import lcm
+from math import floor, lcm, log
 
-SETS = [[4000, 10000, 25000], [3000, 7000, 11000]]
-LEVELS = [100_000, 200_000, 250_000, 400_000]
-TARGET, CAP = 150_000, 350_000
-WIDTH, HEIGHT = 61, 41  # So the scales are 0.025 apart, and the slacks 250 ns.
-CYAN, HATCH = bytes.fromhex("5ff5ff"), {bytes.fromhex("80848e"), bytes.fromhex("2c2e36")}
+from reader import CYAN, HATCH, Picture, nanos
 
 
-def model_rate(periods, column, row):
-    scaled = [period * (500 + 25 * column) // 1000 for period in periods]
+def nearest(number):
+    return floor(number + Fraction(1, 2))
+
+
+def evenly(low, high, count):
+    return [nearest(low + (high - low) * Fraction(index, count - 1)) for index in range(count)]
+
+
+def model_rate(periods, thousandths, slack, cap):
+    scaled = [nearest(period * Fraction(thousandths, 1000)) for period in periods]
     horizon = lcm(*scaled)
-    if horizon > CAP:
+    if horizon > cap:
         return None
     wakeups = []
     for due in sorted(due for period in scaled for due in range(0, horizon, period)):
         if not wakeups or wakeups[-1] < due:
-            wakeups.append(due + 250 * row)
+            wakeups.append(due + slack)
     return Fraction(len(wakeups) * 10**9, horizon)
-
-
-def band_of(rate):
-    return sum(rate > level for level in LEVELS)
 
 
 def distance(a, b):
     return max(abs(x - y) for x, y in zip(a, b))
 
 
-subprocess.run(
-    [os.environ["PROGRAM"], "--scale", "0.5..2", "--slack", "0..10us", "-o", "map.ppm"]
-    + [f"--target={TARGET}", f"--cap={CAP}", f"--width={WIDTH}", f"--height={HEIGHT}"]
-    + ["--levels", ",".join(map(str, LEVELS))]
-    + [",".join(map(str, periods)) for periods in SETS],
-    check=True,
-)
-with open("map.ppm", "rb") as file:
-    magic, size, depth, data = file.read().split(b"\n", 3)
-width, height = map(int, size.split())
-assert (magic, depth, len(data)) == (b"P6", b"255", width * height * 3)
-pixels = [data[at : at + 3] for at in range(0, len(data), 3)]
-rows = [pixels[y * width : (y + 1) * width] for y in range(height)]
+def check(sets, scale, slack, width, height, target, cap, more=""):
+    """Returns the legend's levels, and the kinds of pixel that were seen."""
+    arguments = f"--scale {scale} --slack {slack} --target {target} --cap {cap} {more} {sets}"
+    print(arguments)
+    picture = Picture(f"--width {width} --height {height} {arguments}")
+    scales = evenly(*(Fraction(end) * 1000 for end in scale.split("..")), width)
+    slacks = evenly(*map(nanos, slack.split("..")), height)
+    maps = [
+        {
+            (x, y): model_rate(periods, scales[x], slacks[y], cap)
+            for x in range(width)
+            for y in range(height)
+        }
+        for periods in (list(map(nanos, text.split(","))) for text in sets.split())
+    ]
+    assert len(picture.panels) == len(maps)
 
-# The panels and the strip are the only long runs of pixels that aren't the background or a label's.
-blank = {pixels[0], bytes.fromhex("a9adba")}
-runs = [
-    (y, run.start(), run.end())
-    for y, row in enumerate(rows)
-    for run in re.finditer("#{40,}", "".join(" " if pixel in blank else "#" for pixel in row))
-]
-corners = [(y, start) for y, start, _ in runs[: len(SETS)]]
-strip_y, strip_start, strip_end = runs[-1]
-strip = rows[strip_y][strip_start:strip_end]
-band_width = len(strip) // (len(LEVELS) + 1)
-bands = [strip[at : at + band_width - 1] for at in range(0, len(strip), band_width)]
+    # The outer bands end at the lowest and the highest rate in any of the panels.
+    levels = picture.take_levels()
+    every_rate = {rate for rates in maps for rate in rates.values() if rate is not None}
+    ends = [min(every_rate), *levels, max(every_rate)]
 
-seen = set()
-for periods, (top, left) in zip(SETS, corners):
-    rates = {(x, y): model_rate(periods, x, y) for x in range(WIDTH) for y in range(HEIGHT)}
-    for (x, y), rate in rates.items():
-        pixel = rows[top + HEIGHT - 1 - y][left + x]
-        around = [rates.get(at) for at in [(x - 1, y), (x + 1, y), (x, y - 1), (x, y + 1)]]
-        around = [other for other in around if other is not None]
-        if rate is None:
-            kind, is_right = "hatched", pixel in HATCH
-        elif rate <= TARGET and any(other > TARGET for other in around):
-            kind, is_right = "target", pixel == CYAN
-        elif any(band_of(other) > band_of(rate) for other in around):
-            kind, is_right = "contour", max(pixel) < min(map(max, bands[band_of(rate)]))
-        else:
-            kind = band_of(rate)
-            misses = [min(distance(pixel, color) for color in band) for band in bands]
-            is_right = misses[kind] <= 2 and misses.index(min(misses)) == kind
-        assert is_right, f"{periods} at column {x}, row {y}: {kind}, but the pixel is {pixel.hex()}"
-        seen.add(kind)
+    # Each band's colors, without the line that ends it.
+    box = picture.strip
+    strip = [picture.pixels[x, box.top] for x in range(box.left, box.right)]
+    band_width = len(strip) // (len(levels) + 1)
+    bands = [strip[at : at + band_width - 1] for at in range(0, len(strip), band_width)]
 
-assert seen == {"hatched", "target", "contour", 0, 1, 2, 3, 4}, seen
+    def band_of(rate):
+        return sum(rate > level for level in levels)
+
+    def color_in_strip(rate):
+        low, high = ends[band_of(rate) : band_of(rate) + 2]
+        along = log(rate / low) / log(high / low) if low < high else 1
+        return bands[band_of(rate)][min(round(along * (band_width - 1)), band_width - 2)]
+
+    seen = set()
+    for periods, panel, rates in zip(sets.split(), picture.panels, maps):
+        for (x, y), rate in rates.items():
+            pixel = picture.pixels[panel.left + x, panel.bottom - 1 - y]
+            around = [rates.get(at) for at in [(x - 1, y), (x + 1, y), (x, y - 1), (x, y + 1)]]
+            around = [other for other in around if other is not None]
+            if rate is None:
+                kind, is_right = "hatched", pixel in HATCH
+            elif rate <= target and any(other > target for other in around):
+                kind, is_right = "target", pixel == CYAN
+            elif any(band_of(other) > band_of(rate) for other in around):
+                kind, is_right = "contour", max(pixel) < min(map(max, bands[band_of(rate)]))
+            else:
+                kind = band_of(rate)
+                misses = [min(distance(pixel, color) for color in band) for band in bands]
+                is_right = misses.index(min(misses)) == kind
+                is_right = is_right and distance(pixel, color_in_strip(rate)) <= 2
+            assert is_right, f"{periods} at column {x}, row {y}: {kind}, but it's {pixel.hex()}"
+            seen.add(kind)
+
+    return levels, seen
+
+
+LINES = {"hatched", "target", "contour"}
+
+levels = "--levels 100000,200000,250000,400000"
+found = check("4us,10us,25us 3us,7us,11us", "0.5..2", "0..10us", 61, 41, 150_000, 350_000, levels)
+assert found == ([100_000, 200_000, 250_000, 400_000], LINES | {0, 1, 2, 3, 4}), found
+
+# The highest rate is the second set's and the lowest is the third's, and the levels are automatic.
+levels, seen = check("40us,60us 4us,6us 400us,600us", "0.7..1.9", "1us..9us", 30, 20, 20_000, 10**7)
+assert levels[0] < 5000 and levels[-1] > 200_000 and {0, len(levels)} <= seen, (levels, seen)
+
+# The first set is all hatched, and the scales, the slacks and the periods all have to be rounded.
+levels = "--levels 30000000,60000000"
+found = check("1s 7,10,25", "0.5..2", "3..40", 47, 23, 40_000_000, 900, levels)
+assert found == ([30_000_000, 60_000_000], LINES | {0, 1, 2}), found
