@@ -13,9 +13,21 @@ pub data SlackRange { low: Nanos, high: Nanos } where low <= high
 // How many pixels there are along an axis.
 pub type Extent = Int where 2 <= it <= 4096
 
+// True if `whole` is the whole number nearest to numerator / denominator, with a half going up.
+pub spec fn is_nearest(whole: Int, numerator: Int, denominator: Int) -> Bool {
+  -denominator < 2 * (whole * denominator - numerator) <= denominator
+}
+
+// True if `value` is as near as a whole number can be to index / (extent - 1) of the way from low
+// to high.
+pub spec fn is_at_pixel(value: Int, low: Int, high: Int, extent: Int, index: Int) -> Bool {
+  is_nearest(value - low, (high - low) * index, extent - 1)
+}
+
 // The number that's nearest to pixel `index`, when `extent` pixels run evenly from low to high.
 fn spread(low: Int, high: Int, extent: Extent, index: Int) -> Int {
   require 0 <= low <= high, 0 <= index < extent
+  claim is_at_pixel(result, low, high, extent, index)
   claim low <= result <= high
   claim if index == 0 { result == low }
   claim if index == extent - 1 { result == high }
@@ -25,12 +37,16 @@ fn spread(low: Int, high: Int, extent: Extent, index: Int) -> Int {
 
 pub fn ScaleRange.at(self, extent: Extent, index: Int) -> Scale {
   require 0 <= index < extent
+  claim never panics
+  claim is_at_pixel(result.units, @low.units, @high.units, extent, index)
 
   Thousandths.units(spread(@low.units, @high.units, extent, index))
 }
 
 pub fn SlackRange.at(self, extent: Extent, index: Int) -> Nanos {
   require 0 <= index < extent
+  claim never panics
+  claim is_at_pixel(result, @low, @high, extent, index)
 
   spread(@low, @high, extent, index)
 }
@@ -45,8 +61,19 @@ pub PeriodOutOfRange is Shown {
   }
 }
 
+// True if the scale leaves a period at least half a nanosecond, and doesn't round it past 10^18.
+pub spec fn is_in_range(period: Period, scale: Scale) -> Bool {
+  500 <= period * scale.units < 1000 * 1_000_000_000_000_000_000 + 500
+}
+
 // Each period is rounded to the nearest nanosecond, with a half going up.
 pub fn scaled(periods: [Period], scale: Scale) -> List<Period> {
+  claim succeeds == every period in periods { is_in_range(period, scale) }
+  claim if succeeds {
+    result.size == periods.size
+      and every at, period in periods { is_nearest(result[at], period * scale.units, 1000) }
+  }
+
   periods.map(period => {
     product = period.mul_div(scale.units, 1000, :half_up)
       else fail PeriodOutOfRange { period, scale }
