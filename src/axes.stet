@@ -61,14 +61,16 @@ pub PeriodOutOfRange is Shown {
   }
 }
 
-// True if the scale leaves a period at least half a nanosecond, and doesn't round it past 10^18.
-pub spec fn is_in_range(period: Period, scale: Scale) -> Bool {
-  500 <= period * scale.units < 1000 * 1_000_000_000_000_000_000 + 500
+// True if the scale leaves each period at least half a nanosecond, and rounds none past 10^18.
+pub spec fn all_in_range(periods: [Period], scale: Scale) -> Bool {
+  every period in periods {
+    500 <= period * scale.units < 1000 * 1_000_000_000_000_000_000 + 500
+  }
 }
 
 // Each period is rounded to the nearest nanosecond, with a half going up.
 pub fn scaled(periods: [Period], scale: Scale) -> List<Period> {
-  claim succeeds == every period in periods { is_in_range(period, scale) }
+  claim succeeds == all_in_range(periods, scale)
   claim if succeeds {
     result.size == periods.size
       and every at, period in periods { is_nearest(result[at], period * scale.units, 1000) }

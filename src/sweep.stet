@@ -14,26 +14,59 @@ pub type Column = over_cap | simulated(List<Rate>)
 
 pub data PhaseMap { set: TimerSet, columns: List<Column> }
 
+// True if this is the rate of these periods with this slack, over a horizon that's within the cap.
+pub spec fn is_rate_for(rate: Rate, periods: [Period], slack: Nanos, cap: Period) -> Bool {
+  rate.horizon <= cap
+    and timers.is_least_common_multiple(periods, rate.horizon)
+    and rate.wakeups == wake_times(periods, rate.horizon, slack, 0).size
+}
+
+// True if the column is hatched because these periods' horizon exceeds the cap, or else has their
+// rate at each slack.
+spec fn is_column_for(column: Column, periods: [Period], slacks: [Nanos], cap: Period) -> Bool {
+  opaque
+
+  match column {
+    :over_cap => every time in 1..cap + 1 { not timers.is_common_multiple(periods, time) }
+    :simulated(found) => found.size == slacks.size
+      and every row, rate in found { is_rate_for(rate, periods, slacks[row], cap) }
+  }
+}
+
 fn simulate_column(periods: [Period], slacks: [Nanos], cap: Period) -> Column {
   require periods.size > 0
-  claim if result is :over_cap {
-    every time in 1..cap + 1 { not timers.is_common_multiple(periods, time) }
-  }
-
-  claim if result is :simulated(column) {
-    column.size == slacks.size and every row, rate in column {
-      rate.horizon <= cap
-        and timers.is_least_common_multiple(periods, rate.horizon)
-        and rate.wakeups == wake_times(periods, rate.horizon, slacks[row], 0).size
-    }
-  }
+  claim is_column_for(result, periods, slacks, cap)
 
   horizon = timers.horizon_within(periods, cap) else return :over_cap
   :simulated(slacks.map(slack => rates.rate_with(periods, horizon, slack)))
 }
 
+// The slack of each row, from the bottom up.
+fn Grid.row_slacks(self) -> List<Nanos> {
+  claim result.size == @height
+  claim every row, slack in result {
+    axes.is_at_pixel(slack, @slacks.low, @slacks.high, @height, row)
+  }
+
+  List.filled_by(@height, row => @slacks.at(@height, row))
+}
+
 pub fn simulate_set(set: TimerSet, grid: Grid) -> PhaseMap {
-  slacks = List.filled_by(grid.height, row => grid.slacks.at(grid.height, row))
+  claim if fails {
+    any column in 0..grid.width {
+      not axes.all_in_range(set.periods, grid.scales.at(grid.width, column))
+    }
+  }
+
+  claim if succeeds { result.set == set and result.columns.size == grid.width }
+  claim if succeeds {
+    every column in 0..grid.width {
+      axes.scaled(set.periods, grid.scales.at(grid.width, column)) returns periods
+        and is_column_for(result.columns[column], periods, grid.row_slacks(), grid.cap)
+    }
+  }
+
+  slacks = grid.row_slacks()
   columns = parallel.filled_by(grid.width, column => {
     periods = axes.scaled(set.periods, grid.scales.at(grid.width, column))
     simulate_column(periods, slacks, grid.cap)
