@@ -8,6 +8,12 @@ pub data Levels { rising: List<Level> }
   where rising.size > 0, every i in 1..rising.size { rising[i - 1] < rising[i] }
 
 fn Levels.of(take levels: List<Level>) -> Levels? {
+  claim never panics
+  claim (result is none) == (old levels).is_empty()
+  claim if result is some(made) {
+    every level: Level { made.rising.has(level) == (old levels).has(level) }
+  }
+
   levels.sort()
   levels.dedup()
   if levels.is_empty() { none } else { Levels { rising: levels } }
@@ -25,8 +31,16 @@ pub Levels is FromText {
   }
 }
 
+// True if the rate is above all the levels that come before this band, and none of the others.
+pub spec fn is_in_band(rate: Rate, levels: Levels, band: Int) -> Bool {
+  0 <= band <= levels.rising.size
+    and every at, level in levels.rising { rates.is_above(rate, level) == (at < band) }
+}
+
 // Bands are numbered from 0 up. A rate that equals a level is in the band below it.
 pub fn Levels.band_of(self, rate: Rate) -> Size {
+  claim is_in_band(rate, self, result)
+
   @rising.count(level => not rate.is_at_most(level))
 }
 
@@ -83,6 +97,8 @@ pub fn Palette.band_count(self) -> Int { @levels.rising.size + 1 }
 
 // Within a band the shade follows the rate's logarithm. The outer bands end where the spread does.
 pub fn Palette.shade_of(self, rate: Rate) -> Shade {
+  claim is_in_band(rate, @levels, result.band)
+
   band = @levels.band_of(rate)
   low = if band == 0 { @spread.lowest } else { F64(@levels.rising[band - 1]) }
   high = if band == @levels.rising.size { @spread.highest } else { F64(@levels.rising[band]) }

@@ -15,7 +15,15 @@ pub fn level_text(level: Level) -> Text { level.text().without_trailing_zeros() 
 // No two wakeups share a nanosecond, so the rate is at most a billion per second.
 pub data Rate { wakeups: Int, horizon: Period } where 1 <= wakeups <= horizon
 
+// True if wakeups / (horizon / 10^9) > level.units / 10^6.
+pub spec fn is_above(rate: Rate, level: Level) -> Bool {
+  rate.wakeups * 1_000_000_000_000_000 > level.units * rate.horizon
+}
+
 pub fn Rate.is_at_most(self, level: Level) -> Bool {
+  claim never panics
+  claim result == not is_above(self, level)
+
   i128(@wakeups) * nanos_per_second * 1_000_000 <= i128(level.units) * @horizon
 }
 
