@@ -22,6 +22,23 @@ fn has_neighbor(map: PhaseMap, grid: Grid, column: Int, row: Int, test: fn(Rate)
   })
 }
 
+// True if this pixel is in the panel, and its rate is above the level.
+spec fn is_above(map: PhaseMap, grid: Grid, level: Level, column: Int, row: Int) -> Bool {
+  0 <= column < grid.width
+    and 0 <= row < grid.height
+    and map.rate(column, row) is some(rate)
+    and rates.is_above(rate, level)
+}
+
+// True if this pixel's rate isn't above the level, and one that's next to it is.
+spec fn is_on_line(map: PhaseMap, grid: Grid, level: Level, column: Int, row: Int) -> Bool {
+  not is_above(map, grid, level, column, row)
+    and (is_above(map, grid, level, column - 1, row)
+      or is_above(map, grid, level, column + 1, row)
+      or is_above(map, grid, level, column, row - 1)
+      or is_above(map, grid, level, column, row + 1))
+}
+
 // A line is drawn on its lower side, so each pixel of the target's line does reach the target.
 fn pixel_color(
   map: PhaseMap,
@@ -31,6 +48,21 @@ fn pixel_color(
   column: Int,
   row: Int,
 ) -> Rgb {
+  proved require 0 <= column < grid.width, 0 <= row < grid.height
+  claim if map.rate(column, row) is none {
+    identical(result, hatch_color(column, grid.height - 1 - row))
+  }
+
+  claim if map.rate(column, row) is some(own) {
+    if is_on_line(map, grid, target, column, row) {
+      identical(result, target_color)
+    } else if any level in colors.levels.rising { is_on_line(map, grid, level, column, row) } {
+      identical(result, contour_color(colors.color(colors.shade_of(own))))
+    } else {
+      identical(result, colors.color(colors.shade_of(own)))
+    }
+  }
+
   rate = map.rate_at(column, row) else return hatch_color(column, grid.height - 1 - row)
   if rate.is_at_most(target)
       and has_neighbor(map, grid, column, row, other => not other.is_at_most(target)) {

@@ -75,7 +75,20 @@ pub fn simulate_set(set: TimerSet, grid: Grid) -> PhaseMap {
   PhaseMap { set, columns }
 }
 
+// A pixel's rate, or none if it's hatched or outside the map.
+pub spec fn PhaseMap.rate(self, column: Int, row: Int) -> Rate? {
+  if 0 <= column < @columns.size
+      and @columns[column] is :simulated(found)
+      and 0 <= row < found.size {
+    found[row]
+  } else {
+    none
+  }
+}
+
 // Returns none where the map is hatched.
 pub fn PhaseMap.rate_at(self, column: Int, row: Int) -> Rate? {
+  claim result == @rate(column, row)
+
   if @columns[column] is :simulated(column_rates) { column_rates[row] } else { none }
 }
