@@ -84,8 +84,31 @@ pub fn paint(
   colors: Palette,
   target: Level,
 ) {
+  spec bottom = top + grid.height - 1
+
+  require 0 <= left, left + grid.width <= image.width, 0 <= top, top + grid.height <= image.height
+
+  // Scale runs across, and slack runs up.
+  claim every x in 0..grid.width {
+    every y in 0..grid.height {
+      image.shows(left + x, bottom - y, pixel_color(map, grid, colors, target, x, y))
+    }
+  }
+
   for column in 0..grid.width {
+    invariant every x in 0..column {
+      every y in 0..grid.height {
+        image.shows(left + x, bottom - y, pixel_color(map, grid, colors, target, x, y))
+      }
+    }
+
     for row in 0..grid.height {
+      invariant every x in 0..column + 1 {
+        every y in 0..(if x < column { grid.height } else { row }) {
+          image.shows(left + x, bottom - y, pixel_color(map, grid, colors, target, x, y))
+        }
+      }
+
       color = pixel_color(map, grid, colors, target, column, row)
       image.set(left + column, top + grid.height - 1 - row, color)
     }
