@@ -34,6 +34,19 @@ test "the least slack is printed for each set, at both ends of the range and at 
   })
 }
 
+test "scale 1 gets no row if it's outside the range" with scenarios {
+  expected = """
+    target 200 wakeups/s, horizon cap 60s
+    set      scale  horizon  with no slack  least slack  with that slack
+    4ms,6ms  1.5    18ms     222.222/s      3ms          166.667/s
+    4ms,6ms  2      24ms     166.667/s      0            166.667/s
+
+    """
+  with_tool(() => {
+    expect run_small("--scale 1.5..2 --target 200 4ms,6ms") == CommandResult { stdout: expected }
+  })
+}
+
 test "a set over the cap gets its horizon, and no rate" with scenarios {
   expected = """
     target 1 wakeups/s, horizon cap 3600s

@@ -7,6 +7,17 @@ import ./timers { Period }
 
 // The ends of the range, and the periods as they were given if those lie between.
 fn reported_scales(range: ScaleRange) -> List<Scale> {
+  claim every scale: Scale {
+    result.has(scale)
+      == (scale == range.low
+        or scale == range.high
+        or (scale == 1 and range.low <= 1 <= range.high))
+  }
+
+  // No row is about a scale that the map leaves out, and none is repeated.
+  claim every scale in result { range.low <= scale <= range.high }
+  claim every at in 1..result.size { result[at - 1] < result[at] }
+
   var scales: List<Scale> = [range.low]
   if range.low < 1 < range.high { scales.push(1) }
   if range.low < range.high { scales.push(range.high) }
