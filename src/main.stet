@@ -37,6 +37,15 @@ Options is cli.Cli {
 }
 
 fn run(options: Options) {
+  claim if succeeds {
+    report.least_slacks(
+      options.sets, options.scale, options.cap.horizon, options.target,
+    ) returns text and io.printed() == text.bytes
+  }
+
+  // The table is only printed once the picture has been saved.
+  claim before io.with_stdout(_) { io.save returned _ }
+
   grid = Grid {
     scales: options.scale,
     slacks: options.slack,

@@ -30,6 +30,15 @@ test "a time reads back as it was written" (time: Nanos) {
   expect read_time(time_text(time)) == time
 }
 
+test "no digit of a time is lost or moved, wherever it stands" {
+  for high in 0..18 {
+    for low in 0..=high {
+      time = 7 * 10.pow(high) + 2 * 10.pow(low)
+      expect read_time(time_text(time)) == time
+    }
+  }
+}
+
 test "a set is a list of periods" {
   expect TimerSet.read("4ms, 2500us") == TimerSet { periods: [4_000_000, 2_500_000] }
   expect "{TimerSet { periods: [4_000_000, 2_500_000] }}" == "4ms,2.5ms"

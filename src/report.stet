@@ -2,8 +2,10 @@
 import unicode
 import ./axes { Scale, ScaleRange }
 import ./notation { TimerSet, time_text }
-import ./rates { Level, Rate }
-import ./timers { Period }
+import ./rates { Level, Rate, reaches }
+import ./timers { Nanos, Period }
+
+type Row = List<Text>
 
 // The ends of the range, and the periods as they were given if those lie between.
 fn reported_scales(range: ScaleRange) -> List<Scale> {
@@ -41,8 +43,26 @@ fn long_horizon_text(periods: [Period]) -> Text {
   }
 }
 
+// True if this is what the "least slack" column should say of periods that have this horizon.
+spec fn says_least_slack(cell: Str, periods: [Period], horizon: Period, target: Level) -> Bool {
+  (cell == "out of reach" and every slack: Nanos { not reaches(periods, horizon, slack, target) })
+    or any least: Nanos {
+      cell == time_text(least)
+        and reaches(periods, horizon, least, target)
+        and every less in 0..least { not reaches(periods, horizon, less, target) }
+    }
+}
+
 // The cells from the horizon on.
 fn findings(periods: [Period], cap: Period, target: Level) -> List<Text> {
+  require periods.size > 0
+  claim result.size == 4
+  claim if timers.horizon_within(periods, cap) is some(horizon) {
+    result[0] == time_text(horizon) and says_least_slack(result[2], periods, horizon, target)
+  } else {
+    result[2] == "over the cap"
+  }
+
   horizon = timers.horizon_within(periods, cap)
     else return [long_horizon_text(periods), "-", "over the cap", "-"]
   var cells: List<Text> = [time_text(horizon), rate_text(rates.rate_with(periods, horizon, 0))]
@@ -56,18 +76,45 @@ fn findings(periods: [Period], cap: Period, target: Level) -> List<Text> {
   cells
 }
 
-pub fn least_slacks(sets: [TimerSet], scales: ScaleRange, cap: Period, target: Level) -> Text {
-  var rows: List<List<Text>> = [
-    ["set", "scale", "horizon", "with no slack", "least slack", "with that slack"],
-  ]
-  for set in sets {
-    for scale in reported_scales(scales) {
-      var row: List<Text> = ["{set}", axes.scale_text(scale)]
-      row.append(findings(axes.scaled(set.periods, scale), cap, target))
-      rows.push(row)
+fn row_for(set: TimerSet, scale: Scale, cap: Period, target: Level) -> Row {
+  claim if succeeds {
+    result.size == 6
+      and result[0] == "{set}"
+      and result[1] == axes.scale_text(scale)
+      and axes.scaled(set.periods, scale) returns periods
+      and result[2..] == findings(periods, cap, target)
+  }
+
+  var row: Row = ["{set}", axes.scale_text(scale)]
+  row.append(findings(axes.scaled(set.periods, scale), cap, target))
+  row
+}
+
+fn rows_by_set(sets: [TimerSet], scales: [Scale], cap: Period, target: Level) -> List<List<Row>> {
+  claim if succeeds {
+    result.size == sets.size and every i, set in sets {
+      result[i].size == scales.size
+        and every j, scale in scales { result[i][j] == row_for(set, scale, cap, target) }
     }
   }
 
-  heading = "target {rates.level_text(target)} wakeups/s, horizon cap {time_text(cap)}"
-  "{heading}\n{unicode.format_table(rows, [])}"
+  sets.map(set => scales.map(scale => row_for(set, scale, cap, target)))
+}
+
+const headings: Row = ["set", "scale", "horizon", "with no slack", "least slack", "with that slack"]
+
+fn laid_out(groups: [List<Row>]) -> Text {
+  var rows: List<Row> = [headings]
+  for group in groups { rows.extend(group) }
+  unicode.format_table(rows, [])
+}
+
+pub fn least_slacks(sets: [TimerSet], scales: ScaleRange, cap: Period, target: Level) -> Text {
+  claim if succeeds {
+    rows_by_set(sets, reported_scales(scales), cap, target) returns rows
+      and result.ends_with(laid_out(rows))
+  }
+
+  groups = rows_by_set(sets, reported_scales(scales), cap, target)
+  "target {rates.level_text(target)} wakeups/s, horizon cap {time_text(cap)}\n{laid_out(groups)}"
 }

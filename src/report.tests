@@ -1,3 +1,5 @@
+import ./simulation
+
 fn scales_text(range: Str) -> Text {
   scales = reported_scales(ScaleRange.read(range) else panic("it's a range"))
   scales.map(scale => axes.scale_text(scale)).join(" ")
@@ -12,4 +14,54 @@ test scales_text {
   "0.5..1"       => "0.5 1"
   "1..1"         => "1"
   "3..3"         => "3"
+}
+
+type SmallPeriod = Int where 1 <= it <= 9
+type Quarters = Int where 2 <= it <= 8
+type SmallCap = Int where 1 <= it <= 200
+type MillionsPerSecond = Int where 1 <= it <= 600
+
+fn cells_of(line: Str) -> List<Text> {
+  line.split_text("  ")
+    .filter_map(cell => if cell.is_blank() { none } else { some(Text(cell.trim())) })
+}
+
+fn is_about(cell: Str, wakeups: Int, horizon: Int) -> Bool {
+  cell.cut('/').0.to_float() is some(rate)
+    and (rate - F64(wakeups) * 1e9 / F64(horizon)).abs() < 0.001
+}
+
+test "the printed table agrees with trying each slack in turn" (
+  a: SmallPeriod,
+  b: SmallPeriod,
+  quarters: Quarters,
+  cap: SmallCap,
+  millions: MillionsPerSecond,
+) {
+  scale: Scale = axes.Thousandths.units(250 * quarters)
+  set = TimerSet { periods: [a, b] }
+  text =
+    least_slacks([set], ScaleRange { low: scale, high: scale }, cap, Level(millions * 1_000_000))
+  cells = cells_of(text.lines()[2])
+  expect text.lines().size == 3 and cells[0] == "{a}ns,{b}ns"
+  expect cells[1].to_float() == F64(quarters) / 4.0
+
+  periods: List<Period> = [(a * quarters + 2) / 4, (b * quarters + 2) / 4]
+  var horizon = 1
+  while periods.any(period => horizon % period != 0) { horizon += 1 }
+  expect cells[2] == "{horizon}ns"
+  if horizon > cap {
+    expect cells[3..].join("|") == "-|over the cap|-"
+    return
+  }
+
+  counts =
+    List.filled_by(horizon, slack => simulation.count_wakeups_by_stepping(periods, horizon, slack))
+  expect is_about(cells[3], counts[0], horizon)
+  if counts.find_where(count => count * 1000 <= millions * horizon) is some(least) {
+    expect cells[4] == if least == 0 { "0" } else { "{least}ns" }
+    expect is_about(cells[5], counts[least], horizon)
+  } else {
+    expect cells[4] == "out of reach" and is_about(cells[5], 1, horizon)
+  }
 }
