@@ -38,3 +38,23 @@ test "both simulators agree with a list of all the ticks" (
   expect count_wakeups(periods, horizon, slack) == expected
   expect count_wakeups_by_stepping(periods, horizon, slack) == expected
 }
+
+type Repeats = Int where 1 <= it <= 4
+
+test "with a slack below the shortest period, running on across horizons gives the same rate" (
+  a: SmallPeriod,
+  b: SmallPeriod,
+  repeats: Repeats,
+) {
+  horizon = timers.horizon_within([a, b], 144) else panic("it's at most 12 * 12")
+  for slack in 0..min(a, b) {
+    expect count_by_listing([a, b], repeats * horizon, slack)
+      == repeats * count_wakeups([a, b], horizon, slack)
+  }
+}
+
+// The wakeup at 4 serves the due times of two horizons, at 0 and at 4.
+test "with a slack as long as the shortest period, running on can wake less" {
+  expect count_wakeups([4], 4, 4) == 1
+  expect count_by_listing([4], 2 * 4, 4) == 1
+}
