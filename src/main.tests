@@ -1,5 +1,5 @@
 // These tests run the real main on a simulated machine.
-import server/scenarios { CommandResult, read_file_bytes, run_command }
+import server/scenarios { CommandResult, read_file_bytes, run_command, write_file }
 
 fn with_tool(scene: fn()) { scenarios.run(main, autostart: false, scene) }
 
@@ -78,6 +78,7 @@ test "a wrong command line is refused" with scenarios {
     expect_refusal("--scale 1..2 --target 1 --levels 5,0 4ms", "--levels must be rates")
     expect_refusal("--scale 1..2 --target 1 --width 1 4ms", "--width")
     expect_refusal("--scale 0.1..2 --target 1 4ns", "at scale 0.1, a period of 4ns falls outside")
+    expect_refusal("--scale 1..2 --target 1 4ms 600000000s", "at scale 2, a period of 600000000s")
   })
 }
 
@@ -94,5 +95,29 @@ test "a picture that can't be saved is an error" with scenarios {
       exit_code: 1,
       stderr: "slack-map: \"missing/map.ppm\": no such file or folder\n",
     }
+  })
+}
+
+test "a picture replaces the file of that name, but a refused command leaves it" with scenarios {
+  with_tool(() => {
+    expect run_small("--scale 1..2 --target 1 -o new.ppm 4ms").exit_code == 0
+    picture_bytes = read_file_bytes("new.ppm") else panic("it was saved")
+    longer = "x".repeat(picture_bytes.size + 1)
+    write_file("map.ppm", longer)
+
+    expect run_small("--scale 0.1..2 --target 1 4ns").exit_code == 2
+    expect read_file_bytes("map.ppm") is some(kept) and kept == longer.bytes
+
+    expect run_small("--scale 1..2 --target 1 4ms").exit_code == 0
+    expect read_file_bytes("map.ppm") == picture_bytes
+  })
+}
+
+test "a picture is saved whole or not at all, whatever fails" with scenarios {
+  with_tool(() => {
+    write_file("map.ppm", "an earlier picture")
+    scenarios.check_all_or_nothing(
+      "--scale 1..2 --slack 0..1ms --width 2 --height 2 --target 1 --levels 1 -o map.ppm 4ms"
+    )
   })
 }

@@ -87,6 +87,9 @@ assert check("4ms,10ms,25ms 5ms,8ms", "0.5..2", "0..10ms", 600, 400) == (
     "0 2ms 4ms 6ms 8ms 10ms",
 )
 
+panel = Picture("--scale 1..2 --slack 0..1ms --target 150 4ms").panels[0]
+assert (panel.right - panel.left, panel.bottom - panel.top) == (600, 400), "the default size"
+
 # Ranges that don't start at round values, on two rows of panels, with every digit in a title.
 sets = "1.234us,567ns 89us 2s,3s 7ms,1ms 16.666667ms"
 assert check(sets, "0.93..1.21", "130ns..1.7us", 400, 200, "0.25", "1.5ms", "300,0.5,20,300") == (
