@@ -96,12 +96,6 @@ pub fn paint(
   }
 
   for column in 0..grid.width {
-    invariant every x in 0..column {
-      every y in 0..grid.height {
-        image.shows(left + x, bottom - y, pixel_color(map, grid, colors, target, x, y))
-      }
-    }
-
     for row in 0..grid.height {
       invariant every x in 0..column + 1 {
         every y in 0..(if x < column { grid.height } else { row }) {

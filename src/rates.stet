@@ -57,8 +57,6 @@ pub fn least_slack(periods: [Period], horizon: Period, target: Level) -> Nanos? 
   // A binary search, which works because more slack never costs wakeups.
   var low = 0, high = timers.max_nanos + 1
   while low < high {
-    invariant 0 <= low <= high <= timers.max_nanos + 1
-
     // Everything below `low` is too little.
     invariant every less in 0..low { not reaches(periods, horizon, less, target) }
 

@@ -7,13 +7,6 @@ spec fn is_below_every_period(slack: Int, periods: [Period]) -> Bool {
   every period in periods { slack < period }
 }
 
-proof fn due_times_repeat(periods: [Period], horizon: Int, time: Int) {
-  require horizon > 0, is_common_multiple(periods, horizon), time >= 0
-  claim is_due(periods, time + horizon) == is_due(periods, time)
-
-  prove every period in periods { (time + horizon) % period == time % period }
-}
-
 // A run that starts one horizon later wakes as often.
 proof fn runs_repeat(periods: [Period], horizon: Int, slack: Nanos, from: Int, end: Int) {
   require horizon > 0, is_common_multiple(periods, horizon), from >= 0
@@ -22,13 +15,13 @@ proof fn runs_repeat(periods: [Period], horizon: Int, slack: Nanos, from: Int, e
     == wake_times(periods, end, slack, from).size
 
   if from < end {
-    due_times_repeat(periods, horizon, from)
     next = if is_due(periods, from) { from + slack + 1 } else { from + 1 }
     runs_repeat(periods, horizon, slack, next, end)
   }
 }
 
 // A timer's last due time is a whole period before the horizon, so its wakeup is before that too.
+// The prover can find this by itself, but it's the reason for the limit on the slack.
 proof fn wakeup_is_within_horizon(periods: [Period], horizon: Int, slack: Nanos, due: Int) {
   require is_common_multiple(periods, horizon), is_below_every_period(slack, periods)
   require 0 <= due < horizon, is_due(periods, due)

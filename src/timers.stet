@@ -52,7 +52,6 @@ pub fn least_common_multiple(periods: [Period]) -> U128? {
     factor = period / divisor
 
     spec next = multiple.value() * factor
-    proof multiples.multiples_of_both(multiple.value(), period, divisor, 0)
     prove every time in 1..(1 << 128) {
       is_common_multiple(periods[..at + 1], time) == (time % next == 0)
     } by {
