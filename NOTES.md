@@ -14,12 +14,16 @@
 5. The horizon is the least common multiple of the periods, and never overflows. A set is hatched exactly when its horizon exceeds the cap.
 6. The slack that's printed reaches the target rate, and no smaller slack does.
 7. Each pixel shows the rate for its own scale and slack, in the color that the legend gives that rate, unless a contour or the target's line runs through it.
+8. Each label is true of where it stands: a title names its own panel's set, an axis's tick is on the pixel nearest to its value, and a level is written where its band ends.
+9. With a slack below the shortest period, the rate over one horizon is the rate over any number of them.
 
 ## Other rules
 - A rate reaches the target if it's at or below it, and a rate that equals a level is in the band below that level. Both are decided without rounding, though printed rates are rounded.
 - The least slack is exact to the nanosecond, and may lie outside the range that the picture shows.
 - A horizon that equals the cap is simulated.
-- All the panels share one legend, in which every band is the same width.
+- All the panels share one legend, in which every band is the same width. Its outer bands end at the lowest and highest rates in any panel, and within a band the shade follows the rate's logarithm.
+- A title that's too long for its panel is cut, and ends in "..".
+- When a scale, a slack or a scaled period is rounded, a half goes up.
 - Rates that the user gives have at most six decimals, and levels may come in any order.
 - A scale that rounds a period to 0, or takes it past 10^18 ns, is refused.
 - The picture is saved whole or not at all, and replaces any file of that name. The table then goes to standard output, so the picture shouldn't be sent there.

@@ -39,7 +39,29 @@ For any periods and slack:
 - The simulator, which skips from event to event, gives the same count as a loop over every nanosecond. Neither can overflow.
 - No other schedule serves one horizon's due times on time with fewer wakeups, and more slack never costs wakeups.
 - The horizon is the least common multiple, and finding it can't overflow. A column is left unsimulated exactly when that exceeds the cap.
-- The slack that the search finds reaches the target, and no smaller slack does. If it finds none, no slack is enough.
+- With a slack below the shortest period, a system that runs on for n horizons wakes exactly n times as often, so its rate is the same.
+
+For the table:
+- Each set has a row for both ends of the scale's range, for scale 1 if that's in the range, and for no other scale.
+- The slack in a row reaches the target with that row's scaled periods, and no smaller slack does. It says "out of reach" only if no slack is enough, and "over the cap" exactly when the horizon is.
+- That table is what's printed, and only once the picture has been saved.
+
+These proofs stop at the text: how a number is spelled, and how the rows are put under their headings, are only tested.
+
+For each panel:
+- The columns' scales and the rows' slacks are evenly spaced, to the nearest thousandth and nanosecond. Each scaled period is the nearest nanosecond, and a scale is refused exactly when that's outside 1 to 10^18.
+- Each pixel has the rate for its own column's scale and its own row's slack.
+- A rate is in the band between the levels on either side of it, and one that equals a level is in the band below. Sorting the levels loses none.
+- A pixel is hatched if it has no rate. It's on the target's line, or else on a contour, exactly when its rate is at or below that level and a neighbor's is above it. Otherwise it gets its own rate's color.
+- Painting the panel puts each of those colors at its own pixel, with scale across and slack up.
+
+These stop at the palette and at the panel's edge: which color a rate has, where the panel goes, and that nothing is later drawn over it are only tested.
 
 ## What's only tested
-Reading the command line, scaling the periods, choosing each pixel's scale and slack, the printed table, and all of the drawing. One test reads a saved picture against its own legend strip, and compares every pixel of its panels with a separate model.
+- Reading the command line, and passing its options on to the picture.
+- The rates in the table, and the table's spelling and layout. Generated tables are compared with trying each slack in turn.
+- The colors, the automatic levels and the legend's range of rates. test/picture.py matches each pixel of a saved picture with its place in the legend strip, by the levels written there and a separate model's rates.
+- The titles, ticks and labels. test/labels.py reads all the text in a saved picture, and checks what each label says and where it stands.
+- That the picture is saved whole or not at all, under simulated crashes, power cuts and disk failures.
+
+That the drawing stays inside the picture, and uses only the font's characters, is checked at run time. The two scripts need python3.
