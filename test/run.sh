@@ -19,3 +19,7 @@ longest=1000000000s
 "$PROGRAM" --scale 1..1 --slack "0..$longest" --cap $longest --target 0.000001 -o long.ppm \
   "$longest,500000000s" > out
 grep -q " $longest  *0.000000002/s  *0  *0.000000002/s$" out
+
+# A fast tick beside a slow watchdog, at the default size. It needs under a second of processor time.
+(ulimit -t 20; "$PROGRAM" --scale 0.5..2 --slack 0..100us --target 5000 -o tick.ppm 100us,1ms,30s > out)
+grep -q '^100us,1ms,30s  *1  *30s  *10000/s  *100us  *5000/s$' out
