@@ -16,6 +16,7 @@
 7. Each pixel shows the rate for its own scale and slack, in the color that the legend gives that rate, unless a contour or the target's line runs through it.
 8. Each label is true of where it stands: a title names its own panel's set, an axis's tick is on the pixel nearest to its value, and a level is written where its band ends.
 9. With a slack below the shortest period, the rate over one horizon is the rate over any number of them.
+10. Sharing a simulation between pixels never changes a rate.
 
 ## Other rules
 - A rate reaches the target if it's at or below it, and a rate that equals a level is in the band below that level. Both are decided without rounding, though printed rates are rounded.

@@ -25,11 +25,11 @@ That saves map.ppm, with a panel for each of the two sets, and prints:
 Times are in `s`, `ms`, `us` or `ns`, and a bare number is in nanoseconds. Each must be a whole number of nanoseconds, up to 10^18.
 
 ## Reading the map
-Each pixel is one simulation. All the timers are due at time 0 and at each multiple of their periods, up to the *horizon*, which is the periods' least common multiple. A wakeup serves everything that's due by then, and the rate is the number of wakeups divided by the horizon. Brighter means more wakeups. Dark lines are contours, and the cyan line is where the target is just reached.
+Each pixel's rate comes from an exact simulation. All the timers are due at time 0 and at each multiple of their periods, up to the *horizon*, which is the periods' least common multiple. A wakeup serves everything that's due by then, and the rate is the number of wakeups divided by the horizon. Brighter means more wakeups. Dark lines are contours, and the cyan line is where the target is just reached.
 
 - Scales are whole thousandths, and scaled periods are rounded to the nearest nanosecond. Periods of whole microseconds never need rounding. With others, the horizon can jump from one column to the next, which shows as hatched stripes.
 - Each horizon is counted by itself, so a target below one wakeup per horizon is "out of reach".
-- The time taken follows the number of wakeups. The example takes about 5 seconds on four cores, but a 1 ns period in a 1 s horizon takes seconds for each pixel that has no slack.
+- Pixels that are bound to have the same count share one simulation, so periods of whole microseconds usually take under a second. Columns whose periods are rounded share little, and their time follows the number of wakeups: `122.07us,976.56us` with `--scale 0.5..2 --slack 0..100us` takes over a minute on four cores. A lower `--cap` hatches the slow columns.
 
 ## What's proved
 For any periods and slack:
@@ -50,7 +50,7 @@ These proofs stop at the text: how a number is spelled, and how the rows are put
 
 For each panel:
 - The columns' scales and the rows' slacks are evenly spaced, to the nearest thousandth and nanosecond. Each scaled period is the nearest nanosecond, and a scale is refused exactly when that's outside 1 to 10^18.
-- Each pixel has the rate for its own column's scale and its own row's slack.
+- Each pixel has the rate for its own column's scale and its own row's slack, even if it shares a simulation with others.
 - A rate is in the band between the levels on either side of it, and one that equals a level is in the band below. Sorting the levels loses none.
 - A pixel is hatched if it has no rate. It's on the target's line, or else on a contour, exactly when its rate is at or below that level and a neighbor's is above it. Otherwise it gets its own rate's color.
 - Painting the panel puts each of those colors at its own pixel, with scale across and slack up.
@@ -63,5 +63,6 @@ These stop at the palette and at the panel's edge: which color a rate has, where
 - The colors, the automatic levels and the legend's range of rates. test/picture.py matches each pixel of a saved picture with its place in the legend strip, by the levels written there and a separate model's rates.
 - The titles, ticks and labels. test/labels.py reads all the text in a saved picture, and checks what each label says and where it stands.
 - That the picture is saved whole or not at all, under simulated crashes, power cuts and disk failures.
+- The time taken. test/speed.py limits it for sets of whole microseconds.
 
-That the drawing stays inside the picture, and uses only the font's characters, is checked at run time. The two scripts need python3.
+That the drawing stays inside the picture, and uses only the font's characters, is checked at run time. The scripts need python3.

@@ -1,4 +1,4 @@
-// Paints one timer set's map, with a pixel for each simulation.
+// Paints one timer set's map, with a pixel for each scale and slack.
 import shading { Rgb, srgb }
 import ./canvas { Canvas }
 import ./palette { Palette }

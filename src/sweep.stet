@@ -1,8 +1,8 @@
 // Simulates a timer set at every combination of scale and slack.
-import parallel
 import ./axes { Extent, ScaleRange, SlackRange }
 import ./notation { TimerSet }
 import ./rates { Rate }
+import ./runs { Runs }
 import ./schedule { wake_times }
 import ./timers { Nanos, Period }
 
@@ -33,12 +33,12 @@ spec fn is_column_for(column: Column, periods: [Period], slacks: [Nanos], cap: P
   }
 }
 
-fn simulate_column(periods: [Period], slacks: [Nanos], cap: Period) -> Column {
+fn simulate_column(edit done: Runs, periods: [Period], slacks: [Nanos], cap: Period) -> Column {
   require periods.size > 0
   claim is_column_for(result, periods, slacks, cap)
 
   horizon = timers.horizon_within(periods, cap) else return :over_cap
-  :simulated(slacks.map(slack => rates.rate_with(periods, horizon, slack)))
+  :simulated(done.rates_with(periods, horizon, slacks))
 }
 
 // The slack of each row, from the bottom up.
@@ -67,9 +67,10 @@ pub fn simulate_set(set: TimerSet, grid: Grid) -> PhaseMap {
   }
 
   slacks = grid.row_slacks()
-  columns = parallel.filled_by(grid.width, column => {
+  var done = Runs.new()
+  columns = List.filled_by(grid.width, column => {
     periods = axes.scaled(set.periods, grid.scales.at(grid.width, column))
-    simulate_column(periods, slacks, grid.cap)
+    simulate_column(edit done, periods, slacks, grid.cap)
   })
 
   PhaseMap { set, columns }

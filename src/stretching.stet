@@ -1,0 +1,55 @@
+// Why many pixels can share one simulation. If every period is a whole number of some unit of time,
+// so is every due time, and only the whole units of the slack make a difference. Nothing here runs.
+import ./schedule { wake_times }
+import ./timers { Nanos, Period, is_due }
+
+// True if `short` has the same periods, counted in this unit.
+pub spec fn is_stretched(periods: [Period], short: [Period], unit: Int) -> Bool {
+  unit > 0
+    and periods.size == short.size
+    and every at, period in periods { period == short[at] * unit }
+}
+
+proof fn multiples_stretch(period: Int, unit: Int, time: Int, step: Int) {
+  require period > 0, unit > 0, time >= 0, (step - 1) * unit < time <= step * unit
+  claim (time % (period * unit) == 0) == (time == step * unit and step % period == 0)
+}
+
+// `step` is the first whole unit that isn't before `from`.
+pub proof fn stretching_keeps_the_count(
+  periods: [Period],
+  short: [Period],
+  unit: Int,
+  steps: Int,
+  slack: Nanos,
+  from: Int,
+  step: Int,
+) {
+  require is_stretched(periods, short, unit), from >= 0, (step - 1) * unit < from <= step * unit
+  decreases max(steps * unit - from, 0)
+  claim wake_times(periods, steps * unit, slack, from).size
+    == wake_times(short, steps, slack / unit, step).size
+
+  if from >= steps * unit { return }
+  prove every at, period in periods {
+    (from % period == 0) == (from == step * unit and step % short[at] == 0)
+  } by {
+    multiples_stretch(short[at], unit, from, step)
+  }
+
+  if from < step * unit {
+    stretching_keeps_the_count(periods, short, unit, steps, slack, from + 1, step)
+  } else if is_due(periods, from) {
+    stretching_keeps_the_count(
+      periods,
+      short,
+      unit,
+      steps,
+      slack,
+      from + slack + 1,
+      step + slack / unit + 1,
+    )
+  } else {
+    stretching_keeps_the_count(periods, short, unit, steps, slack, from + 1, step + 1)
+  }
+}
