@@ -10,11 +10,6 @@ pub spec fn is_stretched(periods: [Period], short: [Period], unit: Int) -> Bool 
     and every at, period in periods { period == short[at] * unit }
 }
 
-proof fn multiples_stretch(period: Int, unit: Int, time: Int, step: Int) {
-  require period > 0, unit > 0, time >= 0, (step - 1) * unit < time <= step * unit
-  claim (time % (period * unit) == 0) == (time == step * unit and step % period == 0)
-}
-
 // `step` is the first whole unit that isn't before `from`.
 pub proof fn stretching_keeps_the_count(
   periods: [Period],
@@ -31,10 +26,10 @@ pub proof fn stretching_keeps_the_count(
     == wake_times(short, steps, slack / unit, step).size
 
   if from >= steps * unit { return }
+
+  // A timer is only ever due on a whole unit, and then exactly when its short period is.
   prove every at, period in periods {
     (from % period == 0) == (from == step * unit and step % short[at] == 0)
-  } by {
-    multiples_stretch(short[at], unit, from, step)
   }
 
   if from < step * unit {
