@@ -72,6 +72,7 @@ test "a wrong command line is refused" with scenarios {
     expect_refusal("--scale 1..2 --target 1", "too few arguments for SET")
     expect_refusal("--scale 1..2 --target 1 4ms,0", "SET must be periods")
     expect_refusal("--scale 2..1 --target 1 4ms", "--scale must be LOW..HIGH")
+    expect_refusal("--scale 0.25...4 --target 1 4ms", "--scale must be LOW..HIGH")
     expect_refusal("--scale 1..2 --target 0 4ms", "--target: must be above 0")
     expect_refusal("--scale 1..2 --target 1 --cap 0 4ms", "--cap must be a time")
     expect_refusal("--scale 1..2 --target 1 --slack 5ms 4ms", "--slack must be LOW..HIGH")
