@@ -7,6 +7,38 @@ test "a range is read from its two ends" {
   expect SlackRange.read(each("1ms", "1ms..1us", "..1ms", "0..0.5")) is none
 }
 
+// Where two dots stand side by side. Three in a row are two such places.
+fn double_dots(text: Str) -> List<Int> {
+  List.filled_by(text.size, at => at).filter(at => text[at..].starts_with(".."))
+}
+
+test "a range is accepted exactly when it splits in only one way, into two ends that are in order" {
+  characters = ["0", "1", "5", "."]
+  for size in 0..=7 {
+    for code in 0..4.pow(size) {
+      text = List.filled_by(size, at => Text(characters[code / 4.pow(at) % 4])).join("")
+      var scales: ScaleRange? = none, slacks: SlackRange? = none
+      if double_dots(text) is [at] {
+        before = text[..at]
+        after = text[at + 2..]
+        if Thousandths.read(before) is some(low)
+            and Thousandths.read(after) is some(high)
+            and 0 < low <= high {
+          scales = ScaleRange { low, high }
+        }
+
+        if notation.read_time(before) is some(low)
+            and notation.read_time(after) is some(high)
+            and low <= high {
+          slacks = SlackRange { low, high }
+        }
+      }
+
+      expect (text, ScaleRange.read(text), SlackRange.read(text)) == (text, scales, slacks)
+    }
+  }
+}
+
 test "pixels are spread evenly from one end to the other" {
   scales = ScaleRange { low: 1, high: 2 }
   expect List.filled_by(4, column => scale_text(scales.at(4, column)))
