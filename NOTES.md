@@ -26,6 +26,7 @@
 - A title that's too long for its panel is cut, and ends in "..".
 - When a scale, a slack or a scaled period is rounded, a half goes up.
 - Rates that the user gives have at most six decimals, and levels may come in any order.
+- A range has exactly two dots between its ends, so `0.25...4` is refused.
 - A scale that rounds a period to 0, or takes it past 10^18 ns, is refused.
 - The picture is saved whole or not at all, and replaces any file of that name. The table then goes to standard output, so the picture shouldn't be sent there.
 - The exit code is 2 for a wrong command line, and 1 if the picture can't be saved. A hatched set or a target that's out of reach isn't an error.

@@ -84,6 +84,9 @@ pub fn scaled(periods: [Period], scale: Scale) -> List<Period> {
 }
 
 fn read_ends<T: Ordered + Copy>(text: Str, read_end: fn(Str) -> T?) -> (T, T)? {
+  // A third dot would be taken for a decimal point, so that 0.25...4 ended at 0.4.
+  if text.contains("...") { return none }
+
   (before, after) = text.cut_text("..")
   low = try read_end(before)
   high = try read_end(try after)
