@@ -91,8 +91,8 @@ pub proof fn zero_slack_wakes_once_for_each_due_time(periods: [Period], horizon:
   }
 }
 
-// The map never understates what slack buys: no other way of serving the timers on time does it
-// with fewer wakeups.
+// No other way of serving one horizon's due times on time does it with fewer wakeups. A system that
+// batches across horizons may still wake less often.
 pub proof fn no_schedule_wakes_less(
   other: [Int],
   periods: [Period],
