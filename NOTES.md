@@ -3,7 +3,7 @@
 ## Open questions
 - **What if the slack is as long as a period?** One wakeup then serves several ticks of the same timer, and the last wakeup of a horizon could serve ticks of the next. The spec asks for one horizon, so each horizon is counted by itself, and no rate is below one wakeup per horizon. A system that batches across horizons could wake less often than the map says: for `4ms,6ms` and a target of 125, the table asks for 8ms where 6ms would do. Adding a timer can even lower the rate, since `10ms` can't reach 50 and `10ms,1s` can. The alternative is to simulate on until the wakeups repeat. With a slack below the shortest period, the two agree.
 - **Do several sets run together?** The spec speaks of both "the sets' full common repeat horizon" and "the set's periods". Each set is taken as an alternative, with its own horizon and its own panel.
-- **What if a scaled period isn't a whole number of nanoseconds?** It's rounded to the nearest, as a real timer's would be. That can make the horizon much longer, and so hatch the column, or make it slow to simulate. Most of the map for `16.666667ms,33.333334ms` is hatched, though one period is twice the other. The alternative is to scale without rounding, which keeps the periods' ratios but gives periods that aren't whole nanoseconds.
+- **What if a scaled period isn't a whole number of nanoseconds?** It's rounded to the nearest, as a real timer's would be. That can make the horizon much longer, and so hatch the column, or make it slow to simulate. From scale 0.5 to 2, half the map for `16.666667ms,33.333334ms` is hatched, though one period is twice the other. The alternative is to scale without rounding, which keeps the periods' ratios but gives periods that aren't whole nanoseconds.
 - **At which scale is the least slack wanted?** It's printed for both ends of the scale's range, and for scale 1 if that lies between them.
 - **Should a long title be kept whole?** It's cut, so at the default width, two sets that share their first 50 or so characters get the same title, and only their order tells them apart. The alternative is to number the panels, or to wrap the title.
 - **Should the picture go to a pipe?** A named pipe or `-o >(pnmtopng)` is refused with exit code 1, since it can't be written whole or not at all. The alternative is to write to it anyway.
