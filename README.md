@@ -27,7 +27,7 @@ Times are in `s`, `ms`, `us` or `ns`, and a bare number is in nanoseconds. Each 
 ## Reading the map
 Each pixel's rate comes from an exact simulation. All the timers are due at time 0 and at each multiple of their periods, up to the *horizon*, which is the periods' least common multiple. A wakeup serves everything that's due by then, and the rate is the number of wakeups divided by the horizon. Brighter means more wakeups. Dark lines are contours, and the cyan line is where the target is just reached.
 
-- Scales are whole thousandths, and scaled periods are rounded to the nearest nanosecond. Periods of whole microseconds never need rounding. With others, the horizon can jump from one column to the next, which shows as hatched stripes.
+- Scales are whole thousandths, and scaled periods are rounded to the nearest nanosecond. Periods of whole microseconds never need rounding. With others, the horizon can jump from one column to the next, which shows as hatched stripes. If you get stripes or a slow run, give whole microseconds, such as `122us,976us` for `122.07us,976.56us`.
 - Each horizon is counted by itself, so a target below one wakeup per horizon is "out of reach". Once the slack is as long as the shortest period, a system that runs on can do better than the map and the table say. For example, `4ms,8ms` is shown as 125/s at best, but running on with 8ms of slack it wakes 83 times a second.
 - Pixels that are bound to have the same count share one simulation, so periods of whole microseconds usually take under a second. Columns whose periods are rounded share little, and their time follows the number of wakeups: `122.07us,976.56us` with `--scale 0.5..2 --slack 0..100us` takes over a minute on four cores. A lower `--cap` hatches the slow columns.
 
