@@ -15,12 +15,15 @@ def check_axis(ticks, low, high, extent):
         assert abs(offset - exact) <= Fraction(1, 2), f"{value} is at {offset}, not {float(exact)}"
 
 
-def check_title(picture, panel, periods):
-    title = picture.take_label(
-        lambda it: it.text.startswith("periods")
-        and it.left <= middle(panel)[0] < it.right
+def take_title(picture, panel):
+    return picture.take_label(
+        lambda it: it.left <= middle(panel)[0] < it.right
         and 0 < panel.top - it.bottom < 3 * DIGIT_HEIGHT
     )
+
+
+def check_title(picture, panel, periods):
+    title = take_title(picture, panel)
     whole = f"periods {periods}"
     is_cut = title.endswith("..") and whole.startswith(title[:-2])
     assert title == whole or is_cut and len(title) * 12 > panel.right - panel.left, (title, whole)
@@ -100,6 +103,13 @@ assert check(sets, "0.93..1.21", "130ns..1.7us", 400, 200, "0.25", "1.5ms", "300
 # The smallest panels, where the titles are cut, and axes that have only one value.
 assert check("4ms,6ms 5ms", "1.1..1.9", "11ns..19ns", 2, 2) == ("1.1", "11ns")
 assert check("4ms,6ms", "3..3", "1ms..1ms", 300, 100) == ("3", "1ms")
+
+# Two long sets that differ only in their last period.
+start = "2ms,4ms,5ms,8ms,10ms,20ms,25ms,40ms,50ms,100ms,200ms"
+options = "--scale 1..1 --slack 0..10ms --target 140 --width 300 --height 40"
+picture = Picture(f"{options} {start},500ms {start},1s")
+titles = [take_title(picture, panel) for panel in picture.panels]
+assert titles == ["set 1: 2ms,4ms,5ms,8ms,10ms,20ms..", "set 2: 2ms,4ms,5ms,8ms,10ms,20ms.."], titles
 
 # The longest labels.
 check("1ns", "1..1000000000", "0..1000000000s", 700, 90, "9000000000000", "1000000000s", "0.000001")
