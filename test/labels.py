@@ -22,11 +22,15 @@ def take_title(picture, panel):
     )
 
 
-def check_title(picture, panel, periods):
+def check_title(picture, panel, place, periods):
+    """A title names its own set and no other, by all its periods or else by its place."""
     title = take_title(picture, panel)
-    whole = f"periods {periods}"
-    is_cut = title.endswith("..") and whole.startswith(title[:-2])
-    assert title == whole or is_cut and len(title) * 12 > panel.right - panel.left, (title, whole)
+    if title == f"periods {periods}":
+        return
+    numbered = f"set {place}: {periods}"
+    is_cut = title.endswith("..") and numbered.startswith(title[:-2])
+    assert title.startswith(f"set {place}:") and (title == numbered or is_cut), (title, numbered)
+    assert len(title) * 12 > panel.right - panel.left, f"{title} had room for more"
 
 
 def check_legend(picture, target, cap, levels):
@@ -62,7 +66,7 @@ def check(sets, scale, slack, width, height, target="150", cap="60s", levels=Non
     axes = set()
     for index, (panel, periods) in enumerate(zip(picture.panels, sets.split())):
         assert (panel.right - panel.left, panel.bottom - panel.top) == (width, height)
-        check_title(picture, panel, periods)
+        check_title(picture, panel, index + 1, periods)
 
         xs, ys = picture.scale_ticks[index], picture.slack_ticks[index][::-1]
         scales = [picture.take_label_below(x, panel.bottom) for x in xs]
@@ -127,3 +131,8 @@ for _ in range(25):
         rng.randint(2, 400),
         rng.randint(2, 200),
     )
+
+# Sets that begin alike, in panels that cut their titles anywhere, and places of up to three digits.
+for count, width in [(101, 2), *((rng.randint(2, 12), rng.randint(2, 300)) for _ in range(12))]:
+    sets = " ".join("1ms," * rng.randint(0, 7) + f"{last}ms" for last in range(2, count + 2))
+    check(sets, "1..1", "0..1ms", width, 2)
