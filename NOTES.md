@@ -2,7 +2,6 @@
 
 ## Open questions
 - **What if the slack is as long as a period?** One wakeup then serves several ticks of the same timer, and the last wakeup of a horizon could serve ticks of the next. The spec asks for one horizon, so each horizon is counted by itself, and no rate is below one wakeup per horizon. A system that batches across horizons could wake less often than the map says: for `4ms,6ms` and a target of 125, the table asks for 8ms where 6ms would do. Adding a timer can even lower the rate, since `10ms` can't reach 50 and `10ms,1s` can. The alternative is to simulate on until the wakeups repeat. With a slack below the shortest period, the two agree.
-- **Should a long title be kept whole?** It's cut, so at the default width, two sets that share their first 50 or so characters get the same title, and only their order tells them apart. The alternative is to number the panels, or to wrap the title.
 
 ## Rules that must always hold
 1. No timer fires before its due time, or later than its due time plus its slack.
@@ -12,7 +11,7 @@
 5. The horizon is the least common multiple of the periods, and never overflows. A set is hatched exactly when its horizon exceeds the cap.
 6. The slack that's printed reaches the target rate, and no smaller slack does.
 7. Each pixel shows the rate for its own scale and slack, in the color that the legend gives that rate, unless a contour or the target's line runs through it.
-8. Each label is true of where it stands: a title names its own panel's set, an axis's tick is on the pixel nearest to its value, and a level is written where its band ends.
+8. Each label is true of where it stands: a title names its own panel's set and no other, an axis's tick is on the pixel nearest to its value, and a level is written where its band ends.
 9. With a slack below the shortest period, the rate over one horizon is the rate over any number of them.
 10. Sharing a simulation between pixels never changes a rate.
 
@@ -24,7 +23,7 @@
 - A horizon that equals the cap is simulated.
 - All the panels share one legend, in which every band is the same width. Its outer bands end at the lowest and highest rates in any panel, and within a band the shade follows the rate's logarithm.
 - The panels are in the order that the sets were given, from left to right and then down.
-- A title that's too long for its panel is cut, and ends in "..".
+- A title that's too long for its panel begins with its set's place on the command line, counted from 1, instead of the word "periods", as in `set 2: 2ms,4ms,5ms,..`. It ends in ".." if the set still doesn't fit. The number and its colon are never cut, so with 100 sets or more, the narrowest panels get a wider margin.
 - Scaled periods are rounded to whole nanoseconds, as real timers' are, even if that breaks their ratios. When a scale, a slack or a scaled period is rounded, a half goes up.
 - Rates that the user gives have at most six decimals, and levels may come in any order.
 - A range has exactly two dots between its ends, so `0.25...4` is refused.

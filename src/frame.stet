@@ -60,7 +60,7 @@ pub type Frame {
   pub readonly bottom: Int = tick_length + 2 * text_height + 2 * gap,
 }
 
-pub fn Frame.new(grid: Grid) -> Frame {
+pub fn Frame.new(grid: Grid, set_count: Int) -> Frame {
   // Written with all its decimals, the highest scale is as wide as any label can be.
   scale_spacing = text_width(grid.scales.high.text()) + 2 * gap
   scale_ticks = ticks(
@@ -79,7 +79,10 @@ pub fn Frame.new(grid: Grid) -> Frame {
   )
 
   overhang = max(widest_label(scale_ticks), text_width("scale")) / 2
-  left = max(max(widest_label(slack_ticks), text_width("slack")) + 2 * gap, overhang)
+  labels_width = max(max(widest_label(slack_ticks), text_width("slack")) + 2 * gap, overhang)
+
+  // However narrow the panels are, each title has room for its set's whole number.
+  left = max(labels_width, text_width("set {set_count}:..") - grid.width - overhang)
   Frame { grid, scale_ticks, slack_ticks, left, right: overhang }
 }
 
@@ -87,10 +90,17 @@ fn shortened(text: Str, width: Int) -> Text {
   if text_width(text) <= width { text } else { "{text.first_bytes(width / font.advance - 2)}.." }
 }
 
-// Draws around the panel whose top left pixel is at (left, top).
-pub fn Frame.draw(self, edit image: Canvas, left: Int, top: Int, set: TimerSet) {
+// Two sets may begin alike, so one that doesn't fit is named by its place on the command line.
+fn Frame.title(self, place: Int, set: TimerSet) -> Text {
+  room = @left + @grid.width + @right
+  whole = "periods {set}"
+  if text_width(whole) <= room { whole } else { shortened("set {place}: {set}", room) }
+}
+
+// Draws around the panel whose top left pixel is at (left, top). `place` is counted from 1.
+pub fn Frame.draw(self, edit image: Canvas, left: Int, top: Int, place: Int, set: TimerSet) {
   bottom = top + @grid.height
-  title = shortened("periods {set}", @left + @grid.width + @right)
+  title = @title(place, set)
   title_width = text_width(title)
   title_left =
     min(left + (@grid.width - title_width) / 2, left + @grid.width + @right - title_width)

@@ -1,3 +1,5 @@
+import ./axes { ScaleRange, SlackRange }
+
 fn tick_list(low: Int, high: Int, extent: Extent) -> Text {
   ticks(low, high, extent, 40, value => "{value}")
     .map(tick => "{tick.label}@{tick.offset}")
@@ -19,4 +21,29 @@ test "an axis with no room for a round value labels its low end" {
 test "a title that doesn't fit is cut" {
   expect shortened("4ms,6ms", 7 * font.advance) == "4ms,6ms"
   expect shortened("4ms,6ms", 7 * font.advance - 1) == "4ms,.."
+}
+
+// With these short labels, the frame adds 110 pixels to the panel's width.
+fn frame_for(width: Extent, set_count: Int) -> Frame {
+  scales = ScaleRange { low: 1, high: 1 }
+  slacks = SlackRange { low: 0, high: 0 }
+  Frame.new(Grid { scales, slacks, width, height: 2, cap: 1 }, set_count)
+}
+
+test "a title gets its set's place only if it doesn't fit, and dots only if it still doesn't" {
+  set = TimerSet { periods: [4, 6] }
+  expect frame_for(70, 2).title(2, set) == "periods 4ns,6ns"
+  expect frame_for(69, 2).title(2, set) == "set 2: 4ns,6ns"
+  expect frame_for(58, 2).title(2, set) == "set 2: 4ns,6ns"
+  expect frame_for(57, 2).title(2, set) == "set 2: 4ns,.."
+  expect frame_for(69, 10).title(10, set) == "set 10: 4ns,.."
+}
+
+test "a set's number is never cut, and its title stays within the frame" {
+  width = each(2..60)
+  place = each(1, 9, 10, 99, 100, 1000, 123_456)
+  border = frame_for(width, place)
+  title = border.title(place, TimerSet { periods: [4, 6, 10] })
+  expect title.starts_with("set {place}:") and title.ends_with("..")
+  expect text_width(title) <= border.left + width + border.right
 }

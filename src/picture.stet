@@ -41,7 +41,7 @@ pub fn draw(maps: [PhaseMap], grid: Grid, levels: Levels?, target: Level) -> Can
   require maps.size > 0
 
   colors = choose_palette(maps, levels, target)
-  border = Frame.new(grid)
+  border = Frame.new(grid, maps.size)
   key = Legend { colors, target, cap: grid.cap }
 
   // The panels go in reading order, as near to a square as they can.
@@ -59,7 +59,7 @@ pub fn draw(maps: [PhaseMap], grid: Grid, levels: Levels?, target: Level) -> Can
   for index, map in maps {
     left = margin + index % across * cell_width + border.left
     top = margin + index / across * cell_height + border.top
-    border.draw(edit image, left, top, map.set)
+    border.draw(edit image, left, top, index + 1, map.set)
     panel.paint(edit image, left, top, map, grid, colors, target)
   }
 
