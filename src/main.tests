@@ -8,6 +8,12 @@ fn run_small(arguments: Str) -> CommandResult {
   run_command("--slack 0..1ms --width 3 --height 3 -o map.ppm {arguments}")
 }
 
+fn expect_table(arguments: Str, expected: Str) {
+  with_tool(() => {
+    expect run_small(arguments) == CommandResult { stdout: expected }
+  })
+}
+
 fn expect_refusal(arguments: Str, message: Str) {
   result = run_small(arguments)
   expect result.exit_code == 2 and result.stdout == ""
@@ -65,6 +71,109 @@ test "a set over the cap gets its horizon, and no rate" with scenarios {
     expect run_small("--scale 1..1 --target 1 {sets_past_128_bits}").stdout
       .contains("2^128ns or more")
   })
+}
+
+test "a wakeup also serves what's due in the next horizon" with scenarios {
+  expected = """
+    target 125 wakeups/s, horizon cap 60s
+    set      scale  horizon  with no slack  least slack  with that slack
+    4ms,6ms  1      12ms     333.333/s      6ms          125/s
+
+    """
+  expect_table("--scale 1..1 --slack 0..10ms --target 125 4ms,6ms", expected)
+}
+
+test "a target below one wakeup per horizon is reached, and alike by sets with the same due times"
+    with scenarios {
+  expected = """
+    target 100 wakeups/s, horizon cap 60s
+    set      scale  horizon  with no slack  least slack  with that slack
+    4ms,8ms  1      8ms      250/s          8ms          83.333/s
+    1ms      1      1ms      1000/s         9ms          100/s
+    1ms,1s   1      1s       1000/s         9ms          100/s
+
+    """
+  options = "--scale 1..1 --slack 0..10ms --target 100 --width 60 --height 40"
+  expect_table("{options} 4ms,8ms 1ms 1ms,1s", expected)
+}
+
+test "the README's example" with scenarios {
+  expected = """
+    target 150 wakeups/s, horizon cap 60s
+    set                scale  horizon  with no slack  least slack   with that slack
+    4ms,10ms,25ms      0.5    50ms     640/s          6ms           133.333/s
+    4ms,10ms,25ms      1      100ms    320/s          4ms           150/s
+    4ms,10ms,25ms      2      200ms    160/s          2ms           150/s
+    5ms,8ms,33ms,41ms  0.5    27.06s   675.536/s      5.5ms         150/s
+    5ms,8ms,33ms,41ms  1      54.12s   337.768/s      5ms           125.259/s
+    5ms,8ms,33ms,41ms  2      108.24s  -              over the cap  -
+
+    """
+  options = "--scale 0.5..2 --slack 0..10ms --target 150"
+  expect_table("{options} 4ms,10ms,25ms 5ms,8ms,33ms,41ms", expected)
+}
+
+test "a repeat may be longer than the cap, which only limits the horizon" with scenarios {
+  expected = """
+    target 30 wakeups/s, horizon cap 15ms
+    set      scale  horizon  with no slack  least slack   with that slack
+    3ms,5ms  1      15ms     466.667/s      33ms          28.571/s
+    10ms     1      10ms     100/s          30ms          25/s
+    4ms,5ms  1      20ms     -              over the cap  -
+
+    """
+  options = "--scale 1..1 --slack 0..50ms --target 30 --cap 15ms --width 60 --height 40"
+  expect_table("{options} 3ms,5ms 10ms 4ms,5ms", expected)
+}
+
+test "the lowest target is reached, to the nanosecond" with scenarios {
+  expected = """
+    target 0.000001 wakeups/s, horizon cap 60s
+    set      scale  horizon  with no slack    least slack        with that slack
+    1ns      1      1ns      1000000000/s     999999.999999999s  0.000001/s
+    3ns,5ns  1      15ns     466666666.667/s  999999.999999999s  0.000001/s
+    1ms      1      1ms      1000/s           999999.999s        0.000001/s
+
+    """
+  options = "--scale 1..1 --slack 0..1000000000s --target 0.000001 --width 60 --height 40"
+  expect_table("{options} 1ns 3ns,5ns 1ms", expected)
+}
+
+test "a repeat may be longer than 10^18 ns" with scenarios {
+  expected = """
+    target 1 wakeups/s, horizon cap 1000000000s
+    set                   scale  horizon     with no slack    least slack  with that slack
+    70000000s,110000000s  1      770000000s  0.00000002208/s  0            0.00000002208/s
+
+    """
+  options =
+    "--scale 1..1 --slack 0..1000000000s --target 1 --cap 1000000000s --width 2 --height 400"
+  expect_table("{options} 70000000s,110000000s", expected)
+}
+
+test "a set with many due times in its horizon" with scenarios {
+  expected = """
+    target 150 wakeups/s, horizon cap 60s
+    set           scale  horizon  with no slack  least slack  with that slack
+    1ms,16.667ms  0.5    8.3335s  2119.878/s     6.5ms        143.997/s
+    1ms,16.667ms  1      16.667s  1059.939/s     6ms          144.997/s
+    1ms,16.667ms  2      33.334s  529.969/s      6ms          126.667/s
+
+    """
+  expect_table("--scale 0.5..2 --slack 0..10ms --target 150 1ms,16.667ms", expected)
+}
+
+test "long sets are printed whole" with scenarios {
+  expected = """
+    target 140 wakeups/s, horizon cap 60s
+    set                                                         scale  horizon  with no slack  least slack  with that slack
+    2ms,4ms,5ms,8ms,10ms,20ms,25ms,40ms,50ms,100ms,200ms,500ms  1      1s       600/s          6ms          133.333/s
+    2ms,4ms,5ms,8ms,10ms,20ms,25ms,40ms,50ms,100ms,200ms,1s     1      1s       600/s          6ms          133.333/s
+
+    """
+  start = "2ms,4ms,5ms,8ms,10ms,20ms,25ms,40ms,50ms,100ms,200ms"
+  options = "--scale 1..1 --slack 0..10ms --target 140 --width 300 --height 40"
+  expect_table("{options} {start},500ms {start},1s", expected)
 }
 
 test "a wrong command line is refused" with scenarios {
