@@ -1,4 +1,5 @@
 // Wakeups per second, kept as exact fractions, and the search for the slack that reaches a rate.
+import ./repeating
 import ./schedule { wake_times }
 import ./simulation
 import ./timers { Nanos, Period }
@@ -30,8 +31,15 @@ pub fn Rate.is_at_most(self, level: Level) -> Bool {
 // This is for display. Decisions are made by `is_at_most`, which doesn't round.
 pub fn Rate.per_second(self) -> F64 { F64(@wakeups) * F64(nanos_per_second) / F64(@horizon) }
 
+// True if this is the rate of timers that start together at 0 and never stop.
+pub spec fn is_long_run_rate(rate: Rate, periods: [Period], slack: Nanos) -> Bool {
+  repeating.settles_into(periods, slack, rate.wakeups, rate.horizon)
+}
+
 pub fn rate_with(periods: [Period], horizon: Period, slack: Nanos) -> Rate {
   require periods.size > 0
+  proved require timers.is_common_multiple(periods, horizon)
+  claim is_long_run_rate(result, periods, slack)
   claim result.wakeups == wake_times(periods, horizon, slack, 0).size and result.horizon == horizon
 
   Rate { wakeups: simulation.count_wakeups(periods, horizon, slack), horizon }
@@ -45,6 +53,7 @@ pub spec fn reaches(periods: [Period], horizon: Period, slack: Nanos, target: Le
 // Returns none if no slack is enough, since even one wakeup in each horizon is too many.
 pub fn least_slack(periods: [Period], horizon: Period, target: Level) -> Nanos? {
   require periods.size > 0
+  proved require timers.is_common_multiple(periods, horizon)
   claim if result is some(least) {
     reaches(periods, horizon, least, target)
       and every less in 0..least { not reaches(periods, horizon, less, target) }

@@ -1,6 +1,9 @@
+import ./model
+
 const ms = 1_000_000
 
 type SmallPeriod = Int where 1 <= it <= 12
+type SmallSlack = Int where 0 <= it <= 100
 type MillionsPerSecond = Int where 1 <= it <= 1000
 
 test "a rate is compared with a level exactly" {
@@ -12,6 +15,26 @@ test "a rate is compared with a level exactly" {
   longest = timers.max_nanos
   expect Rate { wakeups: longest, horizon: longest }.is_at_most(1_000_000_000)
   expect not Rate { wakeups: longest, horizon: longest }.is_at_most(999_999_999.999999)
+}
+
+test "the rate is that of timers that never stop" (
+  a: SmallPeriod,
+  b: SmallPeriod,
+  c: SmallPeriod,
+  slack: SmallSlack,
+) {
+  horizon = timers.horizon_within([a, b, c], 2000) else panic("it's at most 12 * 12 * 12")
+  expect model.repeat_of([a, b, c], slack).has_rate(rate_with([a, b, c], horizon, slack))
+}
+
+test "a timer that adds no due times changes no rate" (
+  a: SmallPeriod,
+  b: SmallPeriod,
+  times: SmallPeriod,
+  slack: SmallSlack,
+) {
+  without = rate_with([a, b], a * b, slack)
+  expect rate_with([a * times, b, a], a * b * times, slack).per_second() == without.per_second()
 }
 
 // Timers of 4 ms and 6 ms wake 4, 3, 2 or 1 times in 12 ms.

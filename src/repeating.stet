@@ -3,6 +3,35 @@
 import ./schedule { wake_times }
 import ./timers { Nanos, Period, is_common_multiple, is_due }
 
+// A time or a count with no limit, since the timers never stop.
+pub spec data Unbounded { value: Int }
+
+// How many wakeups it takes to serve all that's due before `end`, for timers that start at 0.
+pub spec fn wakeups_before(periods: [Period], slack: Nanos, end: Int) -> Int {
+  wake_times(periods, end, slack, 0).size
+}
+
+// True if, from `start` on and forever, each span of this length has this many wakeups.
+pub spec fn repeats_from(
+  start: Int,
+  periods: [Period],
+  slack: Nanos,
+  wakeups: Int,
+  length: Int,
+) -> Bool {
+  start >= 0 and every spans: Unbounded {
+    if spans.value >= 0 {
+      wakeups_before(periods, slack, start + spans.value * length)
+        == wakeups_before(periods, slack, start) + spans.value * wakeups
+    }
+  }
+}
+
+// True if that's so sooner or later.
+pub spec fn settles_into(periods: [Period], slack: Nanos, wakeups: Int, length: Int) -> Bool {
+  any start: Unbounded { repeats_from(start.value, periods, slack, wakeups, length) }
+}
+
 spec fn is_below_every_period(slack: Int, periods: [Period]) -> Bool {
   every period in periods { slack < period }
 }
