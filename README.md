@@ -9,7 +9,7 @@ That saves map.ppm, with a panel for each of the two sets, and prints:
 
     target 150 wakeups/s, horizon cap 60s
     set                scale  horizon  with no slack  least slack   with that slack
-    4ms,10ms,25ms      0.5    50ms     640/s          6ms           140/s
+    4ms,10ms,25ms      0.5    50ms     640/s          6ms           133.333/s
     4ms,10ms,25ms      1      100ms    320/s          4ms           150/s
     4ms,10ms,25ms      2      200ms    160/s          2ms           150/s
     5ms,8ms,33ms,41ms  0.5    27.06s   675.536/s      5.5ms         150/s
@@ -25,10 +25,12 @@ That saves map.ppm, with a panel for each of the two sets, and prints:
 Times are in `s`, `ms`, `us` or `ns`, and a bare number is in nanoseconds. Each must be a whole number of nanoseconds, up to 10^18.
 
 ## Reading the map
-Each pixel's rate comes from an exact simulation. All the timers are due at time 0 and at each multiple of their periods, up to the *horizon*, which is the periods' least common multiple. A wakeup serves everything that's due by then, and the rate is the number of wakeups divided by the horizon. Brighter means more wakeups. Dark lines are contours, and the cyan line is where the target is just reached.
+Each pixel's rate comes from an exact simulation. All the timers are due at time 0 and at each multiple of their periods, and never stop. A wakeup comes at the last moment that serves the earliest pending timer, and serves everything that's due by then. The due times repeat after the *horizon*, which is the periods' least common multiple. Sooner or later the wakeups repeat too, after a whole number of horizons, and the rate is the wakeups in one repeat divided by its length. For `4ms,6ms` with 6ms of slack, they come at 6, 14 and 22ms and repeat every 24ms, which is 125/s.
+
+Brighter means more wakeups. Dark lines are contours, and the cyan line is where the target is just reached.
 
 - Scales are whole thousandths, and scaled periods are rounded to the nearest nanosecond. Periods of whole microseconds never need rounding. With others, the horizon can jump from one column to the next, which shows as hatched stripes. If you get stripes or a slow run, give whole microseconds, such as `122us,976us` for `122.07us,976.56us`.
-- Each horizon is counted by itself, so a target below one wakeup per horizon is "out of reach". Once the slack is as long as the shortest period, a system that runs on can do better than the map and the table say. For example, `4ms,8ms` is shown as 125/s at best, but running on with 8ms of slack it wakes 83 times a second.
+- Enough slack reaches any target, though it may be more than the map shows.
 - Pixels that are bound to have the same count share one simulation, so periods of whole microseconds usually take under a second. Columns whose periods are rounded share little, and their time follows the number of wakeups: `122.07us,976.56us` with `--scale 0.5..2 --slack 0..100us` takes over a minute on four cores. A lower `--cap` hatches the slow columns.
 
 ## What's proved

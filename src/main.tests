@@ -25,13 +25,13 @@ test "the least slack is printed for each set, at both ends of the range and at 
     with scenarios {
   expected = """
     target 200 wakeups/s, horizon cap 60s
-    set      scale  horizon  with no slack  least slack   with that slack
-    4ms,6ms  0.5    6ms      666.667/s      4ms           166.667/s
-    4ms,6ms  1      12ms     333.333/s      4ms           166.667/s
-    4ms,6ms  2      24ms     166.667/s      0             166.667/s
-    5ms      0.5    2.5ms    400/s          out of reach  400/s at best
-    5ms      1      5ms      200/s          0             200/s
-    5ms      2      10ms     100/s          0             100/s
+    set      scale  horizon  with no slack  least slack  with that slack
+    4ms,6ms  0.5    6ms      666.667/s      4ms          166.667/s
+    4ms,6ms  1      12ms     333.333/s      4ms          166.667/s
+    4ms,6ms  2      24ms     166.667/s      0            166.667/s
+    5ms      0.5    2.5ms    400/s          2.5ms        200/s
+    5ms      1      5ms      200/s          0            200/s
+    5ms      2      10ms     100/s          0            100/s
 
     """
   with_tool(() => {

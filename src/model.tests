@@ -26,7 +26,7 @@ pub fn repeat_of(periods: [Period], slack: Int) -> Repeat {
 }
 
 pub fn Repeat.has_rate(self, rate: Rate) -> Bool {
-  @wakeups * rate.horizon == rate.wakeups * @length
+  @wakeups * rate.length() == rate.wakeups * @length
 }
 
 // Tries each slack in turn, for a target in millions of wakeups per second.

@@ -1,4 +1,6 @@
-fn per_second(wakeups: Int) -> Rate { Rate { wakeups, horizon: rates.nanos_per_second } }
+fn per_second(wakeups: Int) -> Rate {
+  Rate { wakeups, horizons: 1, horizon: rates.nanos_per_second }
+}
 
 fn brightness(color: Rgb) -> F32 { 0.2126 * color.r + 0.7152 * color.g + 0.0722 * color.b }
 

@@ -7,14 +7,30 @@ type SmallSlack = Int where 0 <= it <= 100
 type MillionsPerSecond = Int where 1 <= it <= 1000
 
 test "a rate is compared with a level exactly" {
-  expect Rate { wakeups: 1, horizon: 4 * ms }.is_at_most(250)
-  expect not Rate { wakeups: 1, horizon: 4 * ms }.is_at_most(249.999999)
-  expect Rate { wakeups: 1, horizon: 3 * ms }.is_at_most(333.333334)
-  expect not Rate { wakeups: 1, horizon: 3 * ms }.is_at_most(333.333333)
+  expect Rate { wakeups: 1, horizons: 1, horizon: 4 * ms }.is_at_most(250)
+  expect not Rate { wakeups: 1, horizons: 1, horizon: 4 * ms }.is_at_most(249.999999)
+  expect Rate { wakeups: 1, horizons: 1, horizon: 3 * ms }.is_at_most(333.333334)
+  expect not Rate { wakeups: 1, horizons: 1, horizon: 3 * ms }.is_at_most(333.333333)
 
   longest = timers.max_nanos
-  expect Rate { wakeups: longest, horizon: longest }.is_at_most(1_000_000_000)
-  expect not Rate { wakeups: longest, horizon: longest }.is_at_most(999_999_999.999999)
+  expect Rate { wakeups: longest, horizons: 1, horizon: longest }.is_at_most(1_000_000_000)
+  expect not Rate { wakeups: longest, horizons: 1, horizon: longest }.is_at_most(999_999_999.999999)
+}
+
+test "wakeups before the pattern settles don't count" {
+  // The first two are no part of the repeat.
+  expect rate_with([4, 10, 25], 100, 20) == Rate { wakeups: 13, horizons: 3, horizon: 100 }
+}
+
+test "a repeat that's too long for an Int is counted exactly" {
+  expect model.repeat_of([7, 11], 77) == model.Repeat { wakeups: 17, length: 1386 }
+
+  unit = 10.pow(16)
+  rate = rate_with([7 * unit, 11 * unit], 77 * unit, 77 * unit)
+  expect rate.wakeups == 17 and rate.length() == i128(1386) * unit
+
+  // The level times the length is too large even for an i128.
+  expect Rate { wakeups: 1, horizons: 100 * unit, horizon: 100 * unit }.is_at_most(9_000_000)
 }
 
 test "the rate is that of timers that never stop" (
@@ -37,13 +53,14 @@ test "a timer that adds no due times changes no rate" (
   expect rate_with([a * times, b, a], a * b * times, slack).per_second() == without.per_second()
 }
 
-// Timers of 4 ms and 6 ms wake 4, 3, 2 or 1 times in 12 ms.
+// As the slack grows, timers of 4 ms and 6 ms wake 333, 250, 167, 125 and then 83 times a second.
 test "the least slack is exact to the nanosecond" {
   expect least_slack([4 * ms, 6 * ms], 12 * ms, 334) == 0
   expect least_slack([4 * ms, 6 * ms], 12 * ms, 250) == 2 * ms
   expect least_slack([4 * ms, 6 * ms], 12 * ms, 249) == 4 * ms
+  expect least_slack([4 * ms, 6 * ms], 12 * ms, 125) == 6 * ms
   expect least_slack([4 * ms, 6 * ms], 12 * ms, 84) == 8 * ms
-  expect least_slack([4 * ms, 6 * ms], 12 * ms, 83) is none
+  expect least_slack([4 * ms, 6 * ms], 12 * ms, 83) == 12 * ms
 }
 
 test "the search agrees with trying each slack in turn" (
@@ -52,11 +69,6 @@ test "the search agrees with trying each slack in turn" (
   millions: MillionsPerSecond,
 ) {
   horizon = timers.horizon_within([a, b], 144) else panic("it's at most 12 * 12")
-  var expected: Nanos? = none
-  for slack in reverse 0..horizon + 1 {
-    wakeups = simulation.count_wakeups_by_stepping([a, b], horizon, slack)
-    if wakeups * 1000 <= millions * horizon { expected = slack }
-  }
-
-  expect least_slack([a, b], horizon, Level(millions * 1_000_000)) == expected
+  expect least_slack([a, b], horizon, Level(millions * 1_000_000))
+    == model.least_slack([a, b], millions)
 }

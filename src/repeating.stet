@@ -32,6 +32,18 @@ pub spec fn settles_into(periods: [Period], slack: Nanos, wakeups: Int, length: 
   any start: Unbounded { repeats_from(start.value, periods, slack, wakeups, length) }
 }
 
+// True if the count never gets more than some fixed allowance ahead of this many in each length.
+pub spec fn stays_within(periods: [Period], slack: Nanos, wakeups: Int, length: Int) -> Bool {
+  any allowance: Unbounded {
+    every end: Unbounded {
+      if end.value >= 0 {
+        (wakeups_before(periods, slack, end.value) - allowance.value) * length
+          <= wakeups * end.value
+      }
+    }
+  }
+}
+
 spec fn is_below_every_period(slack: Int, periods: [Period]) -> Bool {
   every period in periods { slack < period }
 }

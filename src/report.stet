@@ -43,14 +43,13 @@ fn long_horizon_text(periods: [Period]) -> Text {
   }
 }
 
-// True if this is what the "least slack" column should say of periods that have this horizon.
-spec fn says_least_slack(cell: Str, periods: [Period], horizon: Period, target: Level) -> Bool {
-  (cell == "out of reach" and every slack: Nanos { not reaches(periods, horizon, slack, target) })
-    or any least: Nanos {
-      cell == time_text(least)
-        and reaches(periods, horizon, least, target)
-        and every less in 0..least { not reaches(periods, horizon, less, target) }
-    }
+// True if this is what the "least slack" column should say of these periods.
+spec fn says_least_slack(cell: Str, periods: [Period], target: Level) -> Bool {
+  any least: Nanos {
+    cell == time_text(least)
+      and reaches(periods, least, target)
+      and every less in 0..least { not reaches(periods, less, target) }
+  }
 }
 
 // The cells from the horizon on.
@@ -58,22 +57,20 @@ fn findings(periods: [Period], cap: Period, target: Level) -> List<Text> {
   require periods.size > 0
   claim result.size == 4
   claim if timers.horizon_within(periods, cap) is some(horizon) {
-    result[0] == time_text(horizon) and says_least_slack(result[2], periods, horizon, target)
+    result[0] == time_text(horizon) and says_least_slack(result[2], periods, target)
   } else {
     result[2] == "over the cap"
   }
 
   horizon = timers.horizon_within(periods, cap)
     else return [long_horizon_text(periods), "-", "over the cap", "-"]
-  var cells: List<Text> = [time_text(horizon), rate_text(rates.rate_with(periods, horizon, 0))]
-  if rates.least_slack(periods, horizon, target) is some(slack) {
-    cells.append([time_text(slack), rate_text(rates.rate_with(periods, horizon, slack))])
-  } else {
-    lowest = rates.rate_with(periods, horizon, timers.max_nanos)
-    cells.append(["out of reach", "{rate_text(lowest)} at best"])
-  }
-
-  cells
+  slack = rates.least_slack(periods, horizon, target)
+  [
+    time_text(horizon),
+    rate_text(rates.rate_with(periods, horizon, 0)),
+    time_text(slack),
+    rate_text(rates.rate_with(periods, horizon, slack)),
+  ]
 }
 
 fn row_for(set: TimerSet, scale: Scale, cap: Period, target: Level) -> Row {

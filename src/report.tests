@@ -1,4 +1,4 @@
-import ./simulation
+import ./model
 
 fn scales_text(range: Str) -> Text {
   scales = reported_scales(ScaleRange.read(range) else panic("it's a range"))
@@ -26,9 +26,9 @@ fn cells_of(line: Str) -> List<Text> {
     .filter_map(cell => if cell.is_blank() { none } else { some(Text(cell.trim())) })
 }
 
-fn is_about(cell: Str, wakeups: Int, horizon: Int) -> Bool {
+fn is_about(cell: Str, repeat: model.Repeat) -> Bool {
   cell.cut('/').0.to_float() is some(rate)
-    and (rate - F64(wakeups) * 1e9 / F64(horizon)).abs() < 0.001
+    and (rate - F64(repeat.wakeups) * 1e9 / F64(repeat.length)).abs() < 0.001
 }
 
 test "the printed table agrees with trying each slack in turn" (
@@ -55,13 +55,8 @@ test "the printed table agrees with trying each slack in turn" (
     return
   }
 
-  counts =
-    List.filled_by(horizon, slack => simulation.count_wakeups_by_stepping(periods, horizon, slack))
-  expect is_about(cells[3], counts[0], horizon)
-  if counts.find_where(count => count * 1000 <= millions * horizon) is some(least) {
-    expect cells[4] == if least == 0 { "0" } else { "{least}ns" }
-    expect is_about(cells[5], counts[least], horizon)
-  } else {
-    expect cells[4] == "out of reach" and is_about(cells[5], 1, horizon)
-  }
+  least = model.least_slack(periods, millions)
+  expect is_about(cells[3], model.repeat_of(periods, 0))
+  expect cells[4] == if least == 0 { "0" } else { "{least}ns" }
+  expect is_about(cells[5], model.repeat_of(periods, least))
 }

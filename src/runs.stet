@@ -1,18 +1,18 @@
 // Runs each different simulation once. Counted in units of their greatest common divisor, a set's
 // periods are the same at every scale that doesn't round them, and many slacks are the same too.
 import parallel
-import ./rates { Rate }
-import ./schedule { wake_times }
-import ./simulation
+import ./rates { Rate, is_long_run_rate }
 import ./stretching
-import ./timers { Nanos, Period }
+import ./timers { Nanos, Period, is_common_multiple }
 
-// The count of wakeups at each slack that's been simulated for the latest periods. All its times
-// are in units of those periods' greatest common divisor.
-pub type Runs { periods: List<Period>, horizon: Period, wakeups: Map<Nanos, Int> }
-  claim every slack, count in @wakeups { count == wake_times(@periods, @horizon, slack, 0).size }
+// The rate at each slack that's been simulated for the latest periods. All its times are in units
+// of those periods' greatest common divisor.
+pub type Runs { periods: List<Period>, horizon: Period, found: Map<Nanos, Rate> }
+  claim every slack, rate in @found {
+    rate.horizon == @horizon and is_long_run_rate(rate, @periods, slack)
+  }
 
-pub fn Runs.new() -> Runs { Runs { periods: [], horizon: 1, wakeups: Map() } }
+pub fn Runs.new() -> Runs { Runs { periods: [], horizon: 1, found: Map() } }
 
 // The longest time that the horizon and all the periods are whole numbers of.
 fn common_unit(periods: [Period], horizon: Period) -> Period {
@@ -24,18 +24,22 @@ fn common_unit(periods: [Period], horizon: Period) -> Period {
 }
 
 // Simulates the slacks that haven't been yet, on all cores.
-fn Runs.counts_with(edit self, periods: [Period], horizon: Period, slacks: [Nanos]) -> List<Int> {
+fn Runs.look_up(edit self, periods: [Period], horizon: Period, slacks: [Nanos]) -> List<Rate> {
+  require periods.size > 0
+  proved require is_common_multiple(periods, horizon)
   claim result.size == slacks.size
-  claim every at, count in result { count == wake_times(periods, horizon, slacks[at], 0).size }
+  claim every at, rate in result {
+    rate.horizon == horizon and is_long_run_rate(rate, periods, slacks[at])
+  }
 
-  if @periods != periods or @horizon != horizon { self = Runs { periods, horizon, wakeups: Map() } }
+  if @periods != periods or @horizon != horizon { self = Runs { periods, horizon, found: Map() } }
 
-  var missing = slacks.filter(slack => not @wakeups.has(slack))
+  var missing = slacks.filter(slack => not @found.has(slack))
   missing.dedup()
-  counts = parallel.map(missing, slack => simulation.count_wakeups(periods, horizon, slack))
-  for at, slack in missing { @wakeups[slack] = counts[at] }
+  simulated = parallel.map(missing, slack => rates.rate_with(periods, horizon, slack))
+  for at, slack in missing { @found[slack] = simulated[at] }
 
-  slacks.map(slack => @wakeups.get(slack) else panic("it has been simulated"))
+  slacks.map(slack => @found.get(slack) else panic("it has been simulated"))
 }
 
 // The rate with each of the slacks.
@@ -46,18 +50,14 @@ pub fn Runs.rates_with(
   slacks: [Nanos],
 ) -> List<Rate> {
   require periods.size > 0
+  proved require is_common_multiple(periods, horizon)
   claim result.size == slacks.size
   claim every at, rate in result {
-    rate.horizon == horizon and rate.wakeups == wake_times(periods, horizon, slacks[at], 0).size
+    rate.horizon == horizon and is_long_run_rate(rate, periods, slacks[at])
   }
 
   unit = common_unit(periods, horizon)
   short = periods.map(period => Period(period / unit))
-  counts = @counts_with(short, horizon / unit, slacks.map(slack => Nanos(slack / unit)))
-
-  prove every at, slack in slacks { counts[at] == wake_times(periods, horizon, slack, 0).size } by {
-    stretching.stretching_keeps_the_count(periods, short, unit, horizon / unit, slack, 0, 0)
-  }
-
-  counts.map(wakeups => Rate { wakeups, horizon })
+  short_rates = @look_up(short, horizon / unit, slacks.map(slack => Nanos(slack / unit)))
+  short_rates.map(rate => Rate { ..rate, horizon })
 }

@@ -1,10 +1,12 @@
+import ./model
+
 type SmallPeriod = Int where 1 <= it <= 6
 type Stretch = Int where 1 <= it <= 4
 type SmallSlack = Int where 0 <= it <= 40
 
 data Request { a: SmallPeriod, b: SmallPeriod, stretch: Stretch, slacks: List<SmallSlack> }
 
-test "a shared run gives the count of stepping through every nanosecond, whatever came before" (
+test "a shared run gives the rate of timers that never stop, whatever came before" (
   requests: List<Request>,
 ) {
   var shared_runs = Runs.new()
@@ -13,10 +15,9 @@ test "a shared run gives the count of stepping through every nanosecond, whateve
     for stretch in [request.stretch, request.stretch + 1] {
       periods: List<Period> = [request.a * stretch, request.b * stretch]
       horizon = timers.horizon_within(periods, 180) else panic("it's at most 6 * 6 * 5")
-      expect shared_runs.rates_with(periods, horizon, slacks) == slacks.map(slack => Rate {
-        wakeups: simulation.count_wakeups_by_stepping(periods, horizon, slack),
-        horizon,
-      })
+      found = shared_runs.rates_with(periods, horizon, slacks)
+      expect found.size == slacks.size
+      for at, slack in slacks { expect model.repeat_of(periods, slack).has_rate(found[at]) }
     }
   }
 }

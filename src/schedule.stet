@@ -1,5 +1,6 @@
 // When the simulator wakes, and the rules that those times obey. Nothing here runs:
-// `simulation.count_wakeups` is proved to wake at exactly these times.
+// `simulation.count_wakeups` is proved to wake at exactly these times. A horizon here can be any
+// time, however late, so the rules hold for timers that never stop.
 import ./timers { Nanos, Period, is_due }
 
 // The wakeups that serve the due times in from..horizon. Each due time fires at the first wakeup
@@ -10,6 +11,15 @@ pub spec fn wake_times(periods: [Period], horizon: Int, slack: Nanos, from: Int)
   if from >= horizon { return [] }
   if not is_due(periods, from) { return wake_times(periods, horizon, slack, from + 1) }
   [from + slack] + wake_times(periods, horizon, slack, from + slack + 1)
+}
+
+// How many nanoseconds from the horizon on those wakeups have served too.
+pub spec fn carried_over(periods: [Period], horizon: Int, slack: Nanos, from: Int) -> Int {
+  decreases max(horizon - from, 0)
+
+  if from >= horizon { return from - horizon }
+  next = if is_due(periods, from) { from + slack + 1 } else { from + 1 }
+  carried_over(periods, horizon, slack, next)
 }
 
 // True if every due time has a wakeup that's neither early nor later than its slack allows.
@@ -91,8 +101,7 @@ pub proof fn zero_slack_wakes_once_for_each_due_time(periods: [Period], horizon:
   }
 }
 
-// No other way of serving one horizon's due times on time does it with fewer wakeups. A system that
-// batches across horizons may still wake less often.
+// No other way of serving the due times on time does it with fewer wakeups.
 pub proof fn no_schedule_wakes_less(
   other: [Int],
   periods: [Period],

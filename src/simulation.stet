@@ -1,24 +1,35 @@
 // Counts the wakeups that a set of timers causes. Each timer is due at 0 and at every multiple of
-// its period. A run covers the due times below the horizon, and a wakeup serves all that are
+// its period. A count covers the due times in from..horizon, and a wakeup serves all that are
 // pending.
-import ./schedule { wake_times }
+import ./schedule { carried_over, wake_times }
 import ./timers { Nanos, Period, is_due }
 
+// The last wakeup may come after the horizon. It then serves the first `carried` nanoseconds beyond
+// it too.
+pub data Count { wakeups: Int, carried: Nanos }
+
 // The plain version, which steps through every nanosecond. It's what `count_wakeups` has to match.
-pub fn count_wakeups_by_stepping(periods: [Period], horizon: Period, slack: Nanos) -> Int {
+pub fn count_wakeups_by_stepping(
+  periods: [Period],
+  horizon: Period,
+  slack: Nanos,
+  from: Nanos,
+) -> Count {
+  require from < horizon
   claim never panics
 
-  var count = 0, deadline: Int? = none
+  var count = 0, carried: Nanos = 0, deadline: Int? = none
   for now in 0..horizon + slack {
-    is_any_due = now < horizon and periods.any(period => now % period == 0)
+    is_any_due = from <= now < horizon and periods.any(period => now % period == 0)
     if is_any_due and deadline is none { deadline = now + slack }
     if deadline == now {
       count += 1
+      carried = max(now + 1 - horizon, 0)
       deadline = none
     }
   }
 
-  count
+  Count { wakeups: count, carried }
 }
 
 fn next_multiple(period: Period, from: Int) -> Int {
@@ -45,25 +56,44 @@ fn next_due(periods: [Period], horizon: Period, from: Int) -> Nanos {
 }
 
 // Skips from each wakeup to the next, so its time depends on the count and not on the horizon.
-pub fn count_wakeups(periods: [Period], horizon: Period, slack: Nanos) -> Int {
+pub fn count_wakeups(periods: [Period], horizon: Period, slack: Nanos, from: Nanos) -> Count {
+  require from < horizon
   claim never panics
   claim same as count_wakeups_by_stepping
-  claim result == wake_times(periods, horizon, slack, 0).size
+  claim result.wakeups == wake_times(periods, horizon, slack, from).size
+  claim result.carried == carried_over(periods, horizon, slack, from)
 
-  var count = 0, unserved_from = 0
+  // The plain version is idle until `from`.
+  prove every now in 0..from + 1 {
+    count_wakeups_by_stepping.after(now).count == 0
+      and count_wakeups_by_stepping.after(now).carried == 0
+      and count_wakeups_by_stepping.after(now).deadline is none
+  }
+
+  var count = 0, unserved_from: Int = from
   spec var woken: [Int] = []
   loop {
     // The wakeups so far are the start of the schedule, so its rules are about this loop's times.
     invariant woken + wake_times(periods, horizon, slack, unserved_from)
-      == wake_times(periods, horizon, slack, 0)
+      == wake_times(periods, horizon, slack, from)
+    invariant carried_over(periods, horizon, slack, unserved_from)
+      == carried_over(periods, horizon, slack, from)
+    invariant from <= unserved_from <= horizon + slack
 
     // The plain version gets here with the same count, and with nothing pending.
     invariant count_wakeups_by_stepping.after(unserved_from).count == count
     invariant count_wakeups_by_stepping.after(unserved_from).deadline is none
+    invariant count_wakeups_by_stepping.after(unserved_from).carried
+      == max(unserved_from - horizon, 0)
 
     due = next_due(periods, horizon, unserved_from)
     prove every now in unserved_from..due + 1 {
       wake_times(periods, horizon, slack, now) == wake_times(periods, horizon, slack, unserved_from)
+    }
+
+    prove every now in unserved_from..due + 1 {
+      carried_over(periods, horizon, slack, now)
+        == carried_over(periods, horizon, slack, unserved_from)
     }
 
     // The plain version is idle until then, or to its end if nothing more is due.
@@ -71,11 +101,15 @@ pub fn count_wakeups(periods: [Period], horizon: Period, slack: Nanos) -> Int {
     prove every now in unserved_from..idle_until + 1 {
       count_wakeups_by_stepping.after(now).count == count
         and count_wakeups_by_stepping.after(now).deadline is none
+        and count_wakeups_by_stepping.after(now).carried == max(unserved_from - horizon, 0)
     } by {
       prove if unserved_from < now <= horizon { not is_due(periods, now - 1) }
     }
 
-    if due == horizon { return count }
+    if due == horizon {
+      return Count { wakeups: count, carried: max(unserved_from - horizon, 0) }
+    }
+
     wakeup = due + slack
 
     // It then holds that deadline, whatever else falls due.

@@ -3,24 +3,25 @@ type SmallSlack = Int where 0 <= it <= 30
 
 // Timers of 4 and 6 are due at 0, 4, 6 and 8.
 test "slack merges the due times that are near each other" {
-  expect count_wakeups([4, 6], 12, 0) == 4
-  expect count_wakeups([4, 6], 12, 1) == 4
-  expect count_wakeups([4, 6], 12, 2) == 3
-  expect count_wakeups([4, 6], 12, 4) == 2
-  expect count_wakeups([4, 6], 12, 7) == 2
-  expect count_wakeups([4, 6], 12, 8) == 1
+  expect count_wakeups([4, 6], 12, 0, 0) == Count { wakeups: 4, carried: 0 }
+  expect count_wakeups([4, 6], 12, 1, 0) == Count { wakeups: 4, carried: 0 }
+  expect count_wakeups([4, 6], 12, 2, 0) == Count { wakeups: 3, carried: 0 }
+  expect count_wakeups([4, 6], 12, 4, 0) == Count { wakeups: 2, carried: 0 }
+  expect count_wakeups([4, 6], 12, 7, 0) == Count { wakeups: 2, carried: 4 }
+  expect count_wakeups([4, 6], 12, 8, 0) == Count { wakeups: 1, carried: 0 }
 }
 
 // A model that lists every tick of every timer, and serves them one wakeup at a time.
-fn count_by_listing(periods: [Period], horizon: Int, slack: Int) -> Int {
-  var pending = List<Int>(), count = 0
+fn count_by_listing(periods: [Period], horizon: Int, slack: Int, from: Int) -> Count {
+  var pending = List<Int>(), count = Count { wakeups: 0, carried: 0 }
   for period in periods {
     for due in 0..horizon by period { pending.push(due) }
   }
 
+  pending.retain(due => due >= from)
   while pending.min() is some(earliest) {
     pending.retain(due => due > earliest + slack)
-    count += 1
+    count = Count { wakeups: count.wakeups + 1, carried: max(earliest + slack + 1 - horizon, 0) }
   }
 
   count
@@ -31,12 +32,15 @@ test "both simulators agree with a list of all the ticks" (
   b: SmallPeriod,
   c: SmallPeriod,
   slack: SmallSlack,
+  carried: SmallSlack,
 ) {
   periods: List<Period> = [a, b, c]
   horizon = timers.horizon_within(periods, 2000) else panic("it's at most 12 * 12 * 12")
-  expected = count_by_listing(periods, horizon, slack)
-  expect count_wakeups(periods, horizon, slack) == expected
-  expect count_wakeups_by_stepping(periods, horizon, slack) == expected
+  for from in [0, carried % horizon] {
+    expected = count_by_listing(periods, horizon, slack, from)
+    expect count_wakeups(periods, horizon, slack, from) == expected
+    expect count_wakeups_by_stepping(periods, horizon, slack, from) == expected
+  }
 }
 
 type Repeats = Int where 1 <= it <= 4
@@ -48,13 +52,13 @@ test "with a slack below the shortest period, running on across horizons gives t
 ) {
   horizon = timers.horizon_within([a, b], 144) else panic("it's at most 12 * 12")
   for slack in 0..min(a, b) {
-    expect count_by_listing([a, b], repeats * horizon, slack)
-      == repeats * count_wakeups([a, b], horizon, slack)
+    expect count_by_listing([a, b], repeats * horizon, slack, 0).wakeups
+      == repeats * count_wakeups([a, b], horizon, slack, 0).wakeups
   }
 }
 
 // The wakeup at 4 serves the due times of two horizons, at 0 and at 4.
 test "with a slack as long as the shortest period, running on can wake less" {
-  expect count_wakeups([4], 4, 4) == 1
-  expect count_by_listing([4], 2 * 4, 4) == 1
+  expect count_wakeups([4], 4, 4, 0) == Count { wakeups: 1, carried: 1 }
+  expect count_by_listing([4], 2 * 4, 4, 0).wakeups == 1
 }

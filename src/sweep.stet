@@ -3,7 +3,6 @@ import ./axes { Extent, ScaleRange, SlackRange }
 import ./notation { TimerSet }
 import ./rates { Rate }
 import ./runs { Runs }
-import ./schedule { wake_times }
 import ./timers { Nanos, Period }
 
 // Scale runs across and slack runs up, with one pixel for each combination.
@@ -14,11 +13,11 @@ pub type Column = over_cap | simulated(List<Rate>)
 
 pub data PhaseMap { set: TimerSet, columns: List<Column> }
 
-// True if this is the rate of these periods with this slack, over a horizon that's within the cap.
+// True if this is the rate of these periods with this slack, and their horizon is within the cap.
 pub spec fn is_rate_for(rate: Rate, periods: [Period], slack: Nanos, cap: Period) -> Bool {
   rate.horizon <= cap
     and timers.is_least_common_multiple(periods, rate.horizon)
-    and rate.wakeups == wake_times(periods, rate.horizon, slack, 0).size
+    and rates.is_long_run_rate(rate, periods, slack)
 }
 
 // True if the column is hatched because these periods' horizon exceeds the cap, or else has their

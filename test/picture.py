@@ -1,6 +1,6 @@
 #!/usr/bin/env python3
 # Reads the built program's picture as a user would, by matching each pixel with the legend strip
-# and the levels that are written under it, and compares it with a model that lists every tick.
+# and the levels that are written under it, and compares it with a model that serves every tick.
 from fractions import Fraction
 from math import floor, lcm, log
 
@@ -16,15 +16,21 @@ def evenly(low, high, count):
 
 
 def model_rate(periods, thousandths, slack, cap):
+    """Runs the timers until a wakeup leaves each of them just as an earlier one did."""
     scaled = [nearest(period * Fraction(thousandths, 1000)) for period in periods]
-    horizon = lcm(*scaled)
-    if horizon > cap:
+    if lcm(*scaled) > cap:
         return None
-    wakeups = []
-    for due in sorted(due for period in scaled for due in range(0, horizon, period)):
-        if not wakeups or wakeups[-1] < due:
-            wakeups.append(due + slack)
-    return Fraction(len(wakeups) * 10**9, horizon)
+    pending, seen = [0] * len(scaled), {}
+    while True:
+        now = min(pending) + slack
+        for at, period in enumerate(scaled):
+            while pending[at] <= now:
+                pending[at] += period
+        waits = tuple(due - now for due in pending)
+        if waits in seen:
+            wakeups_then, then = seen[waits]
+            return Fraction((len(seen) - wakeups_then) * 10**9, now - then)
+        seen[waits] = len(seen), now
 
 
 def distance(a, b):
