@@ -50,7 +50,7 @@ pub spec fn is_long_run_rate(rate: Rate, periods: [Period], slack: Nanos) -> Boo
 
 // Simulates one horizon after another, each from where the last one's wakeups left off, until one
 // starts as an earlier one did. By Brent's method, only one earlier start is kept, as the mark.
-pub fn rate_with(periods: [Period], horizon: Period, slack: Nanos) -> Rate {
+pub fn run_until_repeat(periods: [Period], horizon: Period, slack: Nanos) -> Rate {
   require periods.size > 0
   proved require timers.is_common_multiple(periods, horizon)
   claim never panics
@@ -74,6 +74,16 @@ pub fn rate_with(periods: [Period], horizon: Period, slack: Nanos) -> Rate {
       horizons = 0
     }
   }
+}
+
+pub fn rate_with(periods: [Period], horizon: Period, slack: Nanos) -> Rate {
+  require periods.size > 0
+  proved require timers.is_common_multiple(periods, horizon)
+  claim never panics
+  claim is_long_run_rate(result, periods, slack)
+
+  (kept, kept_horizon) = timers.essential(periods, horizon)
+  run_until_repeat(kept, kept_horizon, slack)
 }
 
 // True if timers that never stop are never more than some fixed allowance ahead of the target,

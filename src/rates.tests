@@ -49,8 +49,9 @@ test "a timer that adds no due times changes no rate" (
   times: SmallPeriod,
   slack: SmallSlack,
 ) {
-  without = rate_with([a, b], a * b, slack)
-  expect rate_with([a * times, b, a], a * b * times, slack).per_second() == without.per_second()
+  without = rate_with([a, b], a * b, slack).per_second()
+  expect rate_with([a * times, b, a], a * b * times, slack).per_second() == without
+  expect run_until_repeat([a * times, b, a], a * b * times, slack).per_second() == without
 }
 
 // As the slack grows, timers of 4 ms and 6 ms wake 333, 250, 167, 125 and then 83 times a second.

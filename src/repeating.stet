@@ -1,10 +1,7 @@
 // Why one horizon is enough to count. If the slack is below the shortest period, a system that runs
 // on across horizons does the same thing in each of them. Nothing here runs.
 import ./schedule { wake_times }
-import ./timers { Nanos, Period, is_common_multiple, is_due }
-
-// A time or a count with no limit, since the timers never stop.
-pub spec data Unbounded { value: Int }
+import ./timers { Nanos, Period, Unbounded, is_common_multiple, is_due }
 
 // How many wakeups it takes to serve all that's due before `end`, for timers that start at 0.
 pub spec fn wakeups_before(periods: [Period], slack: Nanos, end: Int) -> Int {

@@ -36,7 +36,7 @@ fn Runs.look_up(edit self, periods: [Period], horizon: Period, slacks: [Nanos]) 
 
   var missing = slacks.filter(slack => not @found.has(slack))
   missing.dedup()
-  simulated = parallel.map(missing, slack => rates.rate_with(periods, horizon, slack))
+  simulated = parallel.map(missing, slack => rates.run_until_repeat(periods, horizon, slack))
   for at, slack in missing { @found[slack] = simulated[at] }
 
   slacks.map(slack => @found.get(slack) else panic("it has been simulated"))
@@ -52,12 +52,11 @@ pub fn Runs.rates_with(
   require periods.size > 0
   proved require is_common_multiple(periods, horizon)
   claim result.size == slacks.size
-  claim every at, rate in result {
-    rate.horizon == horizon and is_long_run_rate(rate, periods, slacks[at])
-  }
+  claim every at, rate in result { is_long_run_rate(rate, periods, slacks[at]) }
 
-  unit = common_unit(periods, horizon)
-  short = periods.map(period => Period(period / unit))
-  short_rates = @look_up(short, horizon / unit, slacks.map(slack => Nanos(slack / unit)))
-  short_rates.map(rate => Rate { ..rate, horizon })
+  (kept, kept_horizon) = timers.essential(periods, horizon)
+  unit = common_unit(kept, kept_horizon)
+  short = kept.map(period => Period(period / unit))
+  short_rates = @look_up(short, kept_horizon / unit, slacks.map(slack => Nanos(slack / unit)))
+  short_rates.map(rate => Rate { ..rate, horizon: kept_horizon })
 }

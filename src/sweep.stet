@@ -13,13 +13,6 @@ pub type Column = over_cap | simulated(List<Rate>)
 
 pub data PhaseMap { set: TimerSet, columns: List<Column> }
 
-// True if this is the rate of these periods with this slack, and their horizon is within the cap.
-pub spec fn is_rate_for(rate: Rate, periods: [Period], slack: Nanos, cap: Period) -> Bool {
-  rate.horizon <= cap
-    and timers.is_least_common_multiple(periods, rate.horizon)
-    and rates.is_long_run_rate(rate, periods, slack)
-}
-
 // True if the column is hatched because these periods' horizon exceeds the cap, or else has their
 // rate at each slack.
 spec fn is_column_for(column: Column, periods: [Period], slacks: [Nanos], cap: Period) -> Bool {
@@ -28,7 +21,8 @@ spec fn is_column_for(column: Column, periods: [Period], slacks: [Nanos], cap: P
   match column {
     :over_cap => every time in 1..cap + 1 { not timers.is_common_multiple(periods, time) }
     :simulated(found) => found.size == slacks.size
-      and every row, rate in found { is_rate_for(rate, periods, slacks[row], cap) }
+      and (any horizon in 1..cap + 1 { timers.is_least_common_multiple(periods, horizon) })
+      and every row, rate in found { rates.is_long_run_rate(rate, periods, slacks[row]) }
   }
 }
 

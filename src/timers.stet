@@ -13,6 +13,15 @@ pub spec fn is_due(periods: [Period], time: Int) -> Bool {
   any period in periods { time % period == 0 }
 }
 
+// A time or a count with no limit, since the timers never stop.
+pub spec data Unbounded { value: Int }
+
+pub spec fn have_same_due_times(periods: [Period], others: [Period]) -> Bool {
+  every time: Unbounded {
+    if time.value >= 0 { is_due(periods, time.value) == is_due(others, time.value) }
+  }
+}
+
 // True if all the timers are due together at this time, as they are at 0.
 pub spec fn is_common_multiple(periods: [Period], time: Int) -> Bool {
   every period in periods { time % period == 0 }
@@ -84,4 +93,22 @@ pub fn horizon_within(periods: [Period], cap: Period) -> Period? {
   multiple = try least_common_multiple(periods)
   if multiple > (U128 { low: u64(cap) }) { return none }
   Period(multiple.low)
+}
+
+// Leaves out each timer that's only ever due along with another, and returns the rest with their
+// own horizon. That can be far shorter to simulate, as 10us is than 10us,30s.
+pub fn essential(periods: [Period], horizon: Period) -> (List<Period>, Period) {
+  require periods.size > 0
+  proved require is_common_multiple(periods, horizon)
+  claim never panics
+  claim result.0.size > 0 and have_same_due_times(result.0, periods)
+  claim is_common_multiple(result.0, result.1)
+
+  var kept = List<Period>()
+  for period in periods.sorted() {
+    if not kept.any(shorter => period % shorter == 0) { kept.push(period) }
+  }
+
+  kept_horizon = horizon_within(kept, horizon) else panic("they're all due at the horizon")
+  (kept, kept_horizon)
 }

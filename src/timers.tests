@@ -34,3 +34,8 @@ test "the horizon is the first time that all the timers are due together again" 
   while time % a != 0 or time % b != 0 or time % c != 0 { time += 1 }
   expect horizon_within([a, b, c], 500) == if time <= 500 { some(time) } else { none }
 }
+
+test "a timer is left out if a shorter one is always due with it" {
+  expect essential([30, 10, 4, 10, 8], 120) == ([4, 10], 20)
+  expect essential([6, 10, 15], 30) == ([6, 10, 15], 30)
+}

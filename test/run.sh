@@ -23,3 +23,9 @@ grep -q " $longest  *0.000000002/s  *0  *0.000000002/s$" out
 # A fast tick beside a slow watchdog, at the default size. It needs under a second of processor time.
 (ulimit -t 20; "$PROGRAM" --scale 0.5..2 --slack 0..100us --target 5000 -o tick.ppm 100us,1ms,30s > out)
 grep -q '^100us,1ms,30s  *1  *30s  *10000/s  *100us  *5000/s$' out
+
+# Slacks of many periods, at the default size. Each gets ten seconds of processor time.
+for set in 100us,1ms,30s 10us,30s 1ms,16.667ms; do
+  (ulimit -t 10; "$PROGRAM" --scale 0.5..2 --slack 0..10ms --target 150 -o slack.ppm $set > out)
+done
+grep -q '^1ms,16.667ms  *1  *16.667s  *1059.939/s  *6ms  *144.997/s$' out
