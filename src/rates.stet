@@ -1,5 +1,7 @@
 // Wakeups per second, kept as exact fractions, and the search for the slack that reaches a rate.
+import ./averaging { Limit }
 import ./repeating
+import ./schedule { carried_over }
 import ./simulation
 import ./timers { Nanos, Period }
 
@@ -56,18 +58,65 @@ pub fn run_until_repeat(periods: [Period], horizon: Period, slack: Nanos) -> Rat
   claim never panics
   claim is_long_run_rate(result, periods, slack) and result.horizon == horizon
 
+  // A slack below the shortest period only needs the first horizon.
+  claim if repeating.is_below_every_period(slack, periods) {
+    result.horizons == 1 and result.wakeups == repeating.wakeups_before(periods, slack, horizon)
+  }
+
+  prove if repeating.is_below_every_period(slack, periods) {
+    carried_over(periods, horizon, slack, 0) == 0
+  } by {
+    repeating.nothing_is_carried_over(periods, horizon, slack, 0)
+  }
+
+  spec stride = 1 + slack / horizon  // The most horizons that one wakeup can finish.
+  spec var skipped = 0               // The horizons before the mark.
   var from: Nanos = 0, mark = 0, patience = 0
   var wakeups = 0, horizons = 0  // These are counted from the mark.
   loop {
+    invariant skipped >= 0 and mark == carried_over(periods, skipped * horizon, slack, 0)
+    invariant horizons >= 0
+      and repeating.is_run(periods, slack, mark, horizons * horizon, wakeups, from)
+    invariant if repeating.is_below_every_period(slack, periods) {
+      horizons == 0 and wakeups == 0 and from == 0 and mark == 0
+    }
+
+    // Nothing overflows, since only a horizon that carries nothing over can pass without a wakeup.
+    invariant from < horizon and 0 <= wakeups <= patience <= horizon
+    invariant wakeups <= horizons * horizon
+    invariant wakeups > 0 or from == mark or from == 0
+    invariant horizons <= wakeups * stride + if from == 0 { 1 } else { 0 }
+
+    prove horizons <= horizon + slack + 1 by { mul_monotonic(wakeups, horizon, stride) }
+    proof repeating.run_goes_on(periods, horizon, slack, mark, horizons, wakeups, from)
+    proof repeating.horizons_are_common_multiples(periods, horizon, skipped)
+
     count = simulation.count_wakeups(periods, horizon, slack, from)
+    prove if count.wakeups == 0 {
+      from != 0 and count.carried / horizon == 0 and count.carried % horizon == 0
+    }
+
+    prove 1 + count.carried / horizon <= stride
+    prove if count.wakeups > 0 { stride <= count.wakeups * stride }
+    prove (wakeups + count.wakeups) * stride == wakeups * stride + count.wakeups * stride
+
     wakeups += count.wakeups
     horizons += 1 + count.carried / horizon
     from = count.carried % horizon
-    if from == mark { return Rate { wakeups, horizons, horizon } }
+    prove horizons <= wakeups * stride + if from == 0 { 1 } else { 0 } by {
+      cases count.wakeups == 0
+    }
+
+    if from == mark {
+      proof repeating.settles(periods, slack, skipped * horizon, horizons * horizon, wakeups)
+      return Rate { wakeups, horizons, horizon }
+    }
 
     // The mark may be from before the pattern settled, so it moves on, less often each time. Each
     // wakeup of a repeat is at a different nanosecond of the horizon, so that's patience enough.
     if wakeups > patience {
+      proof repeating.run_splits(periods, skipped * horizon, slack, 0, horizons * horizon)
+      spec skipped += horizons
       mark = from
       patience = min(2 * wakeups, horizon)
       wakeups = 0
@@ -83,13 +132,58 @@ pub fn rate_with(periods: [Period], horizon: Period, slack: Nanos) -> Rate {
   claim is_long_run_rate(result, periods, slack)
 
   (kept, kept_horizon) = timers.essential(periods, horizon)
-  run_until_repeat(kept, kept_horizon, slack)
+  rate = run_until_repeat(kept, kept_horizon, slack)
+  proof repeating.same_due_times_settle_alike(kept, periods, slack, rate.wakeups, rate.length())
+  rate
 }
 
-// True if timers that never stop are never more than some fixed allowance ahead of the target,
-// which is target.units wakeups in 10^15 ns.
+pub spec fn limit_of(level: Level) -> Limit {
+  Limit { wakeups: level.units, per: 1_000_000_000_000_000 }
+}
+
+// True if timers that never stop get no more than some fixed number of wakeups ahead of the target.
 pub spec fn reaches(periods: [Period], slack: Nanos, target: Level) -> Bool {
-  repeating.stays_within(periods, slack, target.units, 1_000_000_000_000_000)
+  averaging.stays_within(periods, slack, limit_of(target))
+}
+
+pub proof fn the_rate_decides(rate: Rate, periods: [Period], slack: Nanos, target: Level) {
+  require is_long_run_rate(rate, periods, slack)
+  claim reaches(periods, slack, target) == not is_above(rate, target)
+
+  averaging.the_repeat_decides(periods, slack, rate.wakeups, rate.length(), limit_of(target))
+}
+
+pub proof fn more_slack_never_raises_the_rate(
+  periods: [Period],
+  with_less: Rate,
+  less: Nanos,
+  with_more: Rate,
+  more: Nanos,
+) {
+  require is_long_run_rate(with_less, periods, less), is_long_run_rate(with_more, periods, more)
+  require less <= more
+  claim with_more.wakeups * with_less.length() <= with_less.wakeups * with_more.length()
+
+  limit = Limit { wakeups: with_less.wakeups, per: with_less.length() }
+  averaging.the_repeat_decides(periods, less, with_less.wakeups, with_less.length(), limit)
+  averaging.more_slack_stays_within(periods, less, more, limit)
+  averaging.the_repeat_decides(periods, more, with_more.wakeups, with_more.length(), limit)
+}
+
+pub proof fn same_due_times_have_the_same_rate(
+  rate: Rate,
+  periods: [Period],
+  other: Rate,
+  others: [Period],
+  slack: Nanos,
+) {
+  require is_long_run_rate(rate, periods, slack), is_long_run_rate(other, others, slack)
+  require timers.have_same_due_times(periods, others)
+  claim rate.wakeups * other.length() == other.wakeups * rate.length()
+
+  repeating.same_due_times_settle_alike(periods, others, slack, rate.wakeups, rate.length())
+  more_slack_never_raises_the_rate(others, rate, slack, other, slack)
+  more_slack_never_raises_the_rate(others, other, slack, rate, slack)
 }
 
 pub fn least_slack(periods: [Period], horizon: Period, target: Level) -> Nanos {
@@ -103,6 +197,7 @@ pub fn least_slack(periods: [Period], horizon: Period, target: Level) -> Nanos {
   // A binary search, which works because more slack never costs wakeups. Wakeups are more than the
   // slack apart, so a nanosecond less than the target's own interval is always enough.
   var low = 0, high = (nanos_per_second * 1_000_000).ceil_div(target.units) - 1
+  proof averaging.enough_slack_stays_within(periods, high, limit_of(target))
   while low < high {
     // Everything below `low` is too little, and `high` is enough.
     invariant every less in 0..low { not reaches(periods, less, target) }
@@ -110,9 +205,15 @@ pub fn least_slack(periods: [Period], horizon: Period, target: Level) -> Nanos {
 
     // A slack below the shortest period is quick to simulate, so those are ruled out first.
     middle = if low < shortest <= high { shortest - 1 } else { (low + high) / 2 }
-    if rate_with(periods, horizon, middle).is_at_most(target) {
+    rate = rate_with(periods, horizon, middle)
+    proof the_rate_decides(rate, periods, middle, target)
+    if rate.is_at_most(target) {
       high = middle
     } else {
+      prove every less in 0..middle + 1 { not reaches(periods, less, target) } by {
+        averaging.more_slack_stays_within(periods, less, middle, limit_of(target))
+      }
+
       low = middle + 1
     }
   }

@@ -1,7 +1,8 @@
-// Why one horizon is enough to count. If the slack is below the shortest period, a system that runs
-// on across horizons does the same thing in each of them. Nothing here runs.
-import ./schedule { wake_times }
-import ./timers { Nanos, Period, Unbounded, is_common_multiple, is_due }
+// What it is for the wakeups of timers that never stop to repeat, and why a simulation can find
+// that out a horizon at a time. Nothing here runs.
+import ./multiples
+import ./schedule { carried_over, wake_times }
+import ./timers { Nanos, Period, Unbounded, have_same_due_times, is_common_multiple, is_due }
 
 // How many wakeups it takes to serve all that's due before `end`, for timers that start at 0.
 pub spec fn wakeups_before(periods: [Period], slack: Nanos, end: Int) -> Int {
@@ -29,33 +30,152 @@ pub spec fn settles_into(periods: [Period], slack: Nanos, wakeups: Int, length: 
   any start: Unbounded { repeats_from(start.value, periods, slack, wakeups, length) }
 }
 
-// True if the count never gets more than some fixed allowance ahead of this many in each length.
-pub spec fn stays_within(periods: [Period], slack: Nanos, wakeups: Int, length: Int) -> Bool {
-  any allowance: Unbounded {
-    every end: Unbounded {
-      if end.value >= 0 {
-        (wakeups_before(periods, slack, end.value) - allowance.value) * length
-          <= wakeups * end.value
-      }
-    }
-  }
+// True if a span of this length, with its first `from` nanoseconds served already, has this many
+// wakeups and carries this much over.
+pub spec fn is_run(
+  periods: [Period],
+  slack: Nanos,
+  from: Int,
+  length: Int,
+  wakeups: Int,
+  carried: Int,
+) -> Bool {
+  from >= 0
+    and length >= 0
+    and is_common_multiple(periods, length)
+    and wakeups == wake_times(periods, length, slack, from).size
+    and carried == carried_over(periods, length, slack, from)
 }
 
-spec fn is_below_every_period(slack: Int, periods: [Period]) -> Bool {
-  every period in periods { slack < period }
-}
-
-// A run that starts one horizon later wakes as often.
+// A run that starts a whole number of horizons later does the same.
 proof fn runs_repeat(periods: [Period], horizon: Int, slack: Nanos, from: Int, end: Int) {
-  require horizon > 0, is_common_multiple(periods, horizon), from >= 0
+  require horizon >= 0, is_common_multiple(periods, horizon), from >= 0
   decreases max(end - from, 0)
   claim wake_times(periods, end + horizon, slack, from + horizon).size
     == wake_times(periods, end, slack, from).size
+  claim carried_over(periods, end + horizon, slack, from + horizon)
+    == carried_over(periods, end, slack, from)
 
   if from < end {
     next = if is_due(periods, from) { from + slack + 1 } else { from + 1 }
     runs_repeat(periods, horizon, slack, next, end)
   }
+}
+
+// So all that the time after a horizon depends on is what's carried over.
+pub proof fn run_splits(periods: [Period], horizon: Int, slack: Nanos, from: Int, more: Int) {
+  spec carried = carried_over(periods, horizon, slack, from)
+
+  require horizon >= 0, is_common_multiple(periods, horizon), from >= 0, more >= 0
+  decreases max(horizon - from, 0)
+
+  claim wake_times(periods, horizon + more, slack, from).size
+    == wake_times(periods, horizon, slack, from).size
+      + wake_times(periods, more, slack, carried).size
+  claim carried_over(periods, horizon + more, slack, from)
+    == carried_over(periods, more, slack, carried)
+
+  if from >= horizon {
+    runs_repeat(periods, horizon, slack, from - horizon, more)
+  } else {
+    next = if is_due(periods, from) { from + slack + 1 } else { from + 1 }
+    run_splits(periods, horizon, slack, next, more)
+  }
+}
+
+pub proof fn horizons_are_common_multiples(periods: [Period], horizon: Int, count: Int) {
+  require horizon > 0, is_common_multiple(periods, horizon), count >= 0
+  claim is_common_multiple(periods, count * horizon)
+
+  prove every period in periods { (count * horizon) % period == 0 } by {
+    multiples.remainder_keeps_divisor(count * horizon, horizon, period)
+  }
+}
+
+// A run that ends as it began does so again and again.
+proof fn repeats_forever(
+  periods: [Period],
+  slack: Nanos,
+  from: Int,
+  length: Int,
+  wakeups: Int,
+  spans: Int,
+) {
+  require is_run(periods, slack, from, length, wakeups, from), spans >= 0
+  decreases spans
+  claim wake_times(periods, spans * length, slack, from).size == spans * wakeups
+
+  if spans > 0 {
+    repeats_forever(periods, slack, from, length, wakeups, spans - 1)
+    run_splits(periods, length, slack, from, (spans - 1) * length)
+  }
+}
+
+pub proof fn settles_by(
+  start: Unbounded,
+  periods: [Period],
+  slack: Nanos,
+  wakeups: Int,
+  length: Int,
+) {
+  require repeats_from(start.value, periods, slack, wakeups, length)
+  claim settles_into(periods, slack, wakeups, length)
+}
+
+// Timers that never stop have settled once they get to the start of such a run.
+pub proof fn settles(periods: [Period], slack: Nanos, start: Int, length: Int, wakeups: Int) {
+  spec mark = carried_over(periods, start, slack, 0)
+
+  require start >= 0, is_common_multiple(periods, start)
+  require is_run(periods, slack, mark, length, wakeups, mark)
+
+  claim settles_into(periods, slack, wakeups, length)
+
+  prove every spans: Unbounded {
+    if spans.value >= 0 {
+      wakeups_before(periods, slack, start + spans.value * length)
+        == wakeups_before(periods, slack, start) + spans.value * wakeups
+    }
+  } by {
+    repeats_forever(periods, slack, mark, length, wakeups, spans.value)
+    run_splits(periods, start, slack, 0, spans.value * length)
+  }
+
+  settles_by(Unbounded { value: start }, periods, slack, wakeups, length)
+}
+
+// One more horizon joins a run, and so do any after it that its last wakeup serves whole.
+pub proof fn run_goes_on(
+  periods: [Period],
+  horizon: Int,
+  slack: Nanos,
+  mark: Int,
+  horizons: Int,
+  wakeups: Int,
+  from: Int,
+) {
+  spec carried = carried_over(periods, horizon, slack, from)
+
+  require horizon > 0, is_common_multiple(periods, horizon), horizons >= 0
+  require is_run(periods, slack, mark, horizons * horizon, wakeups, from)
+
+  claim is_run(
+    periods,
+    slack,
+    mark,
+    (horizons + 1 + carried / horizon) * horizon,
+    wakeups + wake_times(periods, horizon, slack, from).size,
+    carried % horizon,
+  )
+
+  served = carried / horizon * horizon
+  run_splits(periods, horizon, slack, from, served)
+  run_splits(periods, horizons * horizon, slack, mark, horizon + served)
+  horizons_are_common_multiples(periods, horizon, horizons + 1 + carried / horizon)
+}
+
+pub spec fn is_below_every_period(slack: Int, periods: [Period]) -> Bool {
+  every period in periods { slack < period }
 }
 
 // A timer's last due time is a whole period before the horizon, so its wakeup is before that too.
@@ -69,19 +189,18 @@ proof fn wakeup_is_within_horizon(periods: [Period], horizon: Int, slack: Nanos,
 }
 
 // So nothing is carried over the end of the first horizon.
-proof fn run_splits(periods: [Period], horizon: Int, slack: Nanos, from: Int, end: Int) {
+pub proof fn nothing_is_carried_over(periods: [Period], horizon: Int, slack: Nanos, from: Int) {
   require is_common_multiple(periods, horizon), is_below_every_period(slack, periods)
-  require 0 <= from <= horizon <= end
+  require 0 <= from <= horizon
   decreases horizon - from
-  claim wake_times(periods, end, slack, from)
-    == wake_times(periods, horizon, slack, from) + wake_times(periods, end, slack, horizon)
+  claim carried_over(periods, horizon, slack, from) == 0
 
   if from == horizon { return }
   if is_due(periods, from) {
     wakeup_is_within_horizon(periods, horizon, slack, from)
-    run_splits(periods, horizon, slack, from + slack + 1, end)
+    nothing_is_carried_over(periods, horizon, slack, from + slack + 1)
   } else {
-    run_splits(periods, horizon, slack, from + 1, end)
+    nothing_is_carried_over(periods, horizon, slack, from + 1)
   }
 }
 
@@ -93,13 +212,59 @@ pub proof fn running_on_gives_the_same_rate(
 ) {
   require horizon > 0, is_common_multiple(periods, horizon), is_below_every_period(slack, periods)
   require repeats >= 0
-  decreases repeats
   claim wake_times(periods, repeats * horizon, slack, 0).size
     == repeats * wake_times(periods, horizon, slack, 0).size
 
-  if repeats > 0 {
-    running_on_gives_the_same_rate(periods, horizon, slack, repeats - 1)
-    run_splits(periods, horizon, slack, 0, repeats * horizon)
-    runs_repeat(periods, horizon, slack, 0, (repeats - 1) * horizon)
+  nothing_is_carried_over(periods, horizon, slack, 0)
+  repeats_forever(periods, slack, 0, horizon, wakeups_before(periods, slack, horizon), repeats)
+}
+
+proof fn same_due_times_wake_alike(
+  periods: [Period],
+  others: [Period],
+  slack: Nanos,
+  from: Unbounded,
+  end: Int,
+) {
+  require have_same_due_times(periods, others), from.value >= 0
+  decreases max(end - from.value, 0)
+  claim wake_times(periods, end, slack, from.value) == wake_times(others, end, slack, from.value)
+
+  if from.value < end {
+    next = if is_due(periods, from.value) { from.value + slack + 1 } else { from.value + 1 }
+    same_due_times_wake_alike(periods, others, slack, Unbounded { value: next }, end)
+  }
+}
+
+pub proof fn same_due_times_settle_alike(
+  periods: [Period],
+  others: [Period],
+  slack: Nanos,
+  wakeups: Int,
+  length: Int,
+) {
+  require have_same_due_times(periods, others), settles_into(periods, slack, wakeups, length)
+  claim settles_into(others, slack, wakeups, length)
+
+  prove every start: Unbounded {
+    if repeats_from(start.value, periods, slack, wakeups, length) {
+      repeats_from(start.value, others, slack, wakeups, length)
+    }
+  } by {
+    same_due_times_wake_alike(periods, others, slack, Unbounded { value: 0 }, start.value)
+    prove every spans: Unbounded {
+      if spans.value >= 0 {
+        wakeups_before(others, slack, start.value + spans.value * length)
+          == wakeups_before(others, slack, start.value) + spans.value * wakeups
+      }
+    } by {
+      same_due_times_wake_alike(
+        periods,
+        others,
+        slack,
+        Unbounded { value: 0 },
+        start.value + spans.value * length,
+      )
+    }
   }
 }

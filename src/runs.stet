@@ -2,6 +2,7 @@
 // periods are the same at every scale that doesn't round them, and many slacks are the same too.
 import parallel
 import ./rates { Rate, is_long_run_rate }
+import ./repeating
 import ./stretching
 import ./timers { Nanos, Period, is_common_multiple }
 
@@ -57,6 +58,32 @@ pub fn Runs.rates_with(
   (kept, kept_horizon) = timers.essential(periods, horizon)
   unit = common_unit(kept, kept_horizon)
   short = kept.map(period => Period(period / unit))
+  prove every at, period in short { (kept_horizon / unit) % period == 0 } by {
+    division_is_unique(kept_horizon / unit, period, kept_horizon / kept[at], 0)
+  }
+
   short_rates = @look_up(short, kept_horizon / unit, slacks.map(slack => Nanos(slack / unit)))
+
+  prove every at, rate in short_rates {
+    repeating.settles_into(periods, slacks[at], rate.wakeups, rate.horizons * kept_horizon)
+  } by {
+    stretching.stretching_keeps_the_repeat(
+      kept,
+      short,
+      unit,
+      slacks[at],
+      rate.wakeups,
+      rate.length(),
+    )
+    prove rate.length() * unit == rate.horizons * kept_horizon
+    repeating.same_due_times_settle_alike(
+      kept,
+      periods,
+      slacks[at],
+      rate.wakeups,
+      rate.horizons * kept_horizon,
+    )
+  }
+
   short_rates.map(rate => Rate { ..rate, horizon: kept_horizon })
 }

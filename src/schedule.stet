@@ -16,6 +16,7 @@ pub spec fn wake_times(periods: [Period], horizon: Int, slack: Nanos, from: Int)
 // How many nanoseconds from the horizon on those wakeups have served too.
 pub spec fn carried_over(periods: [Period], horizon: Int, slack: Nanos, from: Int) -> Int {
   decreases max(horizon - from, 0)
+  claim result >= 0
 
   if from >= horizon { return from - horizon }
   next = if is_due(periods, from) { from + slack + 1 } else { from + 1 }

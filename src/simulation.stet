@@ -62,6 +62,8 @@ pub fn count_wakeups(periods: [Period], horizon: Period, slack: Nanos, from: Nan
   claim same as count_wakeups_by_stepping
   claim result.wakeups == wake_times(periods, horizon, slack, from).size
   claim result.carried == carried_over(periods, horizon, slack, from)
+  claim 0 <= result.wakeups <= horizon and result.carried <= slack
+  claim if result.wakeups == 0 { result.carried == 0 and not is_due(periods, from) }
 
   // The plain version is idle until `from`.
   prove every now in 0..from + 1 {
@@ -79,6 +81,8 @@ pub fn count_wakeups(periods: [Period], horizon: Period, slack: Nanos, from: Nan
     invariant carried_over(periods, horizon, slack, unserved_from)
       == carried_over(periods, horizon, slack, from)
     invariant from <= unserved_from <= horizon + slack
+    invariant 0 <= count <= min(unserved_from, horizon)
+    invariant if count == 0 { unserved_from == from }
 
     // The plain version gets here with the same count, and with nothing pending.
     invariant count_wakeups_by_stepping.after(unserved_from).count == count

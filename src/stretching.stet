@@ -1,7 +1,8 @@
 // Why many pixels can share one simulation. If every period is a whole number of some unit of time,
 // so is every due time, and only the whole units of the slack make a difference. Nothing here runs.
+import ./repeating { repeats_from, settles_into, wakeups_before }
 import ./schedule { wake_times }
-import ./timers { Nanos, Period, is_due }
+import ./timers { Nanos, Period, Unbounded, is_due }
 
 // True if `short` has the same periods, counted in this unit.
 pub spec fn is_stretched(periods: [Period], short: [Period], unit: Int) -> Bool {
@@ -46,5 +47,49 @@ pub proof fn stretching_keeps_the_count(
     )
   } else {
     stretching_keeps_the_count(periods, short, unit, steps, slack, from + 1, step + 1)
+  }
+}
+
+pub proof fn stretching_keeps_the_repeat(
+  periods: [Period],
+  short: [Period],
+  unit: Int,
+  slack: Nanos,
+  wakeups: Int,
+  steps: Int,
+) {
+  require is_stretched(periods, short, unit), settles_into(short, slack / unit, wakeups, steps)
+  claim settles_into(periods, slack, wakeups, steps * unit)
+
+  prove every start: Unbounded {
+    if repeats_from(start.value, short, slack / unit, wakeups, steps) {
+      settles_into(periods, slack, wakeups, steps * unit)
+    }
+  } by {
+    stretching_keeps_the_count(periods, short, unit, start.value, slack, 0, 0)
+    prove every spans: Unbounded {
+      if spans.value >= 0 {
+        wakeups_before(periods, slack, start.value * unit + spans.value * (steps * unit))
+          == wakeups_before(periods, slack, start.value * unit) + spans.value * wakeups
+      }
+    } by {
+      stretching_keeps_the_count(
+        periods,
+        short,
+        unit,
+        start.value + spans.value * steps,
+        slack,
+        0,
+        0,
+      )
+    }
+
+    repeating.settles_by(
+      Unbounded { value: start.value * unit },
+      periods,
+      slack,
+      wakeups,
+      steps * unit,
+    )
   }
 }

@@ -105,9 +105,31 @@ pub fn essential(periods: [Period], horizon: Period) -> (List<Period>, Period) {
   claim is_common_multiple(result.0, result.1)
 
   var kept = List<Period>()
-  for period in periods.sorted() {
+  rising = periods.sorted()
+  for at, period in rising {
+    invariant every shorter in kept { periods.has(shorter) }
+    invariant every seen in rising[..at] {
+      any shorter in kept { seen % shorter == 0 }
+    }
+
     if not kept.any(shorter => period % shorter == 0) { kept.push(period) }
   }
+
+  prove every period in periods {
+    any shorter in kept { period % shorter == 0 }
+  }
+
+  prove every time: Unbounded {
+    if time.value >= 0 { is_due(kept, time.value) == is_due(periods, time.value) }
+  } by {
+    prove every period in periods {
+      every shorter in kept {
+        if time.value % period == 0 and period % shorter == 0 { time.value % shorter == 0 }
+      }
+    }
+  }
+
+  prove is_common_multiple(kept, horizon)
 
   kept_horizon = horizon_within(kept, horizon) else panic("they're all due at the horizon")
   (kept, kept_horizon)
