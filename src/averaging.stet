@@ -165,12 +165,6 @@ pub proof fn more_slack_stays_within(periods: [Period], less: Nanos, more: Nanos
       }
     } by {
       schedule.more_slack_never_costs_wakeups(periods, end.value, less, more)
-      count_at(end, allowance.value, periods, less, limit)
-      mul_monotonic(
-        wakeups_before(periods, more, end.value),
-        wakeups_before(periods, less, end.value),
-        limit.per,
-      )
     }
   }
 }
@@ -199,9 +193,6 @@ pub proof fn enough_slack_stays_within(periods: [Period], slack: Nanos, limit: L
     wakeups_are_apart(periods, slack, 0, end.value)
     if count > 0 {
       mul_monotonic(limit.per, limit.wakeups * (slack + 1), count - 1)
-      mul_monotonic((count - 1) * (slack + 1), end.value, limit.wakeups)
     }
   }
-
-  stays_within_by(Unbounded { value: 1 }, periods, slack, limit)
 }

@@ -182,6 +182,8 @@ pub proof fn same_due_times_have_the_same_rate(
   claim rate.wakeups * other.length() == other.wakeups * rate.length()
 
   repeating.same_due_times_settle_alike(periods, others, slack, rate.wakeups, rate.length())
+
+  // Neither rate is above the other.
   more_slack_never_raises_the_rate(others, rate, slack, other, slack)
   more_slack_never_raises_the_rate(others, other, slack, rate, slack)
 }

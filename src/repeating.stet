@@ -1,6 +1,5 @@
 // What it is for the wakeups of timers that never stop to repeat, and why a simulation can find
 // that out a horizon at a time. Nothing here runs.
-import ./multiples
 import ./schedule { carried_over, wake_times }
 import ./timers { Nanos, Period, Unbounded, have_same_due_times, is_common_multiple, is_due }
 
@@ -86,10 +85,6 @@ pub proof fn run_splits(periods: [Period], horizon: Int, slack: Nanos, from: Int
 pub proof fn horizons_are_common_multiples(periods: [Period], horizon: Int, count: Int) {
   require horizon > 0, is_common_multiple(periods, horizon), count >= 0
   claim is_common_multiple(periods, count * horizon)
-
-  prove every period in periods { (count * horizon) % period == 0 } by {
-    multiples.remainder_keeps_divisor(count * horizon, horizon, period)
-  }
 }
 
 // A run that ends as it began does so again and again.
@@ -111,17 +106,6 @@ proof fn repeats_forever(
   }
 }
 
-pub proof fn settles_by(
-  start: Unbounded,
-  periods: [Period],
-  slack: Nanos,
-  wakeups: Int,
-  length: Int,
-) {
-  require repeats_from(start.value, periods, slack, wakeups, length)
-  claim settles_into(periods, slack, wakeups, length)
-}
-
 // Timers that never stop have settled once they get to the start of such a run.
 pub proof fn settles(periods: [Period], slack: Nanos, start: Int, length: Int, wakeups: Int) {
   spec mark = carried_over(periods, start, slack, 0)
@@ -140,8 +124,6 @@ pub proof fn settles(periods: [Period], slack: Nanos, start: Int, length: Int, w
     repeats_forever(periods, slack, mark, length, wakeups, spans.value)
     run_splits(periods, start, slack, 0, spans.value * length)
   }
-
-  settles_by(Unbounded { value: start }, periods, slack, wakeups, length)
 }
 
 // One more horizon joins a run, and so do any after it that its last wakeup serves whole.
@@ -171,7 +153,6 @@ pub proof fn run_goes_on(
   served = carried / horizon * horizon
   run_splits(periods, horizon, slack, from, served)
   run_splits(periods, horizons * horizon, slack, mark, horizon + served)
-  horizons_are_common_multiples(periods, horizon, horizons + 1 + carried / horizon)
 }
 
 pub spec fn is_below_every_period(slack: Int, periods: [Period]) -> Bool {
@@ -197,6 +178,7 @@ pub proof fn nothing_is_carried_over(periods: [Period], horizon: Int, slack: Nan
 
   if from == horizon { return }
   if is_due(periods, from) {
+    // This is where the limit on the slack is used.
     wakeup_is_within_horizon(periods, horizon, slack, from)
     nothing_is_carried_over(periods, horizon, slack, from + slack + 1)
   } else {
@@ -252,19 +234,5 @@ pub proof fn same_due_times_settle_alike(
     }
   } by {
     same_due_times_wake_alike(periods, others, slack, Unbounded { value: 0 }, start.value)
-    prove every spans: Unbounded {
-      if spans.value >= 0 {
-        wakeups_before(others, slack, start.value + spans.value * length)
-          == wakeups_before(others, slack, start.value) + spans.value * wakeups
-      }
-    } by {
-      same_due_times_wake_alike(
-        periods,
-        others,
-        slack,
-        Unbounded { value: 0 },
-        start.value + spans.value * length,
-      )
-    }
   }
 }

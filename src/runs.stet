@@ -75,7 +75,6 @@ pub fn Runs.rates_with(
       rate.wakeups,
       rate.length(),
     )
-    prove rate.length() * unit == rate.horizons * kept_horizon
     repeating.same_due_times_settle_alike(
       kept,
       periods,

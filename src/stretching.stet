@@ -83,13 +83,5 @@ pub proof fn stretching_keeps_the_repeat(
         0,
       )
     }
-
-    repeating.settles_by(
-      Unbounded { value: start.value * unit },
-      periods,
-      slack,
-      wakeups,
-      steps * unit,
-    )
   }
 }

@@ -115,20 +115,6 @@ pub fn essential(periods: [Period], horizon: Period) -> (List<Period>, Period) {
     if not kept.any(shorter => period % shorter == 0) { kept.push(period) }
   }
 
-  prove every period in periods {
-    any shorter in kept { period % shorter == 0 }
-  }
-
-  prove every time: Unbounded {
-    if time.value >= 0 { is_due(kept, time.value) == is_due(periods, time.value) }
-  } by {
-    prove every period in periods {
-      every shorter in kept {
-        if time.value % period == 0 and period % shorter == 0 { time.value % shorter == 0 }
-      }
-    }
-  }
-
   prove is_common_multiple(kept, horizon)
 
   kept_horizon = horizon_within(kept, horizon) else panic("they're all due at the horizon")
