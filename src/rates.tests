@@ -43,6 +43,15 @@ test "the rate is that of timers that never stop" (
   expect model.repeat_of([a, b, c], slack).has_rate(rate_with([a, b, c], horizon, slack))
 }
 
+// That the search for a repeat ends isn't proved, so this tries every small case.
+test "a repeat is found for every small pair, with any slack up to three horizons" {
+  a = each(1..10)
+  b = each(a..10)
+  for slack in 0..3 * a * b {
+    expect model.repeat_of([a, b], slack).has_rate(run_until_repeat([a, b], a * b, slack))
+  }
+}
+
 test "a timer that adds no due times changes no rate" (
   a: SmallPeriod,
   b: SmallPeriod,

@@ -43,10 +43,17 @@ fn long_horizon_text(periods: [Period]) -> Text {
   }
 }
 
-// True if this is what the "least slack" column should say of these periods.
-spec fn says_least_slack(cell: Str, periods: [Period], target: Level) -> Bool {
+spec fn says_rate(cell: Str, periods: [Period], slack: Nanos) -> Bool {
+  any rate: Rate {
+    rates.is_long_run_rate(rate, periods, slack) and cell == rate_text(rate)
+  }
+}
+
+// True if these are what "least slack" and "with that slack" should say of these periods.
+spec fn says_least_slack(cell: Str, rate_cell: Str, periods: [Period], target: Level) -> Bool {
   any least: Nanos {
     cell == time_text(least)
+      and says_rate(rate_cell, periods, least)
       and reaches(periods, least, target)
       and every less in 0..least { not reaches(periods, less, target) }
   }
@@ -57,7 +64,9 @@ fn findings(periods: [Period], cap: Period, target: Level) -> List<Text> {
   require periods.size > 0
   claim result.size == 4
   claim if timers.horizon_within(periods, cap) is some(horizon) {
-    result[0] == time_text(horizon) and says_least_slack(result[2], periods, target)
+    result[0] == time_text(horizon)
+      and says_rate(result[1], periods, 0)
+      and says_least_slack(result[2], result[3], periods, target)
   } else {
     result[2] == "over the cap"
   }
