@@ -70,8 +70,26 @@ fn pixel_color(
   }
 
   shade = colors.shade_of(rate)
-  is_on_contour =
-    has_neighbor(map, grid, column, row, other => colors.levels.band_of(other) > shade.band)
+
+  // A neighbor that's in any higher band is above the level that ends this one.
+  prove every at, level in colors.levels.rising {
+    if is_on_line(map, grid, level, column, row) {
+      shade.band <= at and is_on_line(map, grid, colors.levels.rising[shade.band], column, row)
+    }
+  } by {
+    prove every later in shade.band..colors.levels.rising.size {
+      colors.levels.rising[shade.band] <= colors.levels.rising[later]
+    }
+
+    prove if shade.band <= at {
+      every other: Rate {
+        if rates.is_above(other, level) { rates.is_above(other, colors.levels.rising[shade.band]) }
+      }
+    }
+  }
+
+  is_on_contour = colors.levels.rising.get(shade.band) is some(band_end)
+    and has_neighbor(map, grid, column, row, other => not other.is_at_most(band_end))
   if is_on_contour { contour_color(colors.color(shade)) } else { colors.color(shade) }
 }
 

@@ -37,10 +37,8 @@ fn next_multiple(period: Period, from: Int) -> Int {
   claim result >= from and result % period == 0
   claim every time in from..result { time % period != 0 }
 
-  late_by = from % period
-  if late_by == 0 { return from }
-
-  from - late_by + period
+  latest = from + period - 1
+  latest - latest % period
 }
 
 // The first due time at or after `from`, or the horizon if there's none before that.
