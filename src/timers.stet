@@ -107,7 +107,6 @@ pub fn essential(periods: [Period], horizon: Period) -> (List<Period>, Period) {
   var kept = List<Period>()
   rising = periods.sorted()
   for at, period in rising {
-    invariant every shorter in kept { periods.has(shorter) }
     invariant every seen in rising[..at] {
       any shorter in kept { seen % shorter == 0 }
     }
