@@ -27,30 +27,36 @@ Times are in `s`, `ms`, `us` or `ns`, and a bare number is in nanoseconds. Each 
 ## Reading the map
 Each pixel's rate comes from an exact simulation. All the timers are due at time 0 and at each multiple of their periods, and never stop. A wakeup comes at the last moment that serves the earliest pending timer, and serves everything that's due by then. The due times repeat after the *horizon*, which is the periods' least common multiple. Sooner or later the wakeups repeat too, after a whole number of horizons, and the rate is the wakeups in one repeat divided by its length. For `4ms,6ms` with 6ms of slack, they come at 6, 14 and 22ms and repeat every 24ms, which is 125/s.
 
-Brighter means more wakeups. Dark lines are contours, and the cyan line is where the target is just reached.
+Brighter means more wakeups. Dark lines are contours, and the cyan line is where the target is just reached. A title that doesn't fit begins with its set's place on the command line, as in `set 2: 2ms,4ms,5ms,..`.
 
 - Scales are whole thousandths, and scaled periods are rounded to the nearest nanosecond. Periods of whole microseconds never need rounding. With others, the horizon can jump from one column to the next, which shows as hatched stripes. If you get stripes or a slow run, give whole microseconds, such as `122us,976us` for `122.07us,976.56us`.
 - Enough slack reaches any target, though it may be more than the map shows.
-- Pixels that are bound to have the same count share one simulation, so periods of whole microseconds usually take under a second. Columns whose periods are rounded share little, and their time follows the number of wakeups: `122.07us,976.56us` with `--scale 0.5..2 --slack 0..100us` takes over a minute on four cores. A lower `--cap` hatches the slow columns.
+- Pixels that are bound to have the same count share one simulation, so periods of whole microseconds usually take under a second. Columns whose periods are rounded share little, and their time follows the number of wakeups: `122.07us,976.56us` with `--scale 0.5..2 --slack 0..100us` takes about 40 seconds on four cores. A lower `--cap` hatches the slow columns.
+- A slack below the shortest period needs only one horizon. With more slack, in the map or to reach the target, a simulation runs on until the wakeups repeat, which can take a few steps for each due time in the horizon. That's slow when the horizon has many due times and the slacks span many periods. On four cores, `1ms,16.667ms` with `--scale 0.5..2` takes under a second with `--slack 0..10ms`, 4 seconds with `0..100ms` and 9 seconds with `0..1s`. A timer whose period is a multiple of another's is left out first, so `10us,30s` is as quick as `10us`.
 
 ## What's proved
-A rate here is always that of one horizon, counted by itself.
+A rate here is always the long-run rate of timers that start together at 0 and never stop.
 
 For any periods and slack:
-- Every due time in the horizon has a wakeup that's neither before it nor later than its slack allows.
+- Every due time, however late, has a wakeup that's neither before it nor later than its slack allows.
 - Each wakeup is at the last moment that serves the earliest pending timer.
+- The rate is exact: from some time on and forever, each span of the repeat's length has the repeat's number of wakeups.
 - With zero slack, the count is the number of distinct due times in the horizon.
-- The simulator, which skips from event to event, gives the same count as a loop over every nanosecond. Neither can overflow.
-- No other schedule serves one horizon's due times on time with fewer wakeups, and more slack never costs wakeups.
+- The simulator, which skips from event to event, gives the same count as a loop over every nanosecond, and carries as much over into the next horizon. Neither can overflow, and nor can the search for the repeat.
+- No other schedule serves the due times up to any moment on time with fewer wakeups, and more slack never raises the rate.
+- Two sets that have the same due times have the same rate.
 - The horizon is the least common multiple, and finding it can't overflow. A column is left unsimulated exactly when that exceeds the cap.
-- With a slack below the shortest period, a system that runs on for n horizons wakes exactly n times as often, so its rate is the same.
+- With a slack below the shortest period, n horizons have exactly n times the wakeups of one, and the repeat that's found is one horizon long.
+
+These proofs are about the rates that are found. That the search for a repeat always ends is only tested.
 
 For the table:
 - Each set has a row for both ends of the scale's range, for scale 1 if that's in the range, and for no other scale.
-- The slack in a row reaches the target with that row's scaled periods, and no smaller slack does. It says "out of reach" only if no slack is enough within one horizon, and "over the cap" exactly when the horizon is.
+- A row says "over the cap" exactly when the horizon is. Otherwise its slack reaches the target with that row's scaled periods, and no smaller slack does.
+- Its two rates are those with no slack and with that slack.
 - That table is what's printed, and only once the picture has been saved.
 
-These proofs stop at the text: how a number is spelled, and how the rows are put under their headings, are only tested.
+These proofs stop at the text: how a number is rounded and spelled, and how the rows are put under their headings, are only tested.
 
 For each panel:
 - The columns' scales and the rows' slacks are evenly spaced, to the nearest thousandth and nanosecond. Each scaled period is the nearest nanosecond, and a scale is refused exactly when that's outside 1 to 10^18.
@@ -63,10 +69,11 @@ These stop at the palette and at the panel's edge: which color a rate has, where
 
 ## What's only tested
 - Reading the command line, and passing its options on to the picture.
-- The rates in the table, and the table's spelling and layout. Generated tables are compared with trying each slack in turn.
+- That a repeat is always found. Small sets are compared with a model that runs the timers on, and knows nothing of horizons.
+- The table's spelling and layout. Generated tables are compared with trying each slack in turn.
 - The colors, the automatic levels and the legend's range of rates. test/picture.py matches each pixel of a saved picture with its place in the legend strip, by the levels written there and a separate model's rates.
 - The titles, ticks and labels. test/labels.py reads all the text in a saved picture, and checks what each label says and where it stands.
 - That the picture is saved whole or not at all, under simulated crashes, power cuts and disk failures.
-- The time taken. test/speed.py limits it for sets of whole microseconds.
+- The time taken. test/speed.py and test/run.sh limit it for sets of whole microseconds.
 
 That the drawing stays inside the picture, and uses only the font's characters, is checked at run time. The scripts need python3.
