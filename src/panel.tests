@@ -34,7 +34,7 @@ fn sketch(target: Level) -> List<Text> {
   })
 }
 
-// From no slack up, the rates are 333 333 250 250 167 167 167 167 83 83 at scale 1, and
+// From no slack up, the rates are 333 333 250 250 167 167 125 125 83 83 at scale 1, and
 // 167 167 167 167 125 125 125 125 83 83 at scale 2.
 test "a contour runs along the lower side of its level" {
   expect sketch(1000) == ["11c0000000", "cc00000000", "//////////"]
