@@ -2,123 +2,118 @@
 // nanoseconds. Nothing here runs.
 import ./repeating { repeats_from, settles_into, wakeups_before }
 import ./schedule { wake_times }
-import ./timers { Nanos, Period, Unbounded, is_due }
+import ./timers { Nanos, Timer, Unbounded, is_due }
 
 pub spec data Limit { wakeups: Int, per: Int } where wakeups >= 0, per > 0
 
 // True if the count is never more than the allowance ahead of the limit.
-pub spec fn is_never_ahead_by(
-  allowance: Int,
-  periods: [Period],
-  slack: Nanos,
-  limit: Limit,
-) -> Bool {
+pub spec fn is_never_ahead_by(allowance: Int, timers: [Timer], slack: Nanos, limit: Limit) -> Bool {
   every end: Unbounded {
     if end.value >= 0 {
-      (wakeups_before(periods, slack, end.value) - allowance) * limit.per
+      (wakeups_before(timers, slack, end.value) - allowance) * limit.per
         <= limit.wakeups * end.value
     }
   }
 }
 
 // True if some fixed allowance is enough forever, so that the long-run rate is no higher.
-pub spec fn stays_within(periods: [Period], slack: Nanos, limit: Limit) -> Bool {
-  any allowance: Unbounded { is_never_ahead_by(allowance.value, periods, slack, limit) }
+pub spec fn stays_within(timers: [Timer], slack: Nanos, limit: Limit) -> Bool {
+  any allowance: Unbounded { is_never_ahead_by(allowance.value, timers, slack, limit) }
 }
 
-proof fn stays_within_by(allowance: Unbounded, periods: [Period], slack: Nanos, limit: Limit) {
-  require is_never_ahead_by(allowance.value, periods, slack, limit)
-  claim stays_within(periods, slack, limit)
+proof fn stays_within_by(allowance: Unbounded, timers: [Timer], slack: Nanos, limit: Limit) {
+  require is_never_ahead_by(allowance.value, timers, slack, limit)
+  claim stays_within(timers, slack, limit)
 }
 
-proof fn count_grows(periods: [Period], slack: Nanos, from: Int, end: Int, later: Int) {
+proof fn count_grows(timers: [Timer], slack: Nanos, from: Int, end: Int, later: Int) {
   require end <= later
   decreases max(end - from, 0)
-  claim wake_times(periods, end, slack, from).size <= wake_times(periods, later, slack, from).size
+  claim wake_times(timers, end, slack, from).size <= wake_times(timers, later, slack, from).size
 
   if from < end {
-    next = if is_due(periods, from) { from + slack + 1 } else { from + 1 }
-    count_grows(periods, slack, next, end, later)
+    next = if is_due(timers, from) { from + slack + 1 } else { from + 1 }
+    count_grows(timers, slack, next, end, later)
   }
 }
 
 proof fn count_after(
   spans: Unbounded,
   start: Int,
-  periods: [Period],
+  timers: [Timer],
   slack: Nanos,
   wakeups: Int,
   length: Int,
 ) {
-  require repeats_from(start, periods, slack, wakeups, length), spans.value >= 0
-  claim wakeups_before(periods, slack, start + spans.value * length)
-    == wakeups_before(periods, slack, start) + spans.value * wakeups
+  require repeats_from(start, timers, slack, wakeups, length), spans.value >= 0
+  claim wakeups_before(timers, slack, start + spans.value * length)
+    == wakeups_before(timers, slack, start) + spans.value * wakeups
 }
 
-proof fn count_at(end: Unbounded, allowance: Int, periods: [Period], slack: Nanos, limit: Limit) {
-  require is_never_ahead_by(allowance, periods, slack, limit), end.value >= 0
-  claim (wakeups_before(periods, slack, end.value) - allowance) * limit.per
+proof fn count_at(end: Unbounded, allowance: Int, timers: [Timer], slack: Nanos, limit: Limit) {
+  require is_never_ahead_by(allowance, timers, slack, limit), end.value >= 0
+  claim (wakeups_before(timers, slack, end.value) - allowance) * limit.per
     <= limit.wakeups * end.value
 }
 
 // The wakeups before the pattern settles, and those of one repeat, are allowance enough.
 proof fn slower_repeat_stays_within(
   start: Int,
-  periods: [Period],
+  timers: [Timer],
   slack: Nanos,
   wakeups: Int,
   length: Int,
   limit: Limit,
 ) {
-  require repeats_from(start, periods, slack, wakeups, length), length > 0
+  require repeats_from(start, timers, slack, wakeups, length), length > 0
   require wakeups * limit.per <= limit.wakeups * length
-  claim stays_within(periods, slack, limit)
+  claim stays_within(timers, slack, limit)
 
-  allowance = wakeups_before(periods, slack, start) + wakeups
+  allowance = wakeups_before(timers, slack, start) + wakeups
   prove every end: Unbounded {
     if end.value >= 0 {
-      (wakeups_before(periods, slack, end.value) - allowance) * limit.per
+      (wakeups_before(timers, slack, end.value) - allowance) * limit.per
         <= limit.wakeups * end.value
     }
   } by {
     spans = end.value / length
-    count_after(Unbounded { value: spans + 1 }, start, periods, slack, wakeups, length)
-    count_grows(periods, slack, 0, end.value, start + (spans + 1) * length)
-    mul_monotonic(wakeups_before(periods, slack, end.value) - allowance, spans * wakeups, limit.per)
+    count_after(Unbounded { value: spans + 1 }, start, timers, slack, wakeups, length)
+    count_grows(timers, slack, 0, end.value, start + (spans + 1) * length)
+    mul_monotonic(wakeups_before(timers, slack, end.value) - allowance, spans * wakeups, limit.per)
     mul_monotonic(wakeups * limit.per, limit.wakeups * length, spans)
     mul_monotonic(spans * length, end.value, limit.wakeups)
   }
 
-  stays_within_by(Unbounded { value: allowance }, periods, slack, limit)
+  stays_within_by(Unbounded { value: allowance }, timers, slack, limit)
 }
 
 // A faster repeat would gain a little each time, and so get past any allowance.
 proof fn faster_repeat_gets_ahead(
   start: Int,
   allowance: Int,
-  periods: [Period],
+  timers: [Timer],
   slack: Nanos,
   wakeups: Int,
   length: Int,
   limit: Limit,
 ) {
-  require repeats_from(start, periods, slack, wakeups, length), length > 0
+  require repeats_from(start, timers, slack, wakeups, length), length > 0
   require wakeups * limit.per > limit.wakeups * length
-  claim not is_never_ahead_by(allowance, periods, slack, limit)
+  claim not is_never_ahead_by(allowance, timers, slack, limit)
 
-  if is_never_ahead_by(allowance, periods, slack, limit) {
-    settling = wakeups_before(periods, slack, start)
+  if is_never_ahead_by(allowance, timers, slack, limit) {
+    settling = wakeups_before(timers, slack, start)
     spans = max(limit.wakeups * start + (allowance - settling) * limit.per + 1, 0)
     end = start + spans * length
-    count_after(Unbounded { value: spans }, start, periods, slack, wakeups, length)
-    count_at(Unbounded { value: end }, allowance, periods, slack, limit)
-    multiply_both_sides(wakeups_before(periods, slack, end), settling + spans * wakeups, limit.per)
+    count_after(Unbounded { value: spans }, start, timers, slack, wakeups, length)
+    count_at(Unbounded { value: end }, allowance, timers, slack, limit)
+    multiply_both_sides(wakeups_before(timers, slack, end), settling + spans * wakeups, limit.per)
     mul_monotonic(limit.wakeups * length + 1, wakeups * limit.per, spans)
   }
 }
 
 pub proof fn the_repeat_decides(
-  periods: [Period],
+  timers: [Timer],
   slack: Nanos,
   wakeups: Int,
   length: Int,
@@ -126,71 +121,71 @@ pub proof fn the_repeat_decides(
 ) {
   spec is_slow_enough = wakeups * limit.per <= limit.wakeups * length
 
-  require settles_into(periods, slack, wakeups, length), length > 0
+  require settles_into(timers, slack, wakeups, length), length > 0
 
-  claim stays_within(periods, slack, limit) == is_slow_enough
+  claim stays_within(timers, slack, limit) == is_slow_enough
 
   prove every start: Unbounded {
-    if repeats_from(start.value, periods, slack, wakeups, length) {
-      stays_within(periods, slack, limit) == is_slow_enough
+    if repeats_from(start.value, timers, slack, wakeups, length) {
+      stays_within(timers, slack, limit) == is_slow_enough
     }
   } by {
     if is_slow_enough {
-      slower_repeat_stays_within(start.value, periods, slack, wakeups, length, limit)
+      slower_repeat_stays_within(start.value, timers, slack, wakeups, length, limit)
     } else {
       prove every allowance: Unbounded {
-        not is_never_ahead_by(allowance.value, periods, slack, limit)
+        not is_never_ahead_by(allowance.value, timers, slack, limit)
       } by {
         faster_repeat_gets_ahead(
-          start.value, allowance.value, periods, slack, wakeups, length, limit,
+          start.value, allowance.value, timers, slack, wakeups, length, limit,
         )
       }
     }
   }
 }
 
-pub proof fn more_slack_stays_within(periods: [Period], less: Nanos, more: Nanos, limit: Limit) {
+pub proof fn more_slack_stays_within(timers: [Timer], less: Nanos, more: Nanos, limit: Limit) {
   require less <= more
-  claim if stays_within(periods, less, limit) { stays_within(periods, more, limit) }
+  claim if stays_within(timers, less, limit) { stays_within(timers, more, limit) }
 
   prove every allowance: Unbounded {
-    if is_never_ahead_by(allowance.value, periods, less, limit) {
-      is_never_ahead_by(allowance.value, periods, more, limit)
+    if is_never_ahead_by(allowance.value, timers, less, limit) {
+      is_never_ahead_by(allowance.value, timers, more, limit)
     }
   } by {
     prove every end: Unbounded {
       if end.value >= 0 {
-        (wakeups_before(periods, more, end.value) - allowance.value) * limit.per
+        (wakeups_before(timers, more, end.value) - allowance.value) * limit.per
           <= limit.wakeups * end.value
       }
     } by {
-      schedule.more_slack_never_costs_wakeups(periods, end.value, less, more)
+      schedule.more_slack_never_costs_wakeups(timers, end.value, less, more)
     }
   }
 }
 
-proof fn wakeups_are_apart(periods: [Period], slack: Nanos, from: Int, end: Int) {
+proof fn wakeups_are_apart(timers: [Timer], slack: Nanos, from: Int, end: Int) {
   decreases max(end - from, 0)
-  claim wake_times(periods, end, slack, from).size * (slack + 1) <= max(end - from + slack, 0)
+  claim wake_times(timers, end, slack, from).size * (slack + 1) <= max(end - from + slack, 0)
 
   if from < end {
-    next = if is_due(periods, from) { from + slack + 1 } else { from + 1 }
-    wakeups_are_apart(periods, slack, next, end)
+    next = if is_due(timers, from) { from + slack + 1 } else { from + 1 }
+    wakeups_are_apart(timers, slack, next, end)
   }
 }
 
 // Wakeups are more than the slack apart, whatever the periods.
-pub proof fn enough_slack_stays_within(periods: [Period], slack: Nanos, limit: Limit) {
+pub proof fn enough_slack_stays_within(timers: [Timer], slack: Nanos, limit: Limit) {
   require limit.per <= limit.wakeups * (slack + 1)
-  claim stays_within(periods, slack, limit)
+  claim stays_within(timers, slack, limit)
 
   prove every end: Unbounded {
     if end.value >= 0 {
-      (wakeups_before(periods, slack, end.value) - 1) * limit.per <= limit.wakeups * end.value
+      (wakeups_before(timers, slack, end.value) - 1) * limit.per <= limit.wakeups * end.value
     }
   } by {
-    count = wakeups_before(periods, slack, end.value)
-    wakeups_are_apart(periods, slack, 0, end.value)
+    count = wakeups_before(timers, slack, end.value)
+    wakeups_are_apart(timers, slack, 0, end.value)
     if count > 0 {
       mul_monotonic(limit.per, limit.wakeups * (slack + 1), count - 1)
     }

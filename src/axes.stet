@@ -1,6 +1,6 @@
 // The two ranges that a map covers, and what a scale does to a set's periods.
 import ./notation
-import ./timers { Nanos, Period }
+import ./timers { Nanos, Period, Timer }
 
 // Scales are whole thousandths, so a period of whole microseconds is never rounded. Rounding can
 // turn a short horizon into a very long one.
@@ -62,24 +62,26 @@ pub PeriodOutOfRange is Shown {
 }
 
 // True if the scale leaves each period at least half a nanosecond, and rounds none past 10^18.
-pub spec fn all_in_range(periods: [Period], scale: Scale) -> Bool {
-  every period in periods {
-    500 <= period * scale.units < 1000 * 1_000_000_000_000_000_000 + 500
+pub spec fn all_in_range(timers: [Timer], scale: Scale) -> Bool {
+  every timer in timers {
+    500 <= timer.period * scale.units < 1000 * 1_000_000_000_000_000_000 + 500
   }
 }
 
 // Each period is rounded to the nearest nanosecond, with a half going up.
-pub fn scaled(periods: [Period], scale: Scale) -> List<Period> {
-  claim succeeds == all_in_range(periods, scale)
+pub fn scaled(timers: [Timer], scale: Scale) -> List<Timer> {
+  claim succeeds == all_in_range(timers, scale)
   claim if succeeds {
-    result.size == periods.size
-      and every at, period in periods { is_nearest(result[at], period * scale.units, 1000) }
+    result.size == timers.size and every at, timer in timers {
+      is_nearest(result[at].period, timer.period * scale.units, 1000)
+    }
   }
 
-  periods.map(period => {
+  timers.map(timer => {
+    period = timer.period
     product = period.mul_div(scale.units, 1000, :half_up)
       else fail PeriodOutOfRange { period, scale }
-    Period.of(product) else fail PeriodOutOfRange { period, scale }
+    Timer { period: Period.of(product) else fail PeriodOutOfRange { period, scale } }
   })
 }
 

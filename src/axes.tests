@@ -1,3 +1,5 @@
+import ./samples { plain }
+
 test "a range is read from its two ends" {
   expect ScaleRange.read("0.5..2") == ScaleRange { low: 0.5, high: 2 }
   expect ScaleRange.read("1..1") == ScaleRange { low: 1, high: 1 }
@@ -50,13 +52,13 @@ test "pixels are spread evenly from one end to the other" {
 }
 
 test "a scaled period is rounded to the nearest nanosecond" {
-  expect scaled([4000, 6000], 1.333) == [5332, 7998]
-  expect scaled([1, 3, 5, 10], 0.5) == [1, 2, 3, 5]
-  expect scaled([10], 1.04) == [10]
+  expect scaled(plain([4000, 6000]), 1.333) == plain([5332, 7998])
+  expect scaled(plain([1, 3, 5, 10]), 0.5) == plain([1, 2, 3, 5])
+  expect scaled(plain([10]), 1.04) == plain([10])
 }
 
 test "a scale can't make a period vanish or overflow" {
-  expect scaled([5, 1], 0.499) fails PeriodOutOfRange { period: 1, .. }
-  expect scaled([timers.max_nanos], 1.001) fails PeriodOutOfRange { .. }
-  expect scaled([timers.max_nanos], 1_000_000) fails PeriodOutOfRange { .. }
+  expect scaled(plain([5, 1]), 0.499) fails PeriodOutOfRange { period: 1, .. }
+  expect scaled(plain([timers.max_nanos]), 1.001) fails PeriodOutOfRange { .. }
+  expect scaled(plain([timers.max_nanos]), 1_000_000) fails PeriodOutOfRange { .. }
 }

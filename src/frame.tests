@@ -1,4 +1,5 @@
 import ./axes { ScaleRange, SlackRange }
+import ./samples { plain }
 
 fn tick_list(low: Int, high: Int, extent: Extent) -> Text {
   ticks(low, high, extent, 40, value => "{value}")
@@ -31,7 +32,7 @@ fn frame_for(width: Extent, set_count: Int) -> Frame {
 }
 
 test "a title gets its set's place only if it doesn't fit, and dots only if it still doesn't" {
-  set = TimerSet { periods: [4, 6] }
+  set = TimerSet { timers: plain([4, 6]) }
   expect frame_for(70, 2).title(2, set) == "periods 4ns,6ns"
   expect frame_for(69, 2).title(2, set) == "set 2: 4ns,6ns"
   expect frame_for(58, 2).title(2, set) == "set 2: 4ns,6ns"
@@ -43,7 +44,7 @@ test "a set's number is never cut, and its title stays within the frame" {
   width = each(2..60)
   place = each(1, 9, 10, 99, 100, 1000, 123_456)
   border = frame_for(width, place)
-  title = border.title(place, TimerSet { periods: [4, 6, 10] })
+  title = border.title(place, TimerSet { timers: plain([4, 6, 10]) })
   expect title.starts_with("set {place}:") and title.ends_with("..")
   expect text_width(title) <= border.left + width + border.right
 }

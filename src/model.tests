@@ -1,19 +1,20 @@
 // A slow model of timers that never stop, which knows nothing of horizons.
 import ./rates { Rate }
-import ./timers { Period }
+import ./samples { plain }
+import ./timers { Timer }
 
 // The wakeups in one repeat, and its length in nanoseconds.
 pub data Repeat { wakeups: Int, length: Int }
 
 // Serves one tick at a time, until a wakeup leaves every timer just as an earlier one did.
-pub fn repeat_of(periods: [Period], slack: Int) -> Repeat {
-  var pending = List.filled(periods.size, 0), wakeups = 0
+pub fn repeat_of(timers: [Timer], slack: Int) -> Repeat {
+  var pending = List.filled(timers.size, 0), wakeups = 0
   var seen = Map<List<Int>, (Int, Int)>()
   loop {
     now = (pending.min() else panic("a set has a timer")) + slack
     wakeups += 1
-    for at, period in periods {
-      while pending[at] <= now { pending[at] += period }
+    for at, timer in timers {
+      while pending[at] <= now { pending[at] += timer.period }
     }
 
     waits = pending.map(due => due - now)
@@ -30,14 +31,14 @@ pub fn Repeat.has_rate(self, rate: Rate) -> Bool {
 }
 
 // Tries each slack in turn, for a target in millions of wakeups per second.
-pub fn least_slack(periods: [Period], millions: Int) -> Int {
+pub fn least_slack(timers: [Timer], millions: Int) -> Int {
   var slack = 0
   loop {
-    repeat = repeat_of(periods, slack)
+    repeat = repeat_of(timers, slack)
     if repeat.wakeups * 1000 <= millions * repeat.length { return slack }
     slack += 1
   }
 }
 
 // They wake at 6, 14 and 22, and again 24 later.
-expect repeat_of([4, 6], 6) == Repeat { wakeups: 3, length: 24 }
+expect repeat_of(plain([4, 6]), 6) == Repeat { wakeups: 3, length: 24 }

@@ -1,5 +1,5 @@
 // How times and timer sets are written, on the command line and in the output.
-import ./timers { Nanos, Period }
+import ./timers { Nanos, Period, Timer }
 
 // From the largest down, with the power of ten that turns each into nanoseconds.
 table Unit | places: Int {
@@ -37,17 +37,19 @@ pub fn read_list<T>(text: Str, read_item: fn(Str) -> T?) -> List<T>? {
   items
 }
 
-pub data TimerSet { periods: List<Period> } where periods.size > 0
+fn read_timer(text: Str) -> Timer? { Timer { period: try Period.of(try read_time(text)) } }
+
+pub data TimerSet { timers: List<Timer> } where timers.size > 0
 
 pub TimerSet is Shown {
-  fn text(self) -> Text { @periods.map(period => time_text(period)).join(",") }
+  fn text(self) -> Text { @timers.map(timer => time_text(timer.period)).join(",") }
 }
 
 pub TimerSet is FromText {
   misfit = "must be periods such as 4ms,2.5us,100ns, in whole nanoseconds from 1 to 10^18"
 
   fn read(text: Str) -> TimerSet? {
-    TimerSet { periods: try read_list(text, item => Period.of(try read_time(item))) }
+    TimerSet { timers: try read_list(text, item => read_timer(item)) }
   }
 }
 

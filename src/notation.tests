@@ -1,3 +1,5 @@
+import ./samples { plain }
+
 test "a time is read exactly, in any unit" {
   expect read_time("16666667") == 16_666_667
   expect read_time("7ns") == 7
@@ -40,7 +42,7 @@ test "no digit of a time is lost or moved, wherever it stands" {
 }
 
 test "a set is a list of periods" {
-  expect TimerSet.read("4ms, 2500us") == TimerSet { periods: [4_000_000, 2_500_000] }
-  expect "{TimerSet { periods: [4_000_000, 2_500_000] }}" == "4ms,2.5ms"
+  expect TimerSet.read("4ms, 2500us") == TimerSet { timers: plain([4_000_000, 2_500_000]) }
+  expect "{TimerSet { timers: plain([4_000_000, 2_500_000]) }}" == "4ms,2.5ms"
   expect TimerSet.read(each("", "4ms,", "4ms,0", "4ms;5ms")) is none
 }

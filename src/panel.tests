@@ -1,6 +1,7 @@
 import ./axes { ScaleRange, SlackRange }
 import ./notation { TimerSet }
 import ./palette { Levels, Spread }
+import ./samples { plain }
 
 // Draws timers of 4 ms and 6 ms, with slack from 0 to 9 ms, at scales 1, 2 and 3. The last of those
 // is over the cap. Each pixel becomes a letter: t for the target, c for a contour, / for hatching,
@@ -14,7 +15,7 @@ fn sketch(target: Level) -> List<Text> {
     cap: 24_000_000,
   }
 
-  map = sweep.simulate_set(TimerSet { periods: [4_000_000, 6_000_000] }, grid)
+  map = sweep.simulate_set(TimerSet { timers: plain([4_000_000, 6_000_000]) }, grid)
   colors = Palette {
     levels: Levels { rising: [250] },
     spread: Spread { lowest: 80.0, highest: 340.0 },

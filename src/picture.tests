@@ -1,5 +1,6 @@
 import ./axes { ScaleRange, SlackRange, Thousandths }
 import ./notation { TimerSet }
+import ./samples { plain }
 import ./timers { Period }
 
 type SmallExtent = Int where 2 <= it <= 6
@@ -20,7 +21,7 @@ test "the legend covers the rates of every set, wherever it is in the list" {
   periods: [Period; 4] = [10_000_000, 1_000_000, 100_000_000, 2_000_000_000]
   first = each(0..4)
   maps = List.filled_by(4, index => {
-    sweep.simulate_set(TimerSet { periods: [periods[(first + index) % 4]] }, grid)
+    sweep.simulate_set(TimerSet { timers: plain([periods[(first + index) % 4]]) }, grid)
   })
 
   colors = choose_palette(maps, none, 150)
@@ -42,7 +43,7 @@ test "every label fits in the picture, whatever its numbers" (
 ) {
   scales = ScaleRange { low: 0.5, high: Thousandths.units(scale_units) }
   grid = Grid { scales, slacks, width, height, cap }
-  maps = List.filled(set_count, sweep.simulate_set(TimerSet { periods: [period] }, grid))
+  maps = List.filled(set_count, sweep.simulate_set(TimerSet { timers: plain([period]) }, grid))
   levels = level.map(only => Levels { rising: [only] })
   expect draw(maps, grid, levels, target).width > width
 }

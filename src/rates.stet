@@ -3,7 +3,7 @@ import ./averaging { Limit }
 import ./repeating
 import ./schedule { carried_over }
 import ./simulation
-import ./timers { Nanos, Period }
+import ./timers { Nanos, Period, Timer, essential, have_same_due_times, is_common_multiple }
 
 pub const nanos_per_second = 1_000_000_000
 
@@ -46,27 +46,27 @@ pub fn Rate.per_second(self) -> F64 {
 }
 
 // True if this is the rate of timers that start together at 0 and never stop.
-pub spec fn is_long_run_rate(rate: Rate, periods: [Period], slack: Nanos) -> Bool {
-  repeating.settles_into(periods, slack, rate.wakeups, rate.length())
+pub spec fn is_long_run_rate(rate: Rate, timers: [Timer], slack: Nanos) -> Bool {
+  repeating.settles_into(timers, slack, rate.wakeups, rate.length())
 }
 
 // Simulates one horizon after another, each from where the last one's wakeups left off, until one
 // starts as an earlier one did. By Brent's method, only one earlier start is kept, as the mark.
-pub fn run_until_repeat(periods: [Period], horizon: Period, slack: Nanos) -> Rate {
-  require periods.size > 0
-  proved require timers.is_common_multiple(periods, horizon)
+pub fn run_until_repeat(timers: [Timer], horizon: Period, slack: Nanos) -> Rate {
+  require timers.size > 0
+  proved require is_common_multiple(timers, horizon)
   claim never panics
-  claim is_long_run_rate(result, periods, slack) and result.horizon == horizon
+  claim is_long_run_rate(result, timers, slack) and result.horizon == horizon
 
   // A slack below the shortest period only needs the first horizon.
-  claim if repeating.is_below_every_period(slack, periods) {
-    result.horizons == 1 and result.wakeups == repeating.wakeups_before(periods, slack, horizon)
+  claim if repeating.is_below_every_period(slack, timers) {
+    result.horizons == 1 and result.wakeups == repeating.wakeups_before(timers, slack, horizon)
   }
 
-  prove if repeating.is_below_every_period(slack, periods) {
-    carried_over(periods, horizon, slack, 0) == 0
+  prove if repeating.is_below_every_period(slack, timers) {
+    carried_over(timers, horizon, slack, 0) == 0
   } by {
-    repeating.nothing_is_carried_over(periods, horizon, slack, 0)
+    repeating.nothing_is_carried_over(timers, horizon, slack, 0)
   }
 
   spec stride = 1 + slack / horizon  // The most horizons that one wakeup can finish.
@@ -74,10 +74,10 @@ pub fn run_until_repeat(periods: [Period], horizon: Period, slack: Nanos) -> Rat
   var from: Nanos = 0, mark = 0, patience = 0
   var wakeups = 0, horizons = 0  // These are counted from the mark.
   loop {
-    invariant skipped >= 0 and mark == carried_over(periods, skipped * horizon, slack, 0)
+    invariant skipped >= 0 and mark == carried_over(timers, skipped * horizon, slack, 0)
     invariant horizons >= 0
-      and repeating.is_run(periods, slack, mark, horizons * horizon, wakeups, from)
-    invariant if repeating.is_below_every_period(slack, periods) {
+      and repeating.is_run(timers, slack, mark, horizons * horizon, wakeups, from)
+    invariant if repeating.is_below_every_period(slack, timers) {
       horizons == 0 and wakeups == 0 and from == 0 and mark == 0
     }
 
@@ -88,10 +88,10 @@ pub fn run_until_repeat(periods: [Period], horizon: Period, slack: Nanos) -> Rat
     invariant horizons <= wakeups * stride + if from == 0 { 1 } else { 0 }
 
     prove horizons <= horizon + slack + 1 by { mul_monotonic(wakeups, horizon, stride) }
-    proof repeating.run_goes_on(periods, horizon, slack, mark, horizons, wakeups, from)
-    proof repeating.horizons_are_common_multiples(periods, horizon, skipped)
+    proof repeating.run_goes_on(timers, horizon, slack, mark, horizons, wakeups, from)
+    proof repeating.horizons_are_common_multiples(timers, horizon, skipped)
 
-    count = simulation.count_wakeups(periods, horizon, slack, from)
+    count = simulation.count_wakeups(timers, horizon, slack, from)
     prove if count.wakeups == 0 {
       from != 0 and count.carried / horizon == 0 and count.carried % horizon == 0
     }
@@ -108,14 +108,14 @@ pub fn run_until_repeat(periods: [Period], horizon: Period, slack: Nanos) -> Rat
     }
 
     if from == mark {
-      proof repeating.settles(periods, slack, skipped * horizon, horizons * horizon, wakeups)
+      proof repeating.settles(timers, slack, skipped * horizon, horizons * horizon, wakeups)
       return Rate { wakeups, horizons, horizon }
     }
 
     // The mark may be from before the pattern settled, so it moves on, less often each time. Each
     // wakeup of a repeat is at a different nanosecond of the horizon, so that's patience enough.
     if wakeups > patience {
-      proof repeating.run_splits(periods, skipped * horizon, slack, 0, horizons * horizon)
+      proof repeating.run_splits(timers, skipped * horizon, slack, 0, horizons * horizon)
       spec skipped += horizons
       mark = from
       patience = min(2 * wakeups, horizon)
@@ -125,15 +125,15 @@ pub fn run_until_repeat(periods: [Period], horizon: Period, slack: Nanos) -> Rat
   }
 }
 
-pub fn rate_with(periods: [Period], horizon: Period, slack: Nanos) -> Rate {
-  require periods.size > 0
-  proved require timers.is_common_multiple(periods, horizon)
+pub fn rate_with(timers: [Timer], horizon: Period, slack: Nanos) -> Rate {
+  require timers.size > 0
+  proved require is_common_multiple(timers, horizon)
   claim never panics
-  claim is_long_run_rate(result, periods, slack)
+  claim is_long_run_rate(result, timers, slack)
 
-  (kept, kept_horizon) = timers.essential(periods, horizon)
+  (kept, kept_horizon) = essential(timers, horizon)
   rate = run_until_repeat(kept, kept_horizon, slack)
-  proof repeating.same_due_times_settle_alike(kept, periods, slack, rate.wakeups, rate.length())
+  proof repeating.same_due_times_settle_alike(kept, timers, slack, rate.wakeups, rate.length())
   rate
 }
 
@@ -142,78 +142,78 @@ pub spec fn limit_of(level: Level) -> Limit {
 }
 
 // True if timers that never stop get no more than some fixed number of wakeups ahead of the target.
-pub spec fn reaches(periods: [Period], slack: Nanos, target: Level) -> Bool {
-  averaging.stays_within(periods, slack, limit_of(target))
+pub spec fn reaches(timers: [Timer], slack: Nanos, target: Level) -> Bool {
+  averaging.stays_within(timers, slack, limit_of(target))
 }
 
-pub proof fn the_rate_decides(rate: Rate, periods: [Period], slack: Nanos, target: Level) {
-  require is_long_run_rate(rate, periods, slack)
-  claim reaches(periods, slack, target) == not is_above(rate, target)
+pub proof fn the_rate_decides(rate: Rate, timers: [Timer], slack: Nanos, target: Level) {
+  require is_long_run_rate(rate, timers, slack)
+  claim reaches(timers, slack, target) == not is_above(rate, target)
 
-  averaging.the_repeat_decides(periods, slack, rate.wakeups, rate.length(), limit_of(target))
+  averaging.the_repeat_decides(timers, slack, rate.wakeups, rate.length(), limit_of(target))
 }
 
 pub proof fn more_slack_never_raises_the_rate(
-  periods: [Period],
+  timers: [Timer],
   with_less: Rate,
   less: Nanos,
   with_more: Rate,
   more: Nanos,
 ) {
-  require is_long_run_rate(with_less, periods, less), is_long_run_rate(with_more, periods, more)
+  require is_long_run_rate(with_less, timers, less), is_long_run_rate(with_more, timers, more)
   require less <= more
   claim with_more.wakeups * with_less.length() <= with_less.wakeups * with_more.length()
 
   limit = Limit { wakeups: with_less.wakeups, per: with_less.length() }
-  averaging.the_repeat_decides(periods, less, with_less.wakeups, with_less.length(), limit)
-  averaging.more_slack_stays_within(periods, less, more, limit)
-  averaging.the_repeat_decides(periods, more, with_more.wakeups, with_more.length(), limit)
+  averaging.the_repeat_decides(timers, less, with_less.wakeups, with_less.length(), limit)
+  averaging.more_slack_stays_within(timers, less, more, limit)
+  averaging.the_repeat_decides(timers, more, with_more.wakeups, with_more.length(), limit)
 }
 
 pub proof fn same_due_times_have_the_same_rate(
   rate: Rate,
-  periods: [Period],
+  timers: [Timer],
   other: Rate,
-  others: [Period],
+  others: [Timer],
   slack: Nanos,
 ) {
-  require is_long_run_rate(rate, periods, slack), is_long_run_rate(other, others, slack)
-  require timers.have_same_due_times(periods, others)
+  require is_long_run_rate(rate, timers, slack), is_long_run_rate(other, others, slack)
+  require have_same_due_times(timers, others)
   claim rate.wakeups * other.length() == other.wakeups * rate.length()
 
-  repeating.same_due_times_settle_alike(periods, others, slack, rate.wakeups, rate.length())
+  repeating.same_due_times_settle_alike(timers, others, slack, rate.wakeups, rate.length())
 
   // Neither rate is above the other.
   more_slack_never_raises_the_rate(others, rate, slack, other, slack)
   more_slack_never_raises_the_rate(others, other, slack, rate, slack)
 }
 
-pub fn least_slack(periods: [Period], horizon: Period, target: Level) -> Nanos {
-  require periods.size > 0
-  proved require timers.is_common_multiple(periods, horizon)
-  claim reaches(periods, result, target)
-  claim every less in 0..result { not reaches(periods, less, target) }
+pub fn least_slack(timers: [Timer], horizon: Period, target: Level) -> Nanos {
+  require timers.size > 0
+  proved require is_common_multiple(timers, horizon)
+  claim reaches(timers, result, target)
+  claim every less in 0..result { not reaches(timers, less, target) }
 
-  shortest = periods.min() else panic("there's a period")
+  shortest = timers.map(timer => timer.period).min() else panic("there's a period")
 
   // A binary search, which works because more slack never costs wakeups. Wakeups are more than the
   // slack apart, so a nanosecond less than the target's own interval is always enough.
   var low = 0, high = (nanos_per_second * 1_000_000).ceil_div(target.units) - 1
-  proof averaging.enough_slack_stays_within(periods, high, limit_of(target))
+  proof averaging.enough_slack_stays_within(timers, high, limit_of(target))
   while low < high {
     // Everything below `low` is too little, and `high` is enough.
-    invariant every less in 0..low { not reaches(periods, less, target) }
-    invariant reaches(periods, high, target)
+    invariant every less in 0..low { not reaches(timers, less, target) }
+    invariant reaches(timers, high, target)
 
     // A slack below the shortest period is quick to simulate, so those are ruled out first.
     middle = if low < shortest <= high { shortest - 1 } else { (low + high) / 2 }
-    rate = rate_with(periods, horizon, middle)
-    proof the_rate_decides(rate, periods, middle, target)
+    rate = rate_with(timers, horizon, middle)
+    proof the_rate_decides(rate, timers, middle, target)
     if rate.is_at_most(target) {
       high = middle
     } else {
-      prove every less in 0..middle + 1 { not reaches(periods, less, target) } by {
-        averaging.more_slack_stays_within(periods, less, middle, limit_of(target))
+      prove every less in 0..middle + 1 { not reaches(timers, less, target) } by {
+        averaging.more_slack_stays_within(timers, less, middle, limit_of(target))
       }
 
       low = middle + 1

@@ -1,4 +1,5 @@
 import ./model
+import ./samples { plain }
 
 const ms = 1_000_000
 
@@ -19,14 +20,14 @@ test "a rate is compared with a level exactly" {
 
 test "wakeups before the pattern settles don't count" {
   // The first two are no part of the repeat.
-  expect rate_with([4, 10, 25], 100, 20) == Rate { wakeups: 13, horizons: 3, horizon: 100 }
+  expect rate_with(plain([4, 10, 25]), 100, 20) == Rate { wakeups: 13, horizons: 3, horizon: 100 }
 }
 
 test "a repeat that's too long for an Int is counted exactly" {
-  expect model.repeat_of([7, 11], 77) == model.Repeat { wakeups: 17, length: 1386 }
+  expect model.repeat_of(plain([7, 11]), 77) == model.Repeat { wakeups: 17, length: 1386 }
 
   unit = 10.pow(16)
-  rate = rate_with([7 * unit, 11 * unit], 77 * unit, 77 * unit)
+  rate = rate_with(plain([7 * unit, 11 * unit]), 77 * unit, 77 * unit)
   expect rate.wakeups == 17 and rate.length() == i128(1386) * unit
 
   // The level times the length is too large even for an i128.
@@ -39,8 +40,9 @@ test "the rate is that of timers that never stop" (
   c: SmallPeriod,
   slack: SmallSlack,
 ) {
-  horizon = timers.horizon_within([a, b, c], 2000) else panic("it's at most 12 * 12 * 12")
-  expect model.repeat_of([a, b, c], slack).has_rate(rate_with([a, b, c], horizon, slack))
+  horizon = timers.horizon_within(plain([a, b, c]), 2000) else panic("it's at most 12 * 12 * 12")
+  expect model.repeat_of(plain([a, b, c]), slack)
+    .has_rate(rate_with(plain([a, b, c]), horizon, slack))
 }
 
 // That the search for a repeat ends isn't proved, so this tries every small case.
@@ -48,7 +50,8 @@ test "a repeat is found for every small pair, with any slack up to three horizon
   a = each(1..10)
   b = each(a..10)
   for slack in 0..3 * a * b {
-    expect model.repeat_of([a, b], slack).has_rate(run_until_repeat([a, b], a * b, slack))
+    expect model.repeat_of(plain([a, b]), slack)
+      .has_rate(run_until_repeat(plain([a, b]), a * b, slack))
   }
 }
 
@@ -58,19 +61,19 @@ test "a timer that adds no due times changes no rate" (
   times: SmallPeriod,
   slack: SmallSlack,
 ) {
-  without = rate_with([a, b], a * b, slack).per_second()
-  expect rate_with([a * times, b, a], a * b * times, slack).per_second() == without
-  expect run_until_repeat([a * times, b, a], a * b * times, slack).per_second() == without
+  without = rate_with(plain([a, b]), a * b, slack).per_second()
+  expect rate_with(plain([a * times, b, a]), a * b * times, slack).per_second() == without
+  expect run_until_repeat(plain([a * times, b, a]), a * b * times, slack).per_second() == without
 }
 
 // As the slack grows, timers of 4 ms and 6 ms wake 333, 250, 167, 125 and then 83 times a second.
 test "the least slack is exact to the nanosecond" {
-  expect least_slack([4 * ms, 6 * ms], 12 * ms, 334) == 0
-  expect least_slack([4 * ms, 6 * ms], 12 * ms, 250) == 2 * ms
-  expect least_slack([4 * ms, 6 * ms], 12 * ms, 249) == 4 * ms
-  expect least_slack([4 * ms, 6 * ms], 12 * ms, 125) == 6 * ms
-  expect least_slack([4 * ms, 6 * ms], 12 * ms, 84) == 8 * ms
-  expect least_slack([4 * ms, 6 * ms], 12 * ms, 83) == 12 * ms
+  expect least_slack(plain([4 * ms, 6 * ms]), 12 * ms, 334) == 0
+  expect least_slack(plain([4 * ms, 6 * ms]), 12 * ms, 250) == 2 * ms
+  expect least_slack(plain([4 * ms, 6 * ms]), 12 * ms, 249) == 4 * ms
+  expect least_slack(plain([4 * ms, 6 * ms]), 12 * ms, 125) == 6 * ms
+  expect least_slack(plain([4 * ms, 6 * ms]), 12 * ms, 84) == 8 * ms
+  expect least_slack(plain([4 * ms, 6 * ms]), 12 * ms, 83) == 12 * ms
 }
 
 test "the search agrees with trying each slack in turn" (
@@ -78,7 +81,7 @@ test "the search agrees with trying each slack in turn" (
   b: SmallPeriod,
   millions: MillionsPerSecond,
 ) {
-  horizon = timers.horizon_within([a, b], 144) else panic("it's at most 12 * 12")
-  expect least_slack([a, b], horizon, Level(millions * 1_000_000))
-    == model.least_slack([a, b], millions)
+  horizon = timers.horizon_within(plain([a, b]), 144) else panic("it's at most 12 * 12")
+  expect least_slack(plain([a, b]), horizon, Level(millions * 1_000_000))
+    == model.least_slack(plain([a, b]), millions)
 }

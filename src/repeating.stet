@@ -1,38 +1,38 @@
 // What it is for the wakeups of timers that never stop to repeat, and why a simulation can find
 // that out a horizon at a time. Nothing here runs.
 import ./schedule { carried_over, wake_times }
-import ./timers { Nanos, Period, Unbounded, have_same_due_times, is_common_multiple, is_due }
+import ./timers { Nanos, Timer, Unbounded, have_same_due_times, is_common_multiple, is_due }
 
 // How many wakeups it takes to serve all that's due before `end`, for timers that start at 0.
-pub spec fn wakeups_before(periods: [Period], slack: Nanos, end: Int) -> Int {
-  wake_times(periods, end, slack, 0).size
+pub spec fn wakeups_before(timers: [Timer], slack: Nanos, end: Int) -> Int {
+  wake_times(timers, end, slack, 0).size
 }
 
 // True if, from `start` on and forever, each span of this length has this many wakeups.
 pub spec fn repeats_from(
   start: Int,
-  periods: [Period],
+  timers: [Timer],
   slack: Nanos,
   wakeups: Int,
   length: Int,
 ) -> Bool {
   start >= 0 and every spans: Unbounded {
     if spans.value >= 0 {
-      wakeups_before(periods, slack, start + spans.value * length)
-        == wakeups_before(periods, slack, start) + spans.value * wakeups
+      wakeups_before(timers, slack, start + spans.value * length)
+        == wakeups_before(timers, slack, start) + spans.value * wakeups
     }
   }
 }
 
 // True if that's so sooner or later.
-pub spec fn settles_into(periods: [Period], slack: Nanos, wakeups: Int, length: Int) -> Bool {
-  any start: Unbounded { repeats_from(start.value, periods, slack, wakeups, length) }
+pub spec fn settles_into(timers: [Timer], slack: Nanos, wakeups: Int, length: Int) -> Bool {
+  any start: Unbounded { repeats_from(start.value, timers, slack, wakeups, length) }
 }
 
 // True if a span of this length, with its first `from` nanoseconds served already, has this many
 // wakeups and carries this much over.
 pub spec fn is_run(
-  periods: [Period],
+  timers: [Timer],
   slack: Nanos,
   from: Int,
   length: Int,
@@ -41,94 +41,93 @@ pub spec fn is_run(
 ) -> Bool {
   from >= 0
     and length >= 0
-    and is_common_multiple(periods, length)
-    and wakeups == wake_times(periods, length, slack, from).size
-    and carried == carried_over(periods, length, slack, from)
+    and is_common_multiple(timers, length)
+    and wakeups == wake_times(timers, length, slack, from).size
+    and carried == carried_over(timers, length, slack, from)
 }
 
 // A run that starts a whole number of horizons later does the same.
-proof fn runs_repeat(periods: [Period], horizon: Int, slack: Nanos, from: Int, end: Int) {
-  require horizon >= 0, is_common_multiple(periods, horizon), from >= 0
+proof fn runs_repeat(timers: [Timer], horizon: Int, slack: Nanos, from: Int, end: Int) {
+  require horizon >= 0, is_common_multiple(timers, horizon), from >= 0
   decreases max(end - from, 0)
-  claim wake_times(periods, end + horizon, slack, from + horizon).size
-    == wake_times(periods, end, slack, from).size
-  claim carried_over(periods, end + horizon, slack, from + horizon)
-    == carried_over(periods, end, slack, from)
+  claim wake_times(timers, end + horizon, slack, from + horizon).size
+    == wake_times(timers, end, slack, from).size
+  claim carried_over(timers, end + horizon, slack, from + horizon)
+    == carried_over(timers, end, slack, from)
 
   if from < end {
-    next = if is_due(periods, from) { from + slack + 1 } else { from + 1 }
-    runs_repeat(periods, horizon, slack, next, end)
+    next = if is_due(timers, from) { from + slack + 1 } else { from + 1 }
+    runs_repeat(timers, horizon, slack, next, end)
   }
 }
 
 // So all that the time after a horizon depends on is what's carried over.
-pub proof fn run_splits(periods: [Period], horizon: Int, slack: Nanos, from: Int, more: Int) {
-  spec carried = carried_over(periods, horizon, slack, from)
+pub proof fn run_splits(timers: [Timer], horizon: Int, slack: Nanos, from: Int, more: Int) {
+  spec carried = carried_over(timers, horizon, slack, from)
 
-  require horizon >= 0, is_common_multiple(periods, horizon), from >= 0, more >= 0
+  require horizon >= 0, is_common_multiple(timers, horizon), from >= 0, more >= 0
   decreases max(horizon - from, 0)
 
-  claim wake_times(periods, horizon + more, slack, from).size
-    == wake_times(periods, horizon, slack, from).size
-      + wake_times(periods, more, slack, carried).size
-  claim carried_over(periods, horizon + more, slack, from)
-    == carried_over(periods, more, slack, carried)
+  claim wake_times(timers, horizon + more, slack, from).size
+    == wake_times(timers, horizon, slack, from).size + wake_times(timers, more, slack, carried).size
+  claim carried_over(timers, horizon + more, slack, from)
+    == carried_over(timers, more, slack, carried)
 
   if from >= horizon {
-    runs_repeat(periods, horizon, slack, from - horizon, more)
+    runs_repeat(timers, horizon, slack, from - horizon, more)
   } else {
-    next = if is_due(periods, from) { from + slack + 1 } else { from + 1 }
-    run_splits(periods, horizon, slack, next, more)
+    next = if is_due(timers, from) { from + slack + 1 } else { from + 1 }
+    run_splits(timers, horizon, slack, next, more)
   }
 }
 
-pub proof fn horizons_are_common_multiples(periods: [Period], horizon: Int, count: Int) {
-  require horizon > 0, is_common_multiple(periods, horizon), count >= 0
-  claim is_common_multiple(periods, count * horizon)
+pub proof fn horizons_are_common_multiples(timers: [Timer], horizon: Int, count: Int) {
+  require horizon > 0, is_common_multiple(timers, horizon), count >= 0
+  claim is_common_multiple(timers, count * horizon)
 }
 
 // A run that ends as it began does so again and again.
 proof fn repeats_forever(
-  periods: [Period],
+  timers: [Timer],
   slack: Nanos,
   from: Int,
   length: Int,
   wakeups: Int,
   spans: Int,
 ) {
-  require is_run(periods, slack, from, length, wakeups, from), spans >= 0
+  require is_run(timers, slack, from, length, wakeups, from), spans >= 0
   decreases spans
-  claim wake_times(periods, spans * length, slack, from).size == spans * wakeups
+  claim wake_times(timers, spans * length, slack, from).size == spans * wakeups
 
   if spans > 0 {
-    repeats_forever(periods, slack, from, length, wakeups, spans - 1)
-    run_splits(periods, length, slack, from, (spans - 1) * length)
+    repeats_forever(timers, slack, from, length, wakeups, spans - 1)
+    run_splits(timers, length, slack, from, (spans - 1) * length)
   }
 }
 
 // Timers that never stop have settled once they get to the start of such a run.
-pub proof fn settles(periods: [Period], slack: Nanos, start: Int, length: Int, wakeups: Int) {
-  spec mark = carried_over(periods, start, slack, 0)
+pub proof fn settles(timers: [Timer], slack: Nanos, start: Int, length: Int, wakeups: Int) {
+  spec mark = carried_over(timers, start, slack, 0)
 
-  require start >= 0, is_common_multiple(periods, start)
-  require is_run(periods, slack, mark, length, wakeups, mark)
+  require start >= 0, is_common_multiple(timers, start)
+  require is_run(timers, slack, mark, length, wakeups, mark)
 
-  claim settles_into(periods, slack, wakeups, length)
+  claim settles_into(timers, slack, wakeups, length)
 
   prove every spans: Unbounded {
     if spans.value >= 0 {
-      wakeups_before(periods, slack, start + spans.value * length)
-        == wakeups_before(periods, slack, start) + spans.value * wakeups
+      wakeups_before(timers, slack, start + spans.value * length)
+        == wakeups_before(timers, slack, start) + spans.value * wakeups
     }
   } by {
-    repeats_forever(periods, slack, mark, length, wakeups, spans.value)
-    run_splits(periods, start, slack, 0, spans.value * length)
+    repeats_forever(timers, slack, mark, length, wakeups, spans.value)
+    run_splits(timers, start, slack, 0, spans.value * length)
   }
 }
 
 // One more horizon joins a run, and so do any after it that its last wakeup serves whole.
 pub proof fn run_goes_on(
-  periods: [Period],
+  timers: [Timer],
   horizon: Int,
   slack: Nanos,
   mark: Int,
@@ -136,103 +135,103 @@ pub proof fn run_goes_on(
   wakeups: Int,
   from: Int,
 ) {
-  spec carried = carried_over(periods, horizon, slack, from)
+  spec carried = carried_over(timers, horizon, slack, from)
 
-  require horizon > 0, is_common_multiple(periods, horizon), horizons >= 0
-  require is_run(periods, slack, mark, horizons * horizon, wakeups, from)
+  require horizon > 0, is_common_multiple(timers, horizon), horizons >= 0
+  require is_run(timers, slack, mark, horizons * horizon, wakeups, from)
 
   claim is_run(
-    periods,
+    timers,
     slack,
     mark,
     (horizons + 1 + carried / horizon) * horizon,
-    wakeups + wake_times(periods, horizon, slack, from).size,
+    wakeups + wake_times(timers, horizon, slack, from).size,
     carried % horizon,
   )
 
   served = carried / horizon * horizon
-  run_splits(periods, horizon, slack, from, served)
-  run_splits(periods, horizons * horizon, slack, mark, horizon + served)
+  run_splits(timers, horizon, slack, from, served)
+  run_splits(timers, horizons * horizon, slack, mark, horizon + served)
 }
 
-pub spec fn is_below_every_period(slack: Int, periods: [Period]) -> Bool {
-  every period in periods { slack < period }
+pub spec fn is_below_every_period(slack: Int, timers: [Timer]) -> Bool {
+  every timer in timers { slack < timer.period }
 }
 
 // A timer's last due time is a whole period before the horizon, so its wakeup is before that too.
 // The prover can find this by itself, but it's the reason for the limit on the slack.
-proof fn wakeup_is_within_horizon(periods: [Period], horizon: Int, slack: Nanos, due: Int) {
-  require is_common_multiple(periods, horizon), is_below_every_period(slack, periods)
-  require 0 <= due < horizon, is_due(periods, due)
+proof fn wakeup_is_within_horizon(timers: [Timer], horizon: Int, slack: Nanos, due: Int) {
+  require is_common_multiple(timers, horizon), is_below_every_period(slack, timers)
+  require 0 <= due < horizon, is_due(timers, due)
   claim due + slack < horizon
 
-  prove every period in periods { due % period != 0 or due + period <= horizon }
+  prove every timer in timers { due % timer.period != 0 or due + timer.period <= horizon }
 }
 
 // So nothing is carried over the end of the first horizon.
-pub proof fn nothing_is_carried_over(periods: [Period], horizon: Int, slack: Nanos, from: Int) {
-  require is_common_multiple(periods, horizon), is_below_every_period(slack, periods)
+pub proof fn nothing_is_carried_over(timers: [Timer], horizon: Int, slack: Nanos, from: Int) {
+  require is_common_multiple(timers, horizon), is_below_every_period(slack, timers)
   require 0 <= from <= horizon
   decreases horizon - from
-  claim carried_over(periods, horizon, slack, from) == 0
+  claim carried_over(timers, horizon, slack, from) == 0
 
   if from == horizon { return }
-  if is_due(periods, from) {
+  if is_due(timers, from) {
     // This is where the limit on the slack is used.
-    wakeup_is_within_horizon(periods, horizon, slack, from)
-    nothing_is_carried_over(periods, horizon, slack, from + slack + 1)
+    wakeup_is_within_horizon(timers, horizon, slack, from)
+    nothing_is_carried_over(timers, horizon, slack, from + slack + 1)
   } else {
-    nothing_is_carried_over(periods, horizon, slack, from + 1)
+    nothing_is_carried_over(timers, horizon, slack, from + 1)
   }
 }
 
 pub proof fn running_on_gives_the_same_rate(
-  periods: [Period],
+  timers: [Timer],
   horizon: Int,
   slack: Nanos,
   repeats: Int,
 ) {
-  require horizon > 0, is_common_multiple(periods, horizon), is_below_every_period(slack, periods)
+  require horizon > 0, is_common_multiple(timers, horizon), is_below_every_period(slack, timers)
   require repeats >= 0
-  claim wake_times(periods, repeats * horizon, slack, 0).size
-    == repeats * wake_times(periods, horizon, slack, 0).size
+  claim wake_times(timers, repeats * horizon, slack, 0).size
+    == repeats * wake_times(timers, horizon, slack, 0).size
 
-  nothing_is_carried_over(periods, horizon, slack, 0)
-  repeats_forever(periods, slack, 0, horizon, wakeups_before(periods, slack, horizon), repeats)
+  nothing_is_carried_over(timers, horizon, slack, 0)
+  repeats_forever(timers, slack, 0, horizon, wakeups_before(timers, slack, horizon), repeats)
 }
 
 proof fn same_due_times_wake_alike(
-  periods: [Period],
-  others: [Period],
+  timers: [Timer],
+  others: [Timer],
   slack: Nanos,
   from: Unbounded,
   end: Int,
 ) {
-  require have_same_due_times(periods, others), from.value >= 0
+  require have_same_due_times(timers, others), from.value >= 0
   decreases max(end - from.value, 0)
-  claim wake_times(periods, end, slack, from.value) == wake_times(others, end, slack, from.value)
+  claim wake_times(timers, end, slack, from.value) == wake_times(others, end, slack, from.value)
 
   if from.value < end {
-    next = if is_due(periods, from.value) { from.value + slack + 1 } else { from.value + 1 }
-    same_due_times_wake_alike(periods, others, slack, Unbounded { value: next }, end)
+    next = if is_due(timers, from.value) { from.value + slack + 1 } else { from.value + 1 }
+    same_due_times_wake_alike(timers, others, slack, Unbounded { value: next }, end)
   }
 }
 
 pub proof fn same_due_times_settle_alike(
-  periods: [Period],
-  others: [Period],
+  timers: [Timer],
+  others: [Timer],
   slack: Nanos,
   wakeups: Int,
   length: Int,
 ) {
-  require have_same_due_times(periods, others), settles_into(periods, slack, wakeups, length)
+  require have_same_due_times(timers, others), settles_into(timers, slack, wakeups, length)
   claim settles_into(others, slack, wakeups, length)
 
   prove every start: Unbounded {
-    if repeats_from(start.value, periods, slack, wakeups, length) {
+    if repeats_from(start.value, timers, slack, wakeups, length) {
       repeats_from(start.value, others, slack, wakeups, length)
     }
   } by {
-    same_due_times_wake_alike(periods, others, slack, Unbounded { value: 0 }, start.value)
+    same_due_times_wake_alike(timers, others, slack, Unbounded { value: 0 }, start.value)
   }
 }

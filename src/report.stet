@@ -3,7 +3,7 @@ import unicode
 import ./axes { Scale, ScaleRange }
 import ./notation { TimerSet, time_text }
 import ./rates { Level, Rate, reaches }
-import ./timers { Nanos, Period }
+import ./timers { Nanos, Period, Timer, horizon_within, least_common_multiple, max_nanos }
 
 type Row = List<Text>
 
@@ -34,51 +34,47 @@ fn rate_text(rate: Rate) -> Text {
 }
 
 // Says how long a horizon is, however far it's over the cap.
-fn long_horizon_text(periods: [Period]) -> Text {
-  if timers.horizon_within(periods, timers.max_nanos) is some(horizon) { return time_text(horizon) }
-  if timers.least_common_multiple(periods) is some(multiple) {
-    "{multiple}ns"
-  } else {
-    "2^128ns or more"
-  }
+fn long_horizon_text(timers: [Timer]) -> Text {
+  if horizon_within(timers, max_nanos) is some(horizon) { return time_text(horizon) }
+  if least_common_multiple(timers) is some(multiple) { "{multiple}ns" } else { "2^128ns or more" }
 }
 
-spec fn says_rate(cell: Str, periods: [Period], slack: Nanos) -> Bool {
+spec fn says_rate(cell: Str, timers: [Timer], slack: Nanos) -> Bool {
   any rate: Rate {
-    rates.is_long_run_rate(rate, periods, slack) and cell == rate_text(rate)
+    rates.is_long_run_rate(rate, timers, slack) and cell == rate_text(rate)
   }
 }
 
 // True if these are what "least slack" and "with that slack" should say of these periods.
-spec fn says_least_slack(cell: Str, rate_cell: Str, periods: [Period], target: Level) -> Bool {
+spec fn says_least_slack(cell: Str, rate_cell: Str, timers: [Timer], target: Level) -> Bool {
   any least: Nanos {
     cell == time_text(least)
-      and says_rate(rate_cell, periods, least)
-      and reaches(periods, least, target)
-      and every less in 0..least { not reaches(periods, less, target) }
+      and says_rate(rate_cell, timers, least)
+      and reaches(timers, least, target)
+      and every less in 0..least { not reaches(timers, less, target) }
   }
 }
 
 // The cells from the horizon on.
-fn findings(periods: [Period], cap: Period, target: Level) -> List<Text> {
-  require periods.size > 0
+fn findings(timers: [Timer], cap: Period, target: Level) -> List<Text> {
+  require timers.size > 0
   claim result.size == 4
-  claim if timers.horizon_within(periods, cap) is some(horizon) {
+  claim if horizon_within(timers, cap) is some(horizon) {
     result[0] == time_text(horizon)
-      and says_rate(result[1], periods, 0)
-      and says_least_slack(result[2], result[3], periods, target)
+      and says_rate(result[1], timers, 0)
+      and says_least_slack(result[2], result[3], timers, target)
   } else {
     result[2] == "over the cap"
   }
 
-  horizon = timers.horizon_within(periods, cap)
-    else return [long_horizon_text(periods), "-", "over the cap", "-"]
-  slack = rates.least_slack(periods, horizon, target)
+  horizon =
+    horizon_within(timers, cap) else return [long_horizon_text(timers), "-", "over the cap", "-"]
+  slack = rates.least_slack(timers, horizon, target)
   [
     time_text(horizon),
-    rate_text(rates.rate_with(periods, horizon, 0)),
+    rate_text(rates.rate_with(timers, horizon, 0)),
     time_text(slack),
-    rate_text(rates.rate_with(periods, horizon, slack)),
+    rate_text(rates.rate_with(timers, horizon, slack)),
   ]
 }
 
@@ -87,12 +83,12 @@ fn row_for(set: TimerSet, scale: Scale, cap: Period, target: Level) -> Row {
     result.size == 6
       and result[0] == "{set}"
       and result[1] == axes.scale_text(scale)
-      and axes.scaled(set.periods, scale) returns periods
-      and result[2..] == findings(periods, cap, target)
+      and axes.scaled(set.timers, scale) returns timers
+      and result[2..] == findings(timers, cap, target)
   }
 
   var row: Row = ["{set}", axes.scale_text(scale)]
-  row.append(findings(axes.scaled(set.periods, scale), cap, target))
+  row.append(findings(axes.scaled(set.timers, scale), cap, target))
   row
 }
 

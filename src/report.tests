@@ -1,4 +1,5 @@
 import ./model
+import ./samples { plain }
 
 fn scales_text(range: Str) -> Text {
   scales = reported_scales(ScaleRange.read(range) else panic("it's a range"))
@@ -39,24 +40,24 @@ test "the printed table agrees with trying each slack in turn" (
   millions: MillionsPerSecond,
 ) {
   scale: Scale = axes.Thousandths.units(250 * quarters)
-  set = TimerSet { periods: [a, b] }
+  set = TimerSet { timers: plain([a, b]) }
   text =
     least_slacks([set], ScaleRange { low: scale, high: scale }, cap, Level(millions * 1_000_000))
   cells = cells_of(text.lines()[2])
   expect text.lines().size == 3 and cells[0] == "{a}ns,{b}ns"
   expect cells[1].to_float() == F64(quarters) / 4.0
 
-  periods: List<Period> = [(a * quarters + 2) / 4, (b * quarters + 2) / 4]
+  timers = plain([(a * quarters + 2) / 4, (b * quarters + 2) / 4])
   var horizon = 1
-  while periods.any(period => horizon % period != 0) { horizon += 1 }
+  while timers.any(timer => horizon % timer.period != 0) { horizon += 1 }
   expect cells[2] == "{horizon}ns"
   if horizon > cap {
     expect cells[3..].join("|") == "-|over the cap|-"
     return
   }
 
-  least = model.least_slack(periods, millions)
-  expect is_about(cells[3], model.repeat_of(periods, 0))
+  least = model.least_slack(timers, millions)
+  expect is_about(cells[3], model.repeat_of(timers, 0))
   expect cells[4] == if least == 0 { "0" } else { "{least}ns" }
-  expect is_about(cells[5], model.repeat_of(periods, least))
+  expect is_about(cells[5], model.repeat_of(timers, least))
 }

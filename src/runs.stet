@@ -4,68 +4,63 @@ import parallel
 import ./rates { Rate, is_long_run_rate }
 import ./repeating
 import ./stretching
-import ./timers { Nanos, Period, is_common_multiple }
+import ./timers { Nanos, Period, Timer, essential, is_common_multiple }
 
 // The rate at each slack that's been simulated for the latest periods. All its times are in units
 // of those periods' greatest common divisor.
-pub type Runs { periods: List<Period>, horizon: Period, found: Map<Nanos, Rate> }
+pub type Runs { timers: List<Timer>, horizon: Period, found: Map<Nanos, Rate> }
   claim every slack, rate in @found {
-    rate.horizon == @horizon and is_long_run_rate(rate, @periods, slack)
+    rate.horizon == @horizon and is_long_run_rate(rate, @timers, slack)
   }
 
-pub fn Runs.new() -> Runs { Runs { periods: [], horizon: 1, found: Map() } }
+pub fn Runs.new() -> Runs { Runs { timers: [], horizon: 1, found: Map() } }
 
 // The longest time that the horizon and all the periods are whole numbers of.
-fn common_unit(periods: [Period], horizon: Period) -> Period {
-  claim horizon % result == 0 and every period in periods { period % result == 0 }
+fn common_unit(timers: [Timer], horizon: Period) -> Period {
+  claim horizon % result == 0 and every timer in timers { timer.period % result == 0 }
 
   var unit: Period = horizon
-  for period in periods { unit = unit.gcd(period) }
+  for timer in timers { unit = unit.gcd(timer.period) }
   unit
 }
 
 // Simulates the slacks that haven't been yet, on all cores.
-fn Runs.look_up(edit self, periods: [Period], horizon: Period, slacks: [Nanos]) -> List<Rate> {
-  require periods.size > 0
-  proved require is_common_multiple(periods, horizon)
+fn Runs.look_up(edit self, timers: [Timer], horizon: Period, slacks: [Nanos]) -> List<Rate> {
+  require timers.size > 0
+  proved require is_common_multiple(timers, horizon)
   claim result.size == slacks.size
   claim every at, rate in result {
-    rate.horizon == horizon and is_long_run_rate(rate, periods, slacks[at])
+    rate.horizon == horizon and is_long_run_rate(rate, timers, slacks[at])
   }
 
-  if @periods != periods or @horizon != horizon { self = Runs { periods, horizon, found: Map() } }
+  if @timers != timers or @horizon != horizon { self = Runs { timers, horizon, found: Map() } }
 
   var missing = slacks.filter(slack => not @found.has(slack))
   missing.dedup()
-  simulated = parallel.map(missing, slack => rates.run_until_repeat(periods, horizon, slack))
+  simulated = parallel.map(missing, slack => rates.run_until_repeat(timers, horizon, slack))
   for at, slack in missing { @found[slack] = simulated[at] }
 
   slacks.map(slack => @found.get(slack) else panic("it has been simulated"))
 }
 
 // The rate with each of the slacks.
-pub fn Runs.rates_with(
-  edit self,
-  periods: [Period],
-  horizon: Period,
-  slacks: [Nanos],
-) -> List<Rate> {
-  require periods.size > 0
-  proved require is_common_multiple(periods, horizon)
+pub fn Runs.rates_with(edit self, timers: [Timer], horizon: Period, slacks: [Nanos]) -> List<Rate> {
+  require timers.size > 0
+  proved require is_common_multiple(timers, horizon)
   claim result.size == slacks.size
-  claim every at, rate in result { is_long_run_rate(rate, periods, slacks[at]) }
+  claim every at, rate in result { is_long_run_rate(rate, timers, slacks[at]) }
 
-  (kept, kept_horizon) = timers.essential(periods, horizon)
+  (kept, kept_horizon) = essential(timers, horizon)
   unit = common_unit(kept, kept_horizon)
-  short = kept.map(period => Period(period / unit))
-  prove every at, period in short { (kept_horizon / unit) % period == 0 } by {
-    division_is_unique(kept_horizon / unit, period, kept_horizon / kept[at], 0)
+  short = kept.map(timer => Timer { period: timer.period / unit })
+  prove every at, timer in short { (kept_horizon / unit) % timer.period == 0 } by {
+    division_is_unique(kept_horizon / unit, timer.period, kept_horizon / kept[at].period, 0)
   }
 
   short_rates = @look_up(short, kept_horizon / unit, slacks.map(slack => Nanos(slack / unit)))
 
   prove every at, rate in short_rates {
-    repeating.settles_into(periods, slacks[at], rate.wakeups, rate.horizons * kept_horizon)
+    repeating.settles_into(timers, slacks[at], rate.wakeups, rate.horizons * kept_horizon)
   } by {
     stretching.stretching_keeps_the_repeat(
       kept,
@@ -77,7 +72,7 @@ pub fn Runs.rates_with(
     )
     repeating.same_due_times_settle_alike(
       kept,
-      periods,
+      timers,
       slacks[at],
       rate.wakeups,
       rate.horizons * kept_horizon,

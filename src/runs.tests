@@ -1,4 +1,6 @@
 import ./model
+import ./samples { plain }
+import ./timers { horizon_within }
 
 type SmallPeriod = Int where 1 <= it <= 6
 type Stretch = Int where 1 <= it <= 4
@@ -13,11 +15,11 @@ test "a shared run gives the rate of timers that never stop, whatever came befor
   for request in requests {
     slacks = request.slacks.map(slack => Nanos(slack))
     for stretch in [request.stretch, request.stretch + 1] {
-      periods: List<Period> = [request.a * stretch, request.b * stretch]
-      horizon = timers.horizon_within(periods, 180) else panic("it's at most 6 * 6 * 5")
-      found = shared_runs.rates_with(periods, horizon, slacks)
+      timers = plain([request.a * stretch, request.b * stretch])
+      horizon = horizon_within(timers, 180) else panic("it's at most 6 * 6 * 5")
+      found = shared_runs.rates_with(timers, horizon, slacks)
       expect found.size == slacks.size
-      for at, slack in slacks { expect model.repeat_of(periods, slack).has_rate(found[at]) }
+      for at, slack in slacks { expect model.repeat_of(timers, slack).has_rate(found[at]) }
     }
   }
 }

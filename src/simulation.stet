@@ -2,7 +2,7 @@
 // its period. A count covers the due times in from..horizon, and a wakeup serves all that are
 // pending.
 import ./schedule { carried_over, wake_times }
-import ./timers { Nanos, Period, is_due }
+import ./timers { Nanos, Period, Timer, is_due, max_nanos }
 
 // The last wakeup may come after the horizon. It then serves the first `carried` nanoseconds beyond
 // it too.
@@ -10,7 +10,7 @@ pub data Count { wakeups: Int, carried: Nanos }
 
 // The plain version, which steps through every nanosecond. It's what `count_wakeups` has to match.
 pub fn count_wakeups_by_stepping(
-  periods: [Period],
+  timers: [Timer],
   horizon: Period,
   slack: Nanos,
   from: Nanos,
@@ -20,7 +20,7 @@ pub fn count_wakeups_by_stepping(
 
   var count = 0, carried: Nanos = 0, deadline: Int? = none
   for now in 0..horizon + slack {
-    is_any_due = from <= now < horizon and periods.any(period => now % period == 0)
+    is_any_due = from <= now < horizon and timers.any(timer => now % timer.period == 0)
     if is_any_due and deadline is none { deadline = now + slack }
     if deadline == now {
       count += 1
@@ -33,7 +33,7 @@ pub fn count_wakeups_by_stepping(
 }
 
 fn next_multiple(period: Period, from: Int) -> Int {
-  require 0 <= from <= 2 * timers.max_nanos
+  require 0 <= from <= 2 * max_nanos
   claim result >= from and result % period == 0
   claim every time in from..result { time % period != 0 }
 
@@ -42,26 +42,26 @@ fn next_multiple(period: Period, from: Int) -> Int {
 }
 
 // The first due time at or after `from`, or the horizon if there's none before that.
-fn next_due(periods: [Period], horizon: Period, from: Int) -> Nanos {
-  require 0 <= from <= 2 * timers.max_nanos
-  claim result == horizon or (from <= result < horizon and is_due(periods, result))
-  claim every time in from..result { not is_due(periods, time) }
+fn next_due(timers: [Timer], horizon: Period, from: Int) -> Nanos {
+  require 0 <= from <= 2 * max_nanos
+  claim result == horizon or (from <= result < horizon and is_due(timers, result))
+  claim every time in from..result { not is_due(timers, time) }
 
   var earliest: Nanos = horizon
-  for period in periods { earliest = min(earliest, next_multiple(period, from)) }
+  for timer in timers { earliest = min(earliest, next_multiple(timer.period, from)) }
 
   earliest
 }
 
 // Skips from each wakeup to the next, so its time depends on the count and not on the horizon.
-pub fn count_wakeups(periods: [Period], horizon: Period, slack: Nanos, from: Nanos) -> Count {
+pub fn count_wakeups(timers: [Timer], horizon: Period, slack: Nanos, from: Nanos) -> Count {
   require from < horizon
   claim never panics
   claim same as count_wakeups_by_stepping
-  claim result.wakeups == wake_times(periods, horizon, slack, from).size
-  claim result.carried == carried_over(periods, horizon, slack, from)
+  claim result.wakeups == wake_times(timers, horizon, slack, from).size
+  claim result.carried == carried_over(timers, horizon, slack, from)
   claim 0 <= result.wakeups <= horizon and result.carried <= slack
-  claim if result.wakeups == 0 { result.carried == 0 and not is_due(periods, from) }
+  claim if result.wakeups == 0 { result.carried == 0 and not is_due(timers, from) }
 
   // The plain version is idle until `from`.
   prove every now in 0..from + 1 {
@@ -74,10 +74,10 @@ pub fn count_wakeups(periods: [Period], horizon: Period, slack: Nanos, from: Nan
   spec var woken: [Int] = []
   loop {
     // The wakeups so far are the start of the schedule, so its rules are about this loop's times.
-    invariant woken + wake_times(periods, horizon, slack, unserved_from)
-      == wake_times(periods, horizon, slack, from)
-    invariant carried_over(periods, horizon, slack, unserved_from)
-      == carried_over(periods, horizon, slack, from)
+    invariant woken + wake_times(timers, horizon, slack, unserved_from)
+      == wake_times(timers, horizon, slack, from)
+    invariant carried_over(timers, horizon, slack, unserved_from)
+      == carried_over(timers, horizon, slack, from)
     invariant from <= unserved_from <= horizon + slack
     invariant 0 <= count <= min(unserved_from, horizon)
     invariant if count == 0 { unserved_from == from }
@@ -88,14 +88,14 @@ pub fn count_wakeups(periods: [Period], horizon: Period, slack: Nanos, from: Nan
     invariant count_wakeups_by_stepping.after(unserved_from).carried
       == max(unserved_from - horizon, 0)
 
-    due = next_due(periods, horizon, unserved_from)
+    due = next_due(timers, horizon, unserved_from)
     prove every now in unserved_from..due + 1 {
-      wake_times(periods, horizon, slack, now) == wake_times(periods, horizon, slack, unserved_from)
+      wake_times(timers, horizon, slack, now) == wake_times(timers, horizon, slack, unserved_from)
     }
 
     prove every now in unserved_from..due + 1 {
-      carried_over(periods, horizon, slack, now)
-        == carried_over(periods, horizon, slack, unserved_from)
+      carried_over(timers, horizon, slack, now)
+        == carried_over(timers, horizon, slack, unserved_from)
     }
 
     // The plain version is idle until then, or to its end if nothing more is due.
@@ -105,7 +105,7 @@ pub fn count_wakeups(periods: [Period], horizon: Period, slack: Nanos, from: Nan
         and count_wakeups_by_stepping.after(now).deadline is none
         and count_wakeups_by_stepping.after(now).carried == max(unserved_from - horizon, 0)
     } by {
-      prove if unserved_from < now <= horizon { not is_due(periods, now - 1) }
+      prove if unserved_from < now <= horizon { not is_due(timers, now - 1) }
     }
 
     if due == horizon {

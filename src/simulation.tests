@@ -1,21 +1,24 @@
+import ./samples { plain }
+import ./timers { horizon_within }
+
 type SmallPeriod = Int where 1 <= it <= 12
 type SmallSlack = Int where 0 <= it <= 30
 
 // Timers of 4 and 6 are due at 0, 4, 6 and 8.
 test "slack merges the due times that are near each other" {
-  expect count_wakeups([4, 6], 12, 0, 0) == Count { wakeups: 4, carried: 0 }
-  expect count_wakeups([4, 6], 12, 1, 0) == Count { wakeups: 4, carried: 0 }
-  expect count_wakeups([4, 6], 12, 2, 0) == Count { wakeups: 3, carried: 0 }
-  expect count_wakeups([4, 6], 12, 4, 0) == Count { wakeups: 2, carried: 0 }
-  expect count_wakeups([4, 6], 12, 7, 0) == Count { wakeups: 2, carried: 4 }
-  expect count_wakeups([4, 6], 12, 8, 0) == Count { wakeups: 1, carried: 0 }
+  expect count_wakeups(plain([4, 6]), 12, 0, 0) == Count { wakeups: 4, carried: 0 }
+  expect count_wakeups(plain([4, 6]), 12, 1, 0) == Count { wakeups: 4, carried: 0 }
+  expect count_wakeups(plain([4, 6]), 12, 2, 0) == Count { wakeups: 3, carried: 0 }
+  expect count_wakeups(plain([4, 6]), 12, 4, 0) == Count { wakeups: 2, carried: 0 }
+  expect count_wakeups(plain([4, 6]), 12, 7, 0) == Count { wakeups: 2, carried: 4 }
+  expect count_wakeups(plain([4, 6]), 12, 8, 0) == Count { wakeups: 1, carried: 0 }
 }
 
 // A model that lists every tick of every timer, and serves them one wakeup at a time.
-fn count_by_listing(periods: [Period], horizon: Int, slack: Int, from: Int) -> Count {
+fn count_by_listing(timers: [Timer], horizon: Int, slack: Int, from: Int) -> Count {
   var pending = List<Int>(), count = Count { wakeups: 0, carried: 0 }
-  for period in periods {
-    for due in 0..horizon by period { pending.push(due) }
+  for timer in timers {
+    for due in 0..horizon by timer.period { pending.push(due) }
   }
 
   pending.retain(due => due >= from)
@@ -34,12 +37,12 @@ test "both simulators agree with a list of all the ticks" (
   slack: SmallSlack,
   carried: SmallSlack,
 ) {
-  periods: List<Period> = [a, b, c]
-  horizon = timers.horizon_within(periods, 2000) else panic("it's at most 12 * 12 * 12")
+  timers = plain([a, b, c])
+  horizon = horizon_within(timers, 2000) else panic("it's at most 12 * 12 * 12")
   for from in [0, carried % horizon] {
-    expected = count_by_listing(periods, horizon, slack, from)
-    expect count_wakeups(periods, horizon, slack, from) == expected
-    expect count_wakeups_by_stepping(periods, horizon, slack, from) == expected
+    expected = count_by_listing(timers, horizon, slack, from)
+    expect count_wakeups(timers, horizon, slack, from) == expected
+    expect count_wakeups_by_stepping(timers, horizon, slack, from) == expected
   }
 }
 
@@ -50,15 +53,15 @@ test "with a slack below the shortest period, running on across horizons gives t
   b: SmallPeriod,
   repeats: Repeats,
 ) {
-  horizon = timers.horizon_within([a, b], 144) else panic("it's at most 12 * 12")
+  horizon = horizon_within(plain([a, b]), 144) else panic("it's at most 12 * 12")
   for slack in 0..min(a, b) {
-    expect count_by_listing([a, b], repeats * horizon, slack, 0).wakeups
-      == repeats * count_wakeups([a, b], horizon, slack, 0).wakeups
+    expect count_by_listing(plain([a, b]), repeats * horizon, slack, 0).wakeups
+      == repeats * count_wakeups(plain([a, b]), horizon, slack, 0).wakeups
   }
 }
 
 // The wakeup at 4 serves the due times of two horizons, at 0 and at 4.
 test "with a slack as long as the shortest period, running on can wake less" {
-  expect count_wakeups([4], 4, 4, 0) == Count { wakeups: 1, carried: 1 }
-  expect count_by_listing([4], 2 * 4, 4, 0).wakeups == 1
+  expect count_wakeups(plain([4]), 4, 4, 0) == Count { wakeups: 1, carried: 1 }
+  expect count_by_listing(plain([4]), 2 * 4, 4, 0).wakeups == 1
 }

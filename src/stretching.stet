@@ -2,42 +2,42 @@
 // so is every due time, and only the whole units of the slack make a difference. Nothing here runs.
 import ./repeating { repeats_from, settles_into, wakeups_before }
 import ./schedule { wake_times }
-import ./timers { Nanos, Period, Unbounded, is_due }
+import ./timers { Nanos, Timer, Unbounded, is_due }
 
 // True if `short` has the same periods, counted in this unit.
-pub spec fn is_stretched(periods: [Period], short: [Period], unit: Int) -> Bool {
+pub spec fn is_stretched(timers: [Timer], short: [Timer], unit: Int) -> Bool {
   unit > 0
-    and periods.size == short.size
-    and every at, period in periods { period == short[at] * unit }
+    and timers.size == short.size
+    and every at, timer in timers { timer.period == short[at].period * unit }
 }
 
 // `step` is the first whole unit that isn't before `from`.
 pub proof fn stretching_keeps_the_count(
-  periods: [Period],
-  short: [Period],
+  timers: [Timer],
+  short: [Timer],
   unit: Int,
   steps: Int,
   slack: Nanos,
   from: Int,
   step: Int,
 ) {
-  require is_stretched(periods, short, unit), from >= 0, (step - 1) * unit < from <= step * unit
+  require is_stretched(timers, short, unit), from >= 0, (step - 1) * unit < from <= step * unit
   decreases max(steps * unit - from, 0)
-  claim wake_times(periods, steps * unit, slack, from).size
+  claim wake_times(timers, steps * unit, slack, from).size
     == wake_times(short, steps, slack / unit, step).size
 
   if from >= steps * unit { return }
 
   // A timer is only ever due on a whole unit, and then exactly when its short period is.
-  prove every at, period in periods {
-    (from % period == 0) == (from == step * unit and step % short[at] == 0)
+  prove every at, timer in timers {
+    (from % timer.period == 0) == (from == step * unit and step % short[at].period == 0)
   }
 
   if from < step * unit {
-    stretching_keeps_the_count(periods, short, unit, steps, slack, from + 1, step)
-  } else if is_due(periods, from) {
+    stretching_keeps_the_count(timers, short, unit, steps, slack, from + 1, step)
+  } else if is_due(timers, from) {
     stretching_keeps_the_count(
-      periods,
+      timers,
       short,
       unit,
       steps,
@@ -46,35 +46,35 @@ pub proof fn stretching_keeps_the_count(
       step + slack / unit + 1,
     )
   } else {
-    stretching_keeps_the_count(periods, short, unit, steps, slack, from + 1, step + 1)
+    stretching_keeps_the_count(timers, short, unit, steps, slack, from + 1, step + 1)
   }
 }
 
 pub proof fn stretching_keeps_the_repeat(
-  periods: [Period],
-  short: [Period],
+  timers: [Timer],
+  short: [Timer],
   unit: Int,
   slack: Nanos,
   wakeups: Int,
   steps: Int,
 ) {
-  require is_stretched(periods, short, unit), settles_into(short, slack / unit, wakeups, steps)
-  claim settles_into(periods, slack, wakeups, steps * unit)
+  require is_stretched(timers, short, unit), settles_into(short, slack / unit, wakeups, steps)
+  claim settles_into(timers, slack, wakeups, steps * unit)
 
   prove every start: Unbounded {
     if repeats_from(start.value, short, slack / unit, wakeups, steps) {
-      settles_into(periods, slack, wakeups, steps * unit)
+      settles_into(timers, slack, wakeups, steps * unit)
     }
   } by {
-    stretching_keeps_the_count(periods, short, unit, start.value, slack, 0, 0)
+    stretching_keeps_the_count(timers, short, unit, start.value, slack, 0, 0)
     prove every spans: Unbounded {
       if spans.value >= 0 {
-        wakeups_before(periods, slack, start.value * unit + spans.value * (steps * unit))
-          == wakeups_before(periods, slack, start.value * unit) + spans.value * wakeups
+        wakeups_before(timers, slack, start.value * unit + spans.value * (steps * unit))
+          == wakeups_before(timers, slack, start.value * unit) + spans.value * wakeups
       }
     } by {
       stretching_keeps_the_count(
-        periods,
+        timers,
         short,
         unit,
         start.value + spans.value * steps,

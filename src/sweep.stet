@@ -3,7 +3,9 @@ import ./axes { Extent, ScaleRange, SlackRange }
 import ./notation { TimerSet }
 import ./rates { Rate }
 import ./runs { Runs }
-import ./timers { Nanos, Period }
+import ./timers {
+  Nanos, Period, Timer, horizon_within, is_common_multiple, is_least_common_multiple,
+}
 
 // Scale runs across and slack runs up, with one pixel for each combination.
 pub data Grid { scales: ScaleRange, slacks: SlackRange, width: Extent, height: Extent, cap: Period }
@@ -15,23 +17,23 @@ pub data PhaseMap { set: TimerSet, columns: List<Column> }
 
 // True if the column is hatched because these periods' horizon exceeds the cap, or else has their
 // rate at each slack.
-spec fn is_column_for(column: Column, periods: [Period], slacks: [Nanos], cap: Period) -> Bool {
+spec fn is_column_for(column: Column, timers: [Timer], slacks: [Nanos], cap: Period) -> Bool {
   opaque
 
   match column {
-    :over_cap => every time in 1..cap + 1 { not timers.is_common_multiple(periods, time) }
+    :over_cap => every time in 1..cap + 1 { not is_common_multiple(timers, time) }
     :simulated(found) => found.size == slacks.size
-      and (any horizon in 1..cap + 1 { timers.is_least_common_multiple(periods, horizon) })
-      and every row, rate in found { rates.is_long_run_rate(rate, periods, slacks[row]) }
+      and (any horizon in 1..cap + 1 { is_least_common_multiple(timers, horizon) })
+      and every row, rate in found { rates.is_long_run_rate(rate, timers, slacks[row]) }
   }
 }
 
-fn simulate_column(edit done: Runs, periods: [Period], slacks: [Nanos], cap: Period) -> Column {
-  require periods.size > 0
-  claim is_column_for(result, periods, slacks, cap)
+fn simulate_column(edit done: Runs, timers: [Timer], slacks: [Nanos], cap: Period) -> Column {
+  require timers.size > 0
+  claim is_column_for(result, timers, slacks, cap)
 
-  horizon = timers.horizon_within(periods, cap) else return :over_cap
-  :simulated(done.rates_with(periods, horizon, slacks))
+  horizon = horizon_within(timers, cap) else return :over_cap
+  :simulated(done.rates_with(timers, horizon, slacks))
 }
 
 // The slack of each row, from the bottom up.
@@ -47,23 +49,23 @@ fn Grid.row_slacks(self) -> List<Nanos> {
 pub fn simulate_set(set: TimerSet, grid: Grid) -> PhaseMap {
   claim if fails {
     any column in 0..grid.width {
-      not axes.all_in_range(set.periods, grid.scales.at(grid.width, column))
+      not axes.all_in_range(set.timers, grid.scales.at(grid.width, column))
     }
   }
 
   claim if succeeds { result.set == set and result.columns.size == grid.width }
   claim if succeeds {
     every column in 0..grid.width {
-      axes.scaled(set.periods, grid.scales.at(grid.width, column)) returns periods
-        and is_column_for(result.columns[column], periods, grid.row_slacks(), grid.cap)
+      axes.scaled(set.timers, grid.scales.at(grid.width, column)) returns timers
+        and is_column_for(result.columns[column], timers, grid.row_slacks(), grid.cap)
     }
   }
 
   slacks = grid.row_slacks()
   var done = Runs.new()
   columns = List.filled_by(grid.width, column => {
-    periods = axes.scaled(set.periods, grid.scales.at(grid.width, column))
-    simulate_column(edit done, periods, slacks, grid.cap)
+    timers = axes.scaled(set.timers, grid.scales.at(grid.width, column))
+    simulate_column(edit done, timers, slacks, grid.cap)
   })
 
   PhaseMap { set, columns }

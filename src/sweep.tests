@@ -1,3 +1,5 @@
+import ./samples { plain }
+
 fn wakeups(map: PhaseMap, column: Int) -> List<Int?> {
   List.filled_by(3, row => map.rate_at(column, row)?.wakeups)
 }
@@ -7,7 +9,10 @@ fn small_grid(scales: ScaleRange, cap: Period) -> Grid {
 }
 
 test "each pixel has its own scale and slack" {
-  map = simulate_set(TimerSet { periods: [4, 6] }, small_grid(ScaleRange { low: 1, high: 2 }, 24))
+  map = simulate_set(
+    TimerSet { timers: plain([4, 6]) },
+    small_grid(ScaleRange { low: 1, high: 2 }, 24),
+  )
   expect wakeups(map, 0) == [4, 3, 2]
   expect wakeups(map, 1) == [4, 4, 3]
   expect wakeups(map, 2) == [4, 4, 3]
@@ -15,13 +20,19 @@ test "each pixel has its own scale and slack" {
 }
 
 test "only the columns whose horizon exceeds the cap are hatched" {
-  map = simulate_set(TimerSet { periods: [4, 6] }, small_grid(ScaleRange { low: 1, high: 2 }, 18))
+  map = simulate_set(
+    TimerSet { timers: plain([4, 6]) },
+    small_grid(ScaleRange { low: 1, high: 2 }, 18),
+  )
   expect map.columns.map(column => column is :over_cap) == [false, false, true]
   expect map.rate_at(2, 0) is none
 }
 
 test "the horizon is that of the rounded periods" {
   // At 1.25 they're 5 and 8, which repeat after 40 and not after 15.
-  map = simulate_set(TimerSet { periods: [4, 6] }, small_grid(ScaleRange { low: 1, high: 1.5 }, 39))
+  map = simulate_set(
+    TimerSet { timers: plain([4, 6]) },
+    small_grid(ScaleRange { low: 1, high: 1.5 }, 39),
+  )
   expect map.columns.map(column => column is :over_cap) == [false, true, false]
 }

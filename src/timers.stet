@@ -8,29 +8,31 @@ pub const max_nanos = 1_000_000_000_000_000_000
 pub type Nanos = Int where 0 <= it <= max_nanos
 pub type Period = Int where 1 <= it <= max_nanos
 
+pub data Timer { period: Period }
+
 // True if some timer is due at this time.
-pub spec fn is_due(periods: [Period], time: Int) -> Bool {
-  any period in periods { time % period == 0 }
+pub spec fn is_due(timers: [Timer], time: Int) -> Bool {
+  any timer in timers { time % timer.period == 0 }
 }
 
 // A time or a count with no limit, since the timers never stop.
 pub spec data Unbounded { value: Int }
 
-pub spec fn have_same_due_times(periods: [Period], others: [Period]) -> Bool {
+pub spec fn have_same_due_times(timers: [Timer], others: [Timer]) -> Bool {
   every time: Unbounded {
-    if time.value >= 0 { is_due(periods, time.value) == is_due(others, time.value) }
+    if time.value >= 0 { is_due(timers, time.value) == is_due(others, time.value) }
   }
 }
 
 // True if all the timers are due together at this time, as they are at 0.
-pub spec fn is_common_multiple(periods: [Period], time: Int) -> Bool {
-  every period in periods { time % period == 0 }
+pub spec fn is_common_multiple(timers: [Timer], time: Int) -> Bool {
+  every timer in timers { time % timer.period == 0 }
 }
 
-pub spec fn is_least_common_multiple(periods: [Period], time: Int) -> Bool {
+pub spec fn is_least_common_multiple(timers: [Timer], time: Int) -> Bool {
   time > 0
-    and is_common_multiple(periods, time)
-    and every earlier in 1..time { not is_common_multiple(periods, earlier) }
+    and is_common_multiple(timers, time)
+    and every earlier in 1..time { not is_common_multiple(timers, earlier) }
 }
 
 fn greatest_common_divisor(wide: U128, period: Period) -> Period {
@@ -45,32 +47,32 @@ fn greatest_common_divisor(wide: U128, period: Period) -> Period {
 }
 
 // Returns none if the answer needs more than 128 bits.
-pub fn least_common_multiple(periods: [Period]) -> U128? {
-  claim if result is some(multiple) { is_least_common_multiple(periods, multiple.value()) }
+pub fn least_common_multiple(timers: [Timer]) -> U128? {
+  claim if result is some(multiple) { is_least_common_multiple(timers, multiple.value()) }
   claim if result is none {
-    every time in 1..(1 << 128) { not is_common_multiple(periods, time) }
+    every time in 1..(1 << 128) { not is_common_multiple(timers, time) }
   }
 
   var multiple = U128 { low: 1 }
-  for at, period in periods {
+  for at, timer in timers {
     invariant every time in 1..(1 << 128) {
-      is_common_multiple(periods[..at], time) == (time % multiple.value() == 0)
+      is_common_multiple(timers[..at], time) == (time % multiple.value() == 0)
     }
 
-    divisor = greatest_common_divisor(multiple, period)
-    factor = period / divisor
+    divisor = greatest_common_divisor(multiple, timer.period)
+    factor = timer.period / divisor
 
     spec next = multiple.value() * factor
     prove every time in 1..(1 << 128) {
-      is_common_multiple(periods[..at + 1], time) == (time % next == 0)
+      is_common_multiple(timers[..at + 1], time) == (time % next == 0)
     } by {
-      multiples.multiples_of_both(multiple.value(), period, divisor, time)
-      prove is_common_multiple(periods[..at + 1], time)
-        == (is_common_multiple(periods[..at], time) and time % period == 0)
+      multiples.multiples_of_both(multiple.value(), timer.period, divisor, time)
+      prove is_common_multiple(timers[..at + 1], time)
+        == (is_common_multiple(timers[..at], time) and time % timer.period == 0)
     }
 
-    prove every time in 1..min(next, 1 << 128) { not is_common_multiple(periods, time) } by {
-      prove not is_common_multiple(periods[..at + 1], time)
+    prove every time in 1..min(next, 1 << 128) { not is_common_multiple(timers, time) } by {
+      prove not is_common_multiple(timers[..at + 1], time)
     }
 
     multiple = try multiple.checked_mul(U128 { low: u64(factor) })
@@ -80,38 +82,36 @@ pub fn least_common_multiple(periods: [Period]) -> U128? {
 }
 
 // The time after which the timers repeat, or none if that exceeds the cap.
-pub fn horizon_within(periods: [Period], cap: Period) -> Period? {
+pub fn horizon_within(timers: [Timer], cap: Period) -> Period? {
   claim never panics
-  claim if result is some(horizon) {
-    horizon <= cap and is_least_common_multiple(periods, horizon)
-  }
+  claim if result is some(horizon) { horizon <= cap and is_least_common_multiple(timers, horizon) }
 
   claim if result is none {
-    every time in 1..cap + 1 { not is_common_multiple(periods, time) }
+    every time in 1..cap + 1 { not is_common_multiple(timers, time) }
   }
 
-  multiple = try least_common_multiple(periods)
+  multiple = try least_common_multiple(timers)
   if multiple > (U128 { low: u64(cap) }) { return none }
   Period(multiple.low)
 }
 
 // Leaves out each timer that's only ever due along with another, and returns the rest with their
 // own horizon. That can be far shorter to simulate, as 10us is than 10us,30s.
-pub fn essential(periods: [Period], horizon: Period) -> (List<Period>, Period) {
-  require periods.size > 0
-  proved require is_common_multiple(periods, horizon)
+pub fn essential(timers: [Timer], horizon: Period) -> (List<Timer>, Period) {
+  require timers.size > 0
+  proved require is_common_multiple(timers, horizon)
   claim never panics
-  claim result.0.size > 0 and have_same_due_times(result.0, periods)
+  claim result.0.size > 0 and have_same_due_times(result.0, timers)
   claim is_common_multiple(result.0, result.1)
 
-  var kept = List<Period>()
-  rising = periods.sorted()
-  for at, period in rising {
+  var kept = List<Timer>()
+  rising = timers.sorted_by(timer => timer.period)
+  for at, timer in rising {
     invariant every seen in rising[..at] {
-      any shorter in kept { seen % shorter == 0 }
+      any shorter in kept { seen.period % shorter.period == 0 }
     }
 
-    if not kept.any(shorter => period % shorter == 0) { kept.push(period) }
+    if not kept.any(shorter => timer.period % shorter.period == 0) { kept.push(timer) }
   }
 
   prove is_common_multiple(kept, horizon)

@@ -1,28 +1,30 @@
+import ./samples { plain }
+
 type SmallPeriod = Int where 1 <= it <= 24
 
-expect horizon_within([4, 6, 10], 1000) == 60
-expect horizon_within([7, 7], 1000) == 7
+expect horizon_within(plain([4, 6, 10]), 1000) == 60
+expect horizon_within(plain([7, 7]), 1000) == 7
 
 test "a horizon may equal the cap, but not exceed it" {
-  expect horizon_within([4, 6], 12) == 12
-  expect horizon_within([4, 6], 11) is none
-  expect horizon_within([max_nanos, max_nanos / 2], max_nanos) == max_nanos
+  expect horizon_within(plain([4, 6]), 12) == 12
+  expect horizon_within(plain([4, 6]), 11) is none
+  expect horizon_within(plain([max_nanos, max_nanos / 2]), max_nanos) == max_nanos
 }
 
 test "a multiple that's too large for 64 bits is exact" {
-  multiple = least_common_multiple([max_nanos, max_nanos - 1, 2]) else panic("it fits")
+  multiple = least_common_multiple(plain([max_nanos, max_nanos - 1, 2])) else panic("it fits")
   expect "{multiple}" == "999999999999999999000000000000000000"
 }
 
 test "a multiple whose low 64 bits are small isn't taken for a short horizon" {
   // These two multiply to 2^64 + 1.
-  expect least_common_multiple([274_177, 67_280_421_310_721]) == U128 { high: 1, low: 1 }
-  expect horizon_within([274_177, 67_280_421_310_721], max_nanos) is none
+  expect least_common_multiple(plain([274_177, 67_280_421_310_721])) == U128 { high: 1, low: 1 }
+  expect horizon_within(plain([274_177, 67_280_421_310_721]), max_nanos) is none
 }
 
 test "a multiple that's too large for 128 bits is over every cap" {
-  expect least_common_multiple([max_nanos, max_nanos - 1, max_nanos - 3]) is none
-  expect horizon_within([max_nanos, max_nanos - 1, max_nanos - 3], max_nanos) is none
+  expect least_common_multiple(plain([max_nanos, max_nanos - 1, max_nanos - 3])) is none
+  expect horizon_within(plain([max_nanos, max_nanos - 1, max_nanos - 3]), max_nanos) is none
 }
 
 test "the horizon is the first time that all the timers are due together again" (
@@ -32,10 +34,10 @@ test "the horizon is the first time that all the timers are due together again" 
 ) {
   var time = 1
   while time % a != 0 or time % b != 0 or time % c != 0 { time += 1 }
-  expect horizon_within([a, b, c], 500) == if time <= 500 { some(time) } else { none }
+  expect horizon_within(plain([a, b, c]), 500) == if time <= 500 { some(time) } else { none }
 }
 
 test "a timer is left out if a shorter one is always due with it" {
-  expect essential([30, 10, 4, 10, 8], 120) == ([4, 10], 20)
-  expect essential([6, 10, 15], 30) == ([6, 10, 15], 30)
+  expect essential(plain([30, 10, 4, 10, 8]), 120) == (plain([4, 10]), 20)
+  expect essential(plain([6, 10, 15]), 30) == (plain([6, 10, 15]), 30)
 }
