@@ -1,4 +1,4 @@
-// The two ranges that a map covers, and what a scale does to a set's periods.
+// The two ranges that a map covers, and what a scale does to a set's timers.
 import ./notation
 import ./timers { Nanos, Period, Timer }
 
@@ -68,21 +68,32 @@ pub spec fn all_in_range(timers: [Timer], scale: Scale) -> Bool {
   }
 }
 
-// Each period is rounded to the nearest nanosecond, with a half going up.
+// True if the period and the offset are both scaled to the nearest nanosecond. An offset that gets
+// to the period starts again from 0.
+spec fn is_scaled(after: Timer, before: Timer, scale: Scale) -> Bool {
+  is_nearest(after.period, before.period * scale.units, 1000)
+    and if is_nearest(after.period, before.offset * scale.units, 1000) {
+      after.offset == 0
+    } else {
+      is_nearest(after.offset, before.offset * scale.units, 1000)
+    }
+}
+
+fn scaled_timer(timer: Timer, scale: Scale) -> Timer {
+  out_of_range = PeriodOutOfRange { period: timer.period, scale }
+  product = timer.period.mul_div(scale.units, 1000, :half_up) else fail out_of_range
+  period = Period.of(product) else fail out_of_range
+  offset = timer.offset.mul_div(scale.units, 1000, :half_up) else panic("it's at most the period")
+  Timer { period, offset: if offset == period { 0 } else { offset } }
+}
+
 pub fn scaled(timers: [Timer], scale: Scale) -> List<Timer> {
   claim succeeds == all_in_range(timers, scale)
   claim if succeeds {
-    result.size == timers.size and every at, timer in timers {
-      is_nearest(result[at].period, timer.period * scale.units, 1000)
-    }
+    result.size == timers.size and every at, timer in timers { is_scaled(result[at], timer, scale) }
   }
 
-  timers.map(timer => {
-    period = timer.period
-    product = period.mul_div(scale.units, 1000, :half_up)
-      else fail PeriodOutOfRange { period, scale }
-    Timer { period: Period.of(product) else fail PeriodOutOfRange { period, scale } }
-  })
+  timers.map(timer => scaled_timer(timer, scale))
 }
 
 fn read_ends<T: Ordered + Copy>(text: Str, read_end: fn(Str) -> T?) -> (T, T)? {

@@ -1,4 +1,4 @@
-import ./samples { plain }
+import ./samples { plain, written }
 
 test "a range is read from its two ends" {
   expect ScaleRange.read("0.5..2") == ScaleRange { low: 0.5, high: 2 }
@@ -55,6 +55,11 @@ test "a scaled period is rounded to the nearest nanosecond" {
   expect scaled(plain([4000, 6000]), 1.333) == plain([5332, 7998])
   expect scaled(plain([1, 3, 5, 10]), 0.5) == plain([1, 2, 3, 5])
   expect scaled(plain([10]), 1.04) == plain([10])
+}
+
+test "an offset is rounded as a period is, and is 0 if it then equals its period" {
+  expect scaled(written("4000+1000,10+5,10+4"), 1.333) == written("5332+1333,13+7,13+5")
+  expect scaled(written("10+4,10+9,20+5,20+14,20+15"), 0.1) == written("1,1,2+1,2+1,2")
 }
 
 test "a scale can't make a period vanish or overflow" {

@@ -16,6 +16,7 @@ table glyph(character: u8) -> Str? {
   '.'  => "..... ..... ..... ..... ..... .##.. .##.."
   ','  => "..... ..... ..... ..... ..... .##.. .##.. ..#.. .#..."
   ':'  => "..... ..... .##.. .##.. ..... .##.. .##.."
+  '+'  => "..... ..#.. ..#.. ##### ..#.. ..#.. ....."
   '0'  => ".###. #...# #...# #...# #...# #...# .###."
   '1'  => "..#.. .##.. ..#.. ..#.. ..#.. ..#.. .###."
   '2'  => ".###. #...# ....# ...#. ..#.. .#... #####"

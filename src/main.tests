@@ -176,6 +176,20 @@ test "long sets are printed whole" with scenarios {
   expect_table("{options} {start},500ms {start},1s", expected)
 }
 
+test "timers that start apart wake more often" with scenarios {
+  expected = """
+    target 100 wakeups/s, horizon cap 60s
+    set                                scale  horizon  with no slack  least slack  with that slack
+    10ms,20ms,50ms,100ms               1      100ms    100/s          0            100/s
+    10ms,20ms+3ms,50ms+7ms,100ms+12ms  1      100ms    180/s          6ms          100/s
+    10ms,10ms+9ms                      1      10ms     200/s          1ms          100/s
+
+    """
+  options = "--scale 1..1 --slack 0..10ms --target 100 --width 60 --height 40"
+  sets = "10ms,20ms,50ms,100ms 10ms,20ms+3ms,50ms+7ms,100ms+12ms 10ms,10ms+9ms"
+  expect_table("{options} {sets}", expected)
+}
+
 test "a wrong command line is refused" with scenarios {
   with_tool(() => {
     expect_refusal("--scale 1..2 --target 1", "too few arguments for SET")

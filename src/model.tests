@@ -1,6 +1,6 @@
 // A slow model of timers that never stop, which knows nothing of horizons.
 import ./rates { Rate }
-import ./samples { plain }
+import ./samples { plain, written }
 import ./timers { Timer }
 
 // The wakeups in one repeat, and its length in nanoseconds.
@@ -8,7 +8,7 @@ pub data Repeat { wakeups: Int, length: Int }
 
 // Serves one tick at a time, until a wakeup leaves every timer just as an earlier one did.
 pub fn repeat_of(timers: [Timer], slack: Int) -> Repeat {
-  var pending = List.filled(timers.size, 0), wakeups = 0
+  var pending = timers.map(timer => Int(timer.offset)), wakeups = 0
   var seen = Map<List<Int>, (Int, Int)>()
   loop {
     now = (pending.min() else panic("a set has a timer")) + slack
@@ -42,3 +42,6 @@ pub fn least_slack(timers: [Timer], millions: Int) -> Int {
 
 // They wake at 6, 14 and 22, and again 24 later.
 expect repeat_of(plain([4, 6]), 6) == Repeat { wakeups: 3, length: 24 }
+
+// They wake at 1, 10 and 20, and the first of those is no part of the repeat.
+expect repeat_of(written("10,10+9"), 1) == Repeat { wakeups: 1, length: 10 }

@@ -37,16 +37,28 @@ pub fn read_list<T>(text: Str, read_item: fn(Str) -> T?) -> List<T>? {
   items
 }
 
-fn read_timer(text: Str) -> Timer? { Timer { period: try Period.of(try read_time(text)) } }
+// Reads PERIOD or PERIOD+OFFSET.
+fn read_timer(text: Str) -> Timer? {
+  (period_text, offset_text) = text.cut('+')
+  period = try Period.of(try read_time(period_text))
+  offset = try read_time(offset_text else "0")
+  if offset < period { Timer { period, offset } } else { none }
+}
+
+fn timer_text(timer: Timer) -> Text {
+  var text = time_text(timer.period)
+  if timer.offset > 0 { text.add("+{time_text(timer.offset)}") }
+  text
+}
 
 pub data TimerSet { timers: List<Timer> } where timers.size > 0
 
 pub TimerSet is Shown {
-  fn text(self) -> Text { @timers.map(timer => time_text(timer.period)).join(",") }
+  fn text(self) -> Text { @timers.map(timer => timer_text(timer)).join(",") }
 }
 
 pub TimerSet is FromText {
-  misfit = "must be periods such as 4ms,2.5us,100ns, in whole nanoseconds from 1 to 10^18"
+  misfit = "must be periods such as 4ms,25ms+3ms, each written PERIOD or PERIOD+OFFSET, in whole nanoseconds up to 10^18, with 0 <= OFFSET < PERIOD"
 
   fn read(text: Str) -> TimerSet? {
     TimerSet { timers: try read_list(text, item => read_timer(item)) }

@@ -46,3 +46,11 @@ test "a set is a list of periods" {
   expect "{TimerSet { timers: plain([4_000_000, 2_500_000]) }}" == "4ms,2.5ms"
   expect TimerSet.read(each("", "4ms,", "4ms,0", "4ms;5ms")) is none
 }
+
+test "a timer may have an offset, which isn't written if it's 0" {
+  expect read_timer("25ms+3000us") == Timer { period: 25_000_000, offset: 3_000_000 }
+  expect "{TimerSet.read("10000us+0,10000000+1, 10+9") else panic("it's a set")}"
+    == "10ms,10ms+1ns,10ns+9ns"
+  expect read_timer(each("10+10", "10+11", "0+0", "10+", "+1", "10++1", "10+1+2", "10+-1", "10 +1"))
+    is none
+}

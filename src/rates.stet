@@ -45,7 +45,7 @@ pub fn Rate.per_second(self) -> F64 {
   F64(@wakeups) * F64(nanos_per_second) / (F64(@horizons) * F64(@horizon))
 }
 
-// True if this is the rate of timers that start together at 0 and never stop.
+// True if this is the rate of timers that never stop.
 pub spec fn is_long_run_rate(rate: Rate, timers: [Timer], slack: Nanos) -> Bool {
   repeating.settles_into(timers, slack, rate.wakeups, rate.length())
 }
@@ -58,12 +58,12 @@ pub fn run_until_repeat(timers: [Timer], horizon: Period, slack: Nanos) -> Rate 
   claim never panics
   claim is_long_run_rate(result, timers, slack) and result.horizon == horizon
 
-  // A slack below the shortest period only needs the first horizon.
-  claim if repeating.is_below_every_period(slack, timers) {
+  // Without offsets, a slack below the shortest period only needs the first horizon.
+  claim if repeating.needs_one_horizon(timers, slack) {
     result.horizons == 1 and result.wakeups == repeating.wakeups_before(timers, slack, horizon)
   }
 
-  prove if repeating.is_below_every_period(slack, timers) {
+  prove if repeating.needs_one_horizon(timers, slack) {
     carried_over(timers, horizon, slack, 0) == 0
   } by {
     repeating.nothing_is_carried_over(timers, horizon, slack, 0)
@@ -77,7 +77,7 @@ pub fn run_until_repeat(timers: [Timer], horizon: Period, slack: Nanos) -> Rate 
     invariant skipped >= 0 and mark == carried_over(timers, skipped * horizon, slack, 0)
     invariant horizons >= 0
       and repeating.is_run(timers, slack, mark, horizons * horizon, wakeups, from)
-    invariant if repeating.is_below_every_period(slack, timers) {
+    invariant if repeating.needs_one_horizon(timers, slack) {
       horizons == 0 and wakeups == 0 and from == 0 and mark == 0
     }
 

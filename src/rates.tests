@@ -1,5 +1,6 @@
 import ./model
-import ./samples { plain }
+import ./samples { SmallTimer, plain, small, small_cap }
+import ./timers { horizon_within }
 
 const ms = 1_000_000
 
@@ -40,9 +41,15 @@ test "the rate is that of timers that never stop" (
   c: SmallPeriod,
   slack: SmallSlack,
 ) {
-  horizon = timers.horizon_within(plain([a, b, c]), 2000) else panic("it's at most 12 * 12 * 12")
+  horizon = horizon_within(plain([a, b, c]), 2000) else panic("it's at most 12 * 12 * 12")
   expect model.repeat_of(plain([a, b, c]), slack)
     .has_rate(rate_with(plain([a, b, c]), horizon, slack))
+}
+
+test "so is the rate of timers with offsets" (drawn: [SmallTimer; 3], slack: SmallSlack) {
+  set = small(drawn)
+  horizon = horizon_within(set, small_cap) else panic("they're small")
+  expect model.repeat_of(set, slack).has_rate(rate_with(set, horizon, slack))
 }
 
 // That the search for a repeat ends isn't proved, so this tries every small case.
@@ -81,7 +88,7 @@ test "the search agrees with trying each slack in turn" (
   b: SmallPeriod,
   millions: MillionsPerSecond,
 ) {
-  horizon = timers.horizon_within(plain([a, b]), 144) else panic("it's at most 12 * 12")
+  horizon = horizon_within(plain([a, b]), 144) else panic("it's at most 12 * 12")
   expect least_slack(plain([a, b]), horizon, Level(millions * 1_000_000))
     == model.least_slack(plain([a, b]), millions)
 }

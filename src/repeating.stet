@@ -3,7 +3,7 @@
 import ./schedule { carried_over, wake_times }
 import ./timers { Nanos, Timer, Unbounded, have_same_due_times, is_common_multiple, is_due }
 
-// How many wakeups it takes to serve all that's due before `end`, for timers that start at 0.
+// How many wakeups it takes to serve all that's due before `end`, from time 0 on.
 pub spec fn wakeups_before(timers: [Timer], slack: Nanos, end: Int) -> Int {
   wake_times(timers, end, slack, 0).size
 }
@@ -154,14 +154,15 @@ pub proof fn run_goes_on(
   run_splits(timers, horizons * horizon, slack, mark, horizon + served)
 }
 
-pub spec fn is_below_every_period(slack: Int, timers: [Timer]) -> Bool {
-  every timer in timers { slack < timer.period }
+// True if no timer has an offset, and the slack is below the shortest period.
+pub spec fn needs_one_horizon(timers: [Timer], slack: Int) -> Bool {
+  every timer in timers { timer.offset == 0 and slack < timer.period }
 }
 
 // A timer's last due time is a whole period before the horizon, so its wakeup is before that too.
 // The prover can find this by itself, but it's the reason for the limit on the slack.
 proof fn wakeup_is_within_horizon(timers: [Timer], horizon: Int, slack: Nanos, due: Int) {
-  require is_common_multiple(timers, horizon), is_below_every_period(slack, timers)
+  require is_common_multiple(timers, horizon), needs_one_horizon(timers, slack)
   require 0 <= due < horizon, is_due(timers, due)
   claim due + slack < horizon
 
@@ -170,7 +171,7 @@ proof fn wakeup_is_within_horizon(timers: [Timer], horizon: Int, slack: Nanos, d
 
 // So nothing is carried over the end of the first horizon.
 pub proof fn nothing_is_carried_over(timers: [Timer], horizon: Int, slack: Nanos, from: Int) {
-  require is_common_multiple(timers, horizon), is_below_every_period(slack, timers)
+  require is_common_multiple(timers, horizon), needs_one_horizon(timers, slack)
   require 0 <= from <= horizon
   decreases horizon - from
   claim carried_over(timers, horizon, slack, from) == 0
@@ -191,7 +192,7 @@ pub proof fn running_on_gives_the_same_rate(
   slack: Nanos,
   repeats: Int,
 ) {
-  require horizon > 0, is_common_multiple(timers, horizon), is_below_every_period(slack, timers)
+  require horizon > 0, is_common_multiple(timers, horizon), needs_one_horizon(timers, slack)
   require repeats >= 0
   claim wake_times(timers, repeats * horizon, slack, 0).size
     == repeats * wake_times(timers, horizon, slack, 0).size

@@ -1,13 +1,14 @@
 // Runs each different simulation once. Counted in units of their greatest common divisor, a set's
-// periods are the same at every scale that doesn't round them, and many slacks are the same too.
+// periods and offsets are the same at every scale that doesn't round them, and many slacks are the
+// same too.
 import parallel
 import ./rates { Rate, is_long_run_rate }
 import ./repeating
 import ./stretching
 import ./timers { Nanos, Period, Timer, essential, is_common_multiple }
 
-// The rate at each slack that's been simulated for the latest periods. All its times are in units
-// of those periods' greatest common divisor.
+// The rate at each slack that's been simulated for the latest timers. All its times are in units
+// of the greatest common divisor.
 pub type Runs { timers: List<Timer>, horizon: Period, found: Map<Nanos, Rate> }
   claim every slack, rate in @found {
     rate.horizon == @horizon and is_long_run_rate(rate, @timers, slack)
@@ -15,12 +16,13 @@ pub type Runs { timers: List<Timer>, horizon: Period, found: Map<Nanos, Rate> }
 
 pub fn Runs.new() -> Runs { Runs { timers: [], horizon: 1, found: Map() } }
 
-// The longest time that the horizon and all the periods are whole numbers of.
+// The longest time that the horizon and all the periods and offsets are whole numbers of.
 fn common_unit(timers: [Timer], horizon: Period) -> Period {
-  claim horizon % result == 0 and every timer in timers { timer.period % result == 0 }
+  claim horizon % result == 0
+    and every timer in timers { timer.period % result == 0 and timer.offset % result == 0 }
 
   var unit: Period = horizon
-  for timer in timers { unit = unit.gcd(timer.period) }
+  for timer in timers { unit = unit.gcd(timer.period).gcd(timer.offset) }
   unit
 }
 
@@ -52,7 +54,7 @@ pub fn Runs.rates_with(edit self, timers: [Timer], horizon: Period, slacks: [Nan
 
   (kept, kept_horizon) = essential(timers, horizon)
   unit = common_unit(kept, kept_horizon)
-  short = kept.map(timer => Timer { period: timer.period / unit })
+  short = kept.map(timer => Timer { period: timer.period / unit, offset: timer.offset / unit })
   prove every at, timer in short { (kept_horizon / unit) % timer.period == 0 } by {
     division_is_unique(kept_horizon / unit, timer.period, kept_horizon / kept[at].period, 0)
   }

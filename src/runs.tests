@@ -1,5 +1,5 @@
 import ./model
-import ./samples { plain }
+import ./samples { SmallTimer, plain }
 import ./timers { horizon_within }
 
 type SmallPeriod = Int where 1 <= it <= 6
@@ -20,6 +20,25 @@ test "a shared run gives the rate of timers that never stop, whatever came befor
       found = shared_runs.rates_with(timers, horizon, slacks)
       expect found.size == slacks.size
       for at, slack in slacks { expect model.repeat_of(timers, slack).has_rate(found[at]) }
+    }
+  }
+}
+
+test "sets that differ only in their offsets don't share a run" (
+  a: SmallTimer,
+  b: SmallTimer,
+  slacks: [SmallSlack; 4],
+) {
+  var shared_runs = Runs.new()
+  for stretch in [1, 2, 3] {
+    for set in [
+      plain([a.period * stretch, b.period * stretch]),
+      [a.timer(stretch), b.timer(stretch)],
+      [Timer { ..a.timer(stretch), offset: a.timer().offset }, b.timer(stretch)],
+    ] {
+      horizon = horizon_within(set, 12 * 12 * 3) else panic("they're small")
+      found = shared_runs.rates_with(set, horizon, slacks.map(slack => Nanos(slack)))
+      for at, slack in slacks { expect model.repeat_of(set, slack).has_rate(found[at]) }
     }
   }
 }

@@ -1,6 +1,5 @@
-// Counts the wakeups that a set of timers causes. Each timer is due at 0 and at every multiple of
-// its period. A count covers the due times in from..horizon, and a wakeup serves all that are
-// pending.
+// Counts the wakeups that a set of timers causes. A count covers the due times in from..horizon,
+// and a wakeup serves all that are pending.
 import ./schedule { carried_over, wake_times }
 import ./timers { Nanos, Period, Timer, is_due, max_nanos }
 
@@ -20,7 +19,7 @@ pub fn count_wakeups_by_stepping(
 
   var count = 0, carried: Nanos = 0, deadline: Int? = none
   for now in 0..horizon + slack {
-    is_any_due = from <= now < horizon and timers.any(timer => now % timer.period == 0)
+    is_any_due = from <= now < horizon and timers.any(timer => now % timer.period == timer.offset)
     if is_any_due and deadline is none { deadline = now + slack }
     if deadline == now {
       count += 1
@@ -32,13 +31,13 @@ pub fn count_wakeups_by_stepping(
   Count { wakeups: count, carried }
 }
 
-fn next_multiple(period: Period, from: Int) -> Int {
+fn first_due(timer: Timer, from: Int) -> Int {
   require 0 <= from <= 2 * max_nanos
-  claim result >= from and result % period == 0
-  claim every time in from..result { time % period != 0 }
+  claim result >= from and timer.is_due(result)
+  claim every time in from..result { not timer.is_due(time) }
 
-  latest = from + period - 1
-  latest - latest % period
+  latest = from + timer.period - 1
+  latest - (latest - timer.offset) % timer.period
 }
 
 // The first due time at or after `from`, or the horizon if there's none before that.
@@ -48,7 +47,7 @@ fn next_due(timers: [Timer], horizon: Period, from: Int) -> Nanos {
   claim every time in from..result { not is_due(timers, time) }
 
   var earliest: Nanos = horizon
-  for timer in timers { earliest = min(earliest, next_multiple(timer.period, from)) }
+  for timer in timers { earliest = min(earliest, first_due(timer, from)) }
 
   earliest
 }
@@ -61,7 +60,10 @@ pub fn count_wakeups(timers: [Timer], horizon: Period, slack: Nanos, from: Nanos
   claim result.wakeups == wake_times(timers, horizon, slack, from).size
   claim result.carried == carried_over(timers, horizon, slack, from)
   claim 0 <= result.wakeups <= horizon and result.carried <= slack
-  claim if result.wakeups == 0 { result.carried == 0 and not is_due(timers, from) }
+  claim if result.wakeups == 0 { result.carried == 0 }
+  claim if result.wakeups == 0 {
+    every time in from..horizon { not is_due(timers, time) }
+  }
 
   // The plain version is idle until `from`.
   prove every now in 0..from + 1 {

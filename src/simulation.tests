@@ -1,4 +1,4 @@
-import ./samples { plain }
+import ./samples { SmallTimer, plain, small, written }
 import ./timers { horizon_within }
 
 type SmallPeriod = Int where 1 <= it <= 12
@@ -18,7 +18,7 @@ test "slack merges the due times that are near each other" {
 fn count_by_listing(timers: [Timer], horizon: Int, slack: Int, from: Int) -> Count {
   var pending = List<Int>(), count = Count { wakeups: 0, carried: 0 }
   for timer in timers {
-    for due in 0..horizon by timer.period { pending.push(due) }
+    for due in timer.offset..horizon by timer.period { pending.push(due) }
   }
 
   pending.retain(due => due >= from)
@@ -31,13 +31,11 @@ fn count_by_listing(timers: [Timer], horizon: Int, slack: Int, from: Int) -> Cou
 }
 
 test "both simulators agree with a list of all the ticks" (
-  a: SmallPeriod,
-  b: SmallPeriod,
-  c: SmallPeriod,
+  drawn: [SmallTimer; 3],
   slack: SmallSlack,
   carried: SmallSlack,
 ) {
-  timers = plain([a, b, c])
+  timers = each(plain(drawn.map(one => Period(one.period))), small(drawn))
   horizon = horizon_within(timers, 2000) else panic("it's at most 12 * 12 * 12")
   for from in [0, carried % horizon] {
     expected = count_by_listing(timers, horizon, slack, from)
@@ -64,4 +62,10 @@ test "with a slack below the shortest period, running on across horizons gives t
 test "with a slack as long as the shortest period, running on can wake less" {
   expect count_wakeups(plain([4]), 4, 4, 0) == Count { wakeups: 1, carried: 1 }
   expect count_by_listing(plain([4]), 2 * 4, 4, 0).wakeups == 1
+}
+
+// The wakeup at 10 serves the due time at 9, and the next horizon's first.
+test "with an offset, even a short slack can carry over" {
+  expect count_wakeups(written("10,10+9"), 10, 1, 0) == Count { wakeups: 2, carried: 1 }
+  expect count_wakeups(written("10,10+9"), 10, 1, 1) == Count { wakeups: 1, carried: 1 }
 }

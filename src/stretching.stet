@@ -1,14 +1,15 @@
-// Why many pixels can share one simulation. If every period is a whole number of some unit of time,
-// so is every due time, and only the whole units of the slack make a difference. Nothing here runs.
+// Why many pixels can share one simulation. If every period and offset is a whole number of some
+// unit of time, so is every due time, and only the whole units of the slack make a difference.
+// Nothing here runs.
 import ./repeating { repeats_from, settles_into, wakeups_before }
 import ./schedule { wake_times }
 import ./timers { Nanos, Timer, Unbounded, is_due }
 
-// True if `short` has the same periods, counted in this unit.
+// True if `short` has the same timers, counted in this unit.
 pub spec fn is_stretched(timers: [Timer], short: [Timer], unit: Int) -> Bool {
-  unit > 0
-    and timers.size == short.size
-    and every at, timer in timers { timer.period == short[at].period * unit }
+  unit > 0 and timers.size == short.size and every at, timer in timers {
+    timer.period == short[at].period * unit and timer.offset == short[at].offset * unit
+  }
 }
 
 // `step` is the first whole unit that isn't before `from`.
@@ -28,9 +29,9 @@ pub proof fn stretching_keeps_the_count(
 
   if from >= steps * unit { return }
 
-  // A timer is only ever due on a whole unit, and then exactly when its short period is.
+  // A timer is only ever due on a whole unit, and then exactly when its short one is.
   prove every at, timer in timers {
-    (from % timer.period == 0) == (from == step * unit and step % short[at].period == 0)
+    timer.is_due(from) == (from == step * unit and short[at].is_due(step))
   }
 
   if from < step * unit {

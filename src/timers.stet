@@ -8,11 +8,14 @@ pub const max_nanos = 1_000_000_000_000_000_000
 pub type Nanos = Int where 0 <= it <= max_nanos
 pub type Period = Int where 1 <= it <= max_nanos
 
-pub data Timer { period: Period }
+// It's due at its offset and every period after that, forever.
+pub data Timer { period: Period, offset: Nanos = 0 } where offset < period
+
+pub spec fn Timer.is_due(self, time: Int) -> Bool { time % @period == @offset }
 
 // True if some timer is due at this time.
 pub spec fn is_due(timers: [Timer], time: Int) -> Bool {
-  any timer in timers { time % timer.period == 0 }
+  any timer in timers { timer.is_due(time) }
 }
 
 // A time or a count with no limit, since the timers never stop.
@@ -24,7 +27,7 @@ pub spec fn have_same_due_times(timers: [Timer], others: [Timer]) -> Bool {
   }
 }
 
-// True if all the timers are due together at this time, as they are at 0.
+// True if this is a whole number of every period, so that the due times repeat after it.
 pub spec fn is_common_multiple(timers: [Timer], time: Int) -> Bool {
   every timer in timers { time % timer.period == 0 }
 }
@@ -95,6 +98,11 @@ pub fn horizon_within(timers: [Timer], cap: Period) -> Period? {
   Period(multiple.low)
 }
 
+// True if this timer is due whenever the other is.
+fn Timer.covers(self, other: Timer) -> Bool {
+  other.period % @period == 0 and other.offset % @period == @offset
+}
+
 // Leaves out each timer that's only ever due along with another, and returns the rest with their
 // own horizon. That can be far shorter to simulate, as 10us is than 10us,30s.
 pub fn essential(timers: [Timer], horizon: Period) -> (List<Timer>, Period) {
@@ -108,14 +116,14 @@ pub fn essential(timers: [Timer], horizon: Period) -> (List<Timer>, Period) {
   rising = timers.sorted_by(timer => timer.period)
   for at, timer in rising {
     invariant every seen in rising[..at] {
-      any shorter in kept { seen.period % shorter.period == 0 }
+      any shorter in kept { shorter.covers(seen) }
     }
 
-    if not kept.any(shorter => timer.period % shorter.period == 0) { kept.push(timer) }
+    if not kept.any(shorter => shorter.covers(timer)) { kept.push(timer) }
   }
 
   prove is_common_multiple(kept, horizon)
 
-  kept_horizon = horizon_within(kept, horizon) else panic("they're all due at the horizon")
+  kept_horizon = horizon_within(kept, horizon) else panic("each period divides the horizon")
   (kept, kept_horizon)
 }

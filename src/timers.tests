@@ -1,4 +1,4 @@
-import ./samples { plain }
+import ./samples { plain, written }
 
 type SmallPeriod = Int where 1 <= it <= 24
 
@@ -40,4 +40,9 @@ test "the horizon is the first time that all the timers are due together again" 
 test "a timer is left out if a shorter one is always due with it" {
   expect essential(plain([30, 10, 4, 10, 8]), 120) == (plain([4, 10]), 20)
   expect essential(plain([6, 10, 15]), 30) == (plain([6, 10, 15]), 30)
+}
+
+test "a timer with an offset is left out only if it still falls on the shorter one" {
+  expect essential(written("20+13,10+3"), 20) == (written("10+3"), 10)
+  expect essential(written("20+3,10,10+9"), 20) == (written("10,10+9,20+3"), 20)
 }
