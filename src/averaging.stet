@@ -1,7 +1,7 @@
 // How the wakeups of timers that never stop compare with a limit of so many wakeups per so many
 // nanoseconds. Nothing here runs.
 import ./repeating { repeats_from, settles_into, wakeups_before }
-import ./schedule { wake_times }
+import ./schedule { moved_on, wake_times }
 import ./timers { Nanos, Timer, Unbounded, is_due }
 
 pub spec data Limit { wakeups: Int, per: Int } where wakeups >= 0, per > 0
@@ -32,8 +32,7 @@ proof fn count_grows(timers: [Timer], slack: Nanos, from: Int, end: Int, later: 
   claim wake_times(timers, end, slack, from).size <= wake_times(timers, later, slack, from).size
 
   if from < end {
-    next = if is_due(timers, from) { from + slack + 1 } else { from + 1 }
-    count_grows(timers, slack, next, end, later)
+    count_grows(timers, slack, moved_on(timers, slack, from), end, later)
   }
 }
 
@@ -164,19 +163,23 @@ pub proof fn more_slack_stays_within(timers: [Timer], less: Nanos, more: Nanos, 
   }
 }
 
+pub spec fn all_take(timers: [Timer], slack: Nanos) -> Bool {
+  every timer in timers { timer.own_slack(slack) == slack }
+}
+
 proof fn wakeups_are_apart(timers: [Timer], slack: Nanos, from: Int, end: Int) {
+  require all_take(timers, slack)
   decreases max(end - from, 0)
   claim wake_times(timers, end, slack, from).size * (slack + 1) <= max(end - from + slack, 0)
 
   if from < end {
-    next = if is_due(timers, from) { from + slack + 1 } else { from + 1 }
-    wakeups_are_apart(timers, slack, next, end)
+    wakeups_are_apart(timers, slack, moved_on(timers, slack, from), end)
   }
 }
 
-// Wakeups are more than the slack apart, whatever the periods.
+// If every timer takes all the slack, wakeups are more than that apart, whatever the periods.
 pub proof fn enough_slack_stays_within(timers: [Timer], slack: Nanos, limit: Limit) {
-  require limit.per <= limit.wakeups * (slack + 1)
+  require all_take(timers, slack), limit.per <= limit.wakeups * (slack + 1)
   claim stays_within(timers, slack, limit)
 
   prove every end: Unbounded {

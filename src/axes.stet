@@ -69,9 +69,10 @@ pub spec fn all_in_range(timers: [Timer], scale: Scale) -> Bool {
 }
 
 // True if the period and the offset are both scaled to the nearest nanosecond. An offset that gets
-// to the period starts again from 0.
+// to the period starts again from 0. The limit is never scaled.
 spec fn is_scaled(after: Timer, before: Timer, scale: Scale) -> Bool {
-  is_nearest(after.period, before.period * scale.units, 1000)
+  after.limit == before.limit
+    and is_nearest(after.period, before.period * scale.units, 1000)
     and if is_nearest(after.period, before.offset * scale.units, 1000) {
       after.offset == 0
     } else {
@@ -84,7 +85,7 @@ fn scaled_timer(timer: Timer, scale: Scale) -> Timer {
   product = timer.period.mul_div(scale.units, 1000, :half_up) else fail out_of_range
   period = Period.of(product) else fail out_of_range
   offset = timer.offset.mul_div(scale.units, 1000, :half_up) else panic("it's at most the period")
-  Timer { period, offset: if offset == period { 0 } else { offset } }
+  Timer { ..timer, period, offset: if offset == period { 0 } else { offset } }
 }
 
 pub fn scaled(timers: [Timer], scale: Scale) -> List<Timer> {

@@ -62,6 +62,10 @@ test "an offset is rounded as a period is, and is 0 if it then equals its period
   expect scaled(written("10+4,10+9,20+5,20+14,20+15"), 0.1) == written("1,1,2+1,2+1,2")
 }
 
+test "a limit is never scaled" {
+  expect scaled([Timer { period: 10, limit: 4 }], 2) == [Timer { period: 20, limit: 4 }]
+}
+
 test "a scale can't make a period vanish or overflow" {
   expect scaled(plain([5, 1]), 0.499) fails PeriodOutOfRange { period: 1, .. }
   expect scaled(plain([timers.max_nanos]), 1.001) fails PeriodOutOfRange { .. }

@@ -11,7 +11,12 @@ pub fn repeat_of(timers: [Timer], slack: Int) -> Repeat {
   var pending = timers.map(timer => Int(timer.offset)), wakeups = 0
   var seen = Map<List<Int>, (Int, Int)>()
   loop {
-    now = (pending.min() else panic("a set has a timer")) + slack
+    var now = Int.max_value()
+    for at, timer in timers {
+      now = min(now, pending[at] + slack)
+      if timer.limit is some(limit) { now = min(now, pending[at] + limit) }
+    }
+
     wakeups += 1
     for at, timer in timers {
       while pending[at] <= now { pending[at] += timer.period }

@@ -3,7 +3,7 @@ import ./averaging { Limit }
 import ./repeating
 import ./schedule { carried_over }
 import ./simulation
-import ./timers { Nanos, Period, Timer, essential, have_same_due_times, is_common_multiple }
+import ./timers { Nanos, Period, Timer, essential, have_same_deadlines, is_common_multiple }
 
 pub const nanos_per_second = 1_000_000_000
 
@@ -133,7 +133,7 @@ pub fn rate_with(timers: [Timer], horizon: Period, slack: Nanos) -> Rate {
 
   (kept, kept_horizon) = essential(timers, horizon)
   rate = run_until_repeat(kept, kept_horizon, slack)
-  proof repeating.same_due_times_settle_alike(kept, timers, slack, rate.wakeups, rate.length())
+  proof repeating.same_deadlines_settle_alike(kept, timers, slack, rate.wakeups, rate.length())
   rate
 }
 
@@ -170,7 +170,7 @@ pub proof fn more_slack_never_raises_the_rate(
   averaging.the_repeat_decides(timers, more, with_more.wakeups, with_more.length(), limit)
 }
 
-pub proof fn same_due_times_have_the_same_rate(
+pub proof fn same_deadlines_have_the_same_rate(
   rate: Rate,
   timers: [Timer],
   other: Rate,
@@ -178,10 +178,10 @@ pub proof fn same_due_times_have_the_same_rate(
   slack: Nanos,
 ) {
   require is_long_run_rate(rate, timers, slack), is_long_run_rate(other, others, slack)
-  require have_same_due_times(timers, others)
+  require have_same_deadlines(timers, others)
   claim rate.wakeups * other.length() == other.wakeups * rate.length()
 
-  repeating.same_due_times_settle_alike(timers, others, slack, rate.wakeups, rate.length())
+  repeating.same_deadlines_settle_alike(timers, others, slack, rate.wakeups, rate.length())
 
   // Neither rate is above the other.
   more_slack_never_raises_the_rate(others, rate, slack, other, slack)

@@ -46,7 +46,10 @@ test "the rate is that of timers that never stop" (
     .has_rate(rate_with(plain([a, b, c]), horizon, slack))
 }
 
-test "so is the rate of timers with offsets" (drawn: [SmallTimer; 3], slack: SmallSlack) {
+test "so is the rate of timers with offsets and limits" (
+  drawn: [SmallTimer; 3],
+  slack: SmallSlack,
+) {
   set = small(drawn)
   horizon = horizon_within(set, small_cap) else panic("they're small")
   expect model.repeat_of(set, slack).has_rate(rate_with(set, horizon, slack))

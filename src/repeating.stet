@@ -1,7 +1,7 @@
 // What it is for the wakeups of timers that never stop to repeat, and why a simulation can find
 // that out a horizon at a time. Nothing here runs.
-import ./schedule { carried_over, wake_times }
-import ./timers { Nanos, Timer, Unbounded, have_same_due_times, is_common_multiple, is_due }
+import ./schedule { carried_over, moved_on, wake_times }
+import ./timers { Nanos, Timer, Unbounded, have_same_deadlines, is_common_multiple, is_due }
 
 // How many wakeups it takes to serve all that's due before `end`, from time 0 on.
 pub spec fn wakeups_before(timers: [Timer], slack: Nanos, end: Int) -> Int {
@@ -56,8 +56,7 @@ proof fn runs_repeat(timers: [Timer], horizon: Int, slack: Nanos, from: Int, end
     == carried_over(timers, end, slack, from)
 
   if from < end {
-    next = if is_due(timers, from) { from + slack + 1 } else { from + 1 }
-    runs_repeat(timers, horizon, slack, next, end)
+    runs_repeat(timers, horizon, slack, moved_on(timers, slack, from), end)
   }
 }
 
@@ -76,8 +75,7 @@ pub proof fn run_splits(timers: [Timer], horizon: Int, slack: Nanos, from: Int, 
   if from >= horizon {
     runs_repeat(timers, horizon, slack, from - horizon, more)
   } else {
-    next = if is_due(timers, from) { from + slack + 1 } else { from + 1 }
-    run_splits(timers, horizon, slack, next, more)
+    run_splits(timers, horizon, slack, moved_on(timers, slack, from), more)
   }
 }
 
@@ -180,7 +178,7 @@ pub proof fn nothing_is_carried_over(timers: [Timer], horizon: Int, slack: Nanos
   if is_due(timers, from) {
     // This is where the limit on the slack is used.
     wakeup_is_within_horizon(timers, horizon, slack, from)
-    nothing_is_carried_over(timers, horizon, slack, from + slack + 1)
+    nothing_is_carried_over(timers, horizon, slack, moved_on(timers, slack, from))
   } else {
     nothing_is_carried_over(timers, horizon, slack, from + 1)
   }
@@ -201,31 +199,31 @@ pub proof fn running_on_gives_the_same_rate(
   repeats_forever(timers, slack, 0, horizon, wakeups_before(timers, slack, horizon), repeats)
 }
 
-proof fn same_due_times_wake_alike(
+proof fn same_deadlines_wake_alike(
   timers: [Timer],
   others: [Timer],
   slack: Nanos,
   from: Unbounded,
   end: Int,
 ) {
-  require have_same_due_times(timers, others), from.value >= 0
+  require have_same_deadlines(timers, others), from.value >= 0
   decreases max(end - from.value, 0)
   claim wake_times(timers, end, slack, from.value) == wake_times(others, end, slack, from.value)
 
   if from.value < end {
-    next = if is_due(timers, from.value) { from.value + slack + 1 } else { from.value + 1 }
-    same_due_times_wake_alike(timers, others, slack, Unbounded { value: next }, end)
+    next = moved_on(timers, slack, from.value)
+    same_deadlines_wake_alike(timers, others, slack, Unbounded { value: next }, end)
   }
 }
 
-pub proof fn same_due_times_settle_alike(
+pub proof fn same_deadlines_settle_alike(
   timers: [Timer],
   others: [Timer],
   slack: Nanos,
   wakeups: Int,
   length: Int,
 ) {
-  require have_same_due_times(timers, others), settles_into(timers, slack, wakeups, length)
+  require have_same_deadlines(timers, others), settles_into(timers, slack, wakeups, length)
   claim settles_into(others, slack, wakeups, length)
 
   prove every start: Unbounded {
@@ -233,6 +231,6 @@ pub proof fn same_due_times_settle_alike(
       repeats_from(start.value, others, slack, wakeups, length)
     }
   } by {
-    same_due_times_wake_alike(timers, others, slack, Unbounded { value: 0 }, start.value)
+    same_deadlines_wake_alike(timers, others, slack, Unbounded { value: 0 }, start.value)
   }
 }

@@ -1,6 +1,6 @@
 // Runs each different simulation once. Counted in units of their greatest common divisor, a set's
-// periods and offsets are the same at every scale that doesn't round them, and many slacks are the
-// same too.
+// periods and offsets are the same at every scale that doesn't round them, and many slacks and
+// limits are the same too.
 import parallel
 import ./rates { Rate, is_long_run_rate }
 import ./repeating
@@ -54,7 +54,12 @@ pub fn Runs.rates_with(edit self, timers: [Timer], horizon: Period, slacks: [Nan
 
   (kept, kept_horizon) = essential(timers, horizon)
   unit = common_unit(kept, kept_horizon)
-  short = kept.map(timer => Timer { period: timer.period / unit, offset: timer.offset / unit })
+  short = kept.map(timer => Timer {
+    period: timer.period / unit,
+    offset: timer.offset / unit,
+    limit: timer.limit.map(limit => Nanos(limit / unit)),
+  })
+
   prove every at, timer in short { (kept_horizon / unit) % timer.period == 0 } by {
     division_is_unique(kept_horizon / unit, timer.period, kept_horizon / kept[at].period, 0)
   }
@@ -72,7 +77,7 @@ pub fn Runs.rates_with(edit self, timers: [Timer], horizon: Period, slacks: [Nan
       rate.wakeups,
       rate.length(),
     )
-    repeating.same_due_times_settle_alike(
+    repeating.same_deadlines_settle_alike(
       kept,
       timers,
       slacks[at],

@@ -24,7 +24,7 @@ test "a shared run gives the rate of timers that never stop, whatever came befor
   }
 }
 
-test "sets that differ only in their offsets don't share a run" (
+test "sets that differ only in their offsets or limits don't share a run" (
   a: SmallTimer,
   b: SmallTimer,
   slacks: [SmallSlack; 4],
@@ -34,6 +34,7 @@ test "sets that differ only in their offsets don't share a run" (
     for set in [
       plain([a.period * stretch, b.period * stretch]),
       [a.timer(stretch), b.timer(stretch)],
+      [a.timer(stretch), Timer { ..b.timer(stretch), limit: 1 }],
       [Timer { ..a.timer(stretch), offset: a.timer().offset }, b.timer(stretch)],
     ] {
       horizon = horizon_within(set, 12 * 12 * 3) else panic("they're small")

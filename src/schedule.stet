@@ -3,6 +3,47 @@
 // time, however late, so the rules hold for timers that never stop.
 import ./timers { Nanos, Timer, is_due }
 
+// True if this is the deadline of something that's due from `from` on.
+pub spec fn is_deadline(time: Int, timers: [Timer], slack: Nanos, from: Int) -> Bool {
+  any timer in timers {
+    time - timer.own_slack(slack) >= from and timer.is_due(time - timer.own_slack(slack))
+  }
+}
+
+// True if nothing that's due from `from` on has its deadline before this time.
+pub spec fn misses_no_deadline(time: Int, timers: [Timer], slack: Nanos, from: Int) -> Bool {
+  every timer in timers {
+    every due in from..time - timer.own_slack(slack) { not timer.is_due(due) }
+  }
+}
+
+// True if this is the earliest deadline of anything that's due from `from` on.
+pub spec fn is_last_moment(wakeup: Int, timers: [Timer], slack: Nanos, from: Int) -> Bool {
+  is_deadline(wakeup, timers, slack, from) and misses_no_deadline(wakeup, timers, slack, from)
+}
+
+// Looks for that deadline from `time` on. If `from` is a due time, it's within the slack.
+spec fn first_deadline(timers: [Timer], slack: Nanos, from: Int, time: Int) -> Int {
+  decreases max(from + slack - time, 0)
+  claim time <= result <= max(from + slack, time)
+
+  if time >= from + slack or is_deadline(time, timers, slack, from) { return time }
+  first_deadline(timers, slack, from, time + 1)
+}
+
+// The wakeup that serves this due time, if all before it have been served.
+pub spec fn wakeup_for(timers: [Timer], slack: Nanos, due: Int) -> Int {
+  claim due <= result <= due + slack
+  claim if is_due(timers, due) { is_last_moment(result, timers, slack, due) }
+
+  first_deadline(timers, slack, due, due)
+}
+
+// The first time that's still unserved once `from` has been dealt with.
+pub spec fn moved_on(timers: [Timer], slack: Nanos, from: Int) -> Int {
+  if is_due(timers, from) { wakeup_for(timers, slack, from) + 1 } else { from + 1 }
+}
+
 // The wakeups that serve the due times in from..horizon. Each due time fires at the first wakeup
 // that isn't before it.
 pub spec fn wake_times(timers: [Timer], horizon: Int, slack: Nanos, from: Int) -> [Int] {
@@ -10,7 +51,8 @@ pub spec fn wake_times(timers: [Timer], horizon: Int, slack: Nanos, from: Int) -
 
   if from >= horizon { return [] }
   if not is_due(timers, from) { return wake_times(timers, horizon, slack, from + 1) }
-  [from + slack] + wake_times(timers, horizon, slack, from + slack + 1)
+  wakeup = wakeup_for(timers, slack, from)
+  [wakeup] + wake_times(timers, horizon, slack, wakeup + 1)
 }
 
 // How many nanoseconds from the horizon on those wakeups have served too.
@@ -19,21 +61,22 @@ pub spec fn carried_over(timers: [Timer], horizon: Int, slack: Nanos, from: Int)
   claim result >= 0
 
   if from >= horizon { return from - horizon }
-  next = if is_due(timers, from) { from + slack + 1 } else { from + 1 }
-  carried_over(timers, horizon, slack, next)
+  carried_over(timers, horizon, slack, moved_on(timers, slack, from))
 }
 
-// True if every due time has a wakeup that's neither early nor later than its slack allows.
+// True if every due time has a wakeup that's neither early nor later than its own slack allows.
 pub spec fn is_on_time(
   wakeups: [Int],
   timers: [Timer],
   horizon: Int,
-  slack: Int,
+  slack: Nanos,
   from: Int,
 ) -> Bool {
-  every due in from..horizon {
-    if is_due(timers, due) {
-      any wakeup in wakeups { due <= wakeup <= due + slack }
+  every timer in timers {
+    every due in from..horizon {
+      if timer.is_due(due) {
+        any wakeup in wakeups { due <= wakeup <= due + timer.own_slack(slack) }
+      }
     }
   }
 }
@@ -43,26 +86,8 @@ pub proof fn no_timer_is_early_or_late(timers: [Timer], horizon: Int, slack: Nan
   claim is_on_time(wake_times(timers, horizon, slack, from), timers, horizon, slack, from)
 
   if from < horizon {
-    no_timer_is_early_or_late(
-      timers,
-      horizon,
-      slack,
-      if is_due(timers, from) { from + slack + 1 } else { from + 1 },
-    )
+    no_timer_is_early_or_late(timers, horizon, slack, moved_on(timers, slack, from))
   }
-}
-
-// True if this wakeup uses all the slack of the earliest due time in from..horizon.
-pub spec fn is_last_moment(
-  wakeup: Int,
-  timers: [Timer],
-  horizon: Int,
-  slack: Int,
-  from: Int,
-) -> Bool {
-  from <= wakeup - slack < horizon
-    and is_due(timers, wakeup - slack)
-    and every time in from..wakeup - slack { not is_due(timers, time) }
 }
 
 pub proof fn wakes_at_the_last_moment(
@@ -80,7 +105,6 @@ pub proof fn wakes_at_the_last_moment(
   claim is_last_moment(
     wakeups[index],
     timers,
-    horizon,
     slack,
     if index == 0 { from } else { wakeups[index - 1] + 1 },
   )
@@ -88,7 +112,7 @@ pub proof fn wakes_at_the_last_moment(
   if not is_due(timers, from) {
     wakes_at_the_last_moment(timers, horizon, slack, from + 1, index)
   } else if index > 0 {
-    wakes_at_the_last_moment(timers, horizon, slack, from + slack + 1, index - 1)
+    wakes_at_the_last_moment(timers, horizon, slack, moved_on(timers, slack, from), index - 1)
   }
 }
 
@@ -115,8 +139,7 @@ pub proof fn no_schedule_wakes_less(
   claim wake_times(timers, horizon, slack, from).size <= other.count(wakeup => wakeup >= from)
 
   if from < horizon {
-    next = if is_due(timers, from) { from + slack + 1 } else { from + 1 }
-    no_schedule_wakes_less(other, timers, horizon, slack, next)
+    no_schedule_wakes_less(other, timers, horizon, slack, moved_on(timers, slack, from))
   }
 }
 

@@ -1,11 +1,26 @@
 // Counts the wakeups that a set of timers causes. A count covers the due times in from..horizon,
 // and a wakeup serves all that are pending.
-import ./schedule { carried_over, wake_times }
+import ./schedule { carried_over, is_last_moment, wake_times }
 import ./timers { Nanos, Period, Timer, is_due, max_nanos }
 
 // The last wakeup may come after the horizon. It then serves the first `carried` nanoseconds beyond
 // it too.
 pub data Count { wakeups: Int, carried: Nanos }
+
+// The earliest of this deadline and those of the timers that are due now.
+fn tightened(deadline: Int?, timers: [Timer], slack: Nanos, now: Int) -> Int? {
+  require 0 <= now <= 2 * max_nanos
+
+  var earliest = deadline
+  for timer in timers {
+    if now % timer.period == timer.offset {
+      own = now + timer.own_slack(slack)
+      earliest = min(earliest else own, own)
+    }
+  }
+
+  earliest
+}
 
 // The plain version, which steps through every nanosecond. It's what `count_wakeups` has to match.
 pub fn count_wakeups_by_stepping(
@@ -19,8 +34,11 @@ pub fn count_wakeups_by_stepping(
 
   var count = 0, carried: Nanos = 0, deadline: Int? = none
   for now in 0..horizon + slack {
-    is_any_due = from <= now < horizon and timers.any(timer => now % timer.period == timer.offset)
-    if is_any_due and deadline is none { deadline = now + slack }
+    // What falls due beyond the horizon needs no wakeup here, but can bring the last one forward.
+    if from <= now and (now < horizon or deadline is not none) {
+      deadline = tightened(deadline, timers, slack, now)
+    }
+
     if deadline == now {
       count += 1
       carried = max(now + 1 - horizon, 0)
@@ -40,16 +58,22 @@ fn first_due(timer: Timer, from: Int) -> Int {
   latest - (latest - timer.offset) % timer.period
 }
 
-// The first due time at or after `from`, or the horizon if there's none before that.
-fn next_due(timers: [Timer], horizon: Period, from: Int) -> Nanos {
+// The first due time at or after `from`, or the horizon if there's none before that, and the
+// earliest deadline, which may be a later due time's.
+fn next_due(timers: [Timer], horizon: Period, slack: Nanos, from: Int) -> (Nanos, Int) {
   require 0 <= from <= 2 * max_nanos
-  claim result == horizon or (from <= result < horizon and is_due(timers, result))
-  claim every time in from..result { not is_due(timers, time) }
+  claim result.0 == horizon or (from <= result.0 < horizon and is_due(timers, result.0))
+  claim every time in from..result.0 { not is_due(timers, time) }
+  claim if result.0 < horizon { is_last_moment(result.1, timers, slack, from) }
 
-  var earliest: Nanos = horizon
-  for timer in timers { earliest = min(earliest, first_due(timer, from)) }
+  var earliest: Nanos = horizon, deadline = horizon + slack
+  for timer in timers {
+    due = first_due(timer, from)
+    earliest = min(earliest, due)
+    deadline = min(deadline, due + timer.own_slack(slack))
+  }
 
-  earliest
+  (earliest, deadline)
 }
 
 // Skips from each wakeup to the next, so its time depends on the count and not on the horizon.
@@ -90,7 +114,7 @@ pub fn count_wakeups(timers: [Timer], horizon: Period, slack: Nanos, from: Nanos
     invariant count_wakeups_by_stepping.after(unserved_from).carried
       == max(unserved_from - horizon, 0)
 
-    due = next_due(timers, horizon, unserved_from)
+    (due, wakeup) = next_due(timers, horizon, slack, unserved_from)
     prove every now in unserved_from..due + 1 {
       wake_times(timers, horizon, slack, now) == wake_times(timers, horizon, slack, unserved_from)
     }
@@ -114,12 +138,11 @@ pub fn count_wakeups(timers: [Timer], horizon: Period, slack: Nanos, from: Nanos
       return Count { wakeups: count, carried: max(unserved_from - horizon, 0) }
     }
 
-    wakeup = due + slack
-
-    // It then holds that deadline, whatever else falls due.
+    // It then waits, until what falls due has brought its deadline forward to this one.
     prove every now in due + 1..wakeup + 1 {
       count_wakeups_by_stepping.after(now).count == count
-        and count_wakeups_by_stepping.after(now).deadline == wakeup
+        and count_wakeups_by_stepping.after(now).deadline is some(held)
+        and held >= wakeup
     }
 
     spec woken = woken + [wakeup]

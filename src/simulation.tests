@@ -14,17 +14,22 @@ test "slack merges the due times that are near each other" {
   expect count_wakeups(plain([4, 6]), 12, 8, 0) == Count { wakeups: 1, carried: 0 }
 }
 
+data Tick { due: Int, deadline: Int }
+
 // A model that lists every tick of every timer, and serves them one wakeup at a time.
 fn count_by_listing(timers: [Timer], horizon: Int, slack: Int, from: Int) -> Count {
-  var pending = List<Int>(), count = Count { wakeups: 0, carried: 0 }
+  var pending = List<Tick>(), count = Count { wakeups: 0, carried: 0 }
   for timer in timers {
-    for due in timer.offset..horizon by timer.period { pending.push(due) }
+    for due in timer.offset..horizon + slack by timer.period {
+      pending.push(Tick { due, deadline: due + min(slack, timer.limit else slack) })
+    }
   }
 
-  pending.retain(due => due >= from)
-  while pending.min() is some(earliest) {
-    pending.retain(due => due > earliest + slack)
-    count = Count { wakeups: count.wakeups + 1, carried: max(earliest + slack + 1 - horizon, 0) }
+  pending.retain(tick => tick.due >= from)
+  while pending.any(tick => tick.due < horizon) {
+    wakeup = pending.map(tick => tick.deadline).min() else panic("a tick is pending")
+    pending.retain(tick => tick.due > wakeup)
+    count = Count { wakeups: count.wakeups + 1, carried: max(wakeup + 1 - horizon, 0) }
   }
 
   count
@@ -68,4 +73,10 @@ test "with a slack as long as the shortest period, running on can wake less" {
 test "with an offset, even a short slack can carry over" {
   expect count_wakeups(written("10,10+9"), 10, 1, 0) == Count { wakeups: 2, carried: 1 }
   expect count_wakeups(written("10,10+9"), 10, 1, 1) == Count { wakeups: 1, carried: 1 }
+}
+
+// They wake at 0 and at 10, which is the deadline of a due time in the next horizon.
+test "a later due time can have the earliest deadline" {
+  set = [Timer { period: 1 }, Timer { period: 10, limit: 0 }]
+  expect count_wakeups(set, 10, 50, 0) == Count { wakeups: 2, carried: 1 }
 }

@@ -1,14 +1,16 @@
 // Why many pixels can share one simulation. If every period and offset is a whole number of some
-// unit of time, so is every due time, and only the whole units of the slack make a difference.
-// Nothing here runs.
+// unit of time, so is every due time, and only the whole units of the slack and the limits make
+// a difference. Nothing here runs.
 import ./repeating { repeats_from, settles_into, wakeups_before }
-import ./schedule { wake_times }
+import ./schedule { moved_on, wake_times }
 import ./timers { Nanos, Timer, Unbounded, is_due }
 
 // True if `short` has the same timers, counted in this unit.
 pub spec fn is_stretched(timers: [Timer], short: [Timer], unit: Int) -> Bool {
   unit > 0 and timers.size == short.size and every at, timer in timers {
-    timer.period == short[at].period * unit and timer.offset == short[at].offset * unit
+    timer.period == short[at].period * unit
+      and timer.offset == short[at].offset * unit
+      and short[at].limit == timer.limit.map(limit => Nanos(limit / unit))
   }
 }
 
@@ -43,8 +45,8 @@ pub proof fn stretching_keeps_the_count(
       unit,
       steps,
       slack,
-      from + slack + 1,
-      step + slack / unit + 1,
+      moved_on(timers, slack, from),
+      moved_on(short, slack / unit, step),
     )
   } else {
     stretching_keeps_the_count(timers, short, unit, steps, slack, from + 1, step + 1)

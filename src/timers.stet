@@ -8,8 +8,16 @@ pub const max_nanos = 1_000_000_000_000_000_000
 pub type Nanos = Int where 0 <= it <= max_nanos
 pub type Period = Int where 1 <= it <= max_nanos
 
-// It's due at its offset and every period after that, forever.
-pub data Timer { period: Period, offset: Nanos = 0 } where offset < period
+// It's due at its offset and every period after that, forever. It's never later than its limit.
+pub data Timer { period: Period, offset: Nanos = 0, limit: Nanos? = none } where offset < period
+
+// How late this timer may be, when this slack is being tried.
+pub fn Timer.own_slack(self, slack: Nanos) -> Nanos {
+  claim result <= slack and if @limit is some(limit) { result <= limit }
+  claim result == slack or @limit == result
+
+  min(@limit else slack, slack)
+}
 
 pub spec fn Timer.is_due(self, time: Int) -> Bool { time % @period == @offset }
 
@@ -21,10 +29,22 @@ pub spec fn is_due(timers: [Timer], time: Int) -> Bool {
 // A time or a count with no limit, since the timers never stop.
 pub spec data Unbounded { value: Int }
 
-pub spec fn have_same_due_times(timers: [Timer], others: [Timer]) -> Bool {
+// True if, whenever one of the others is due, so is one of these whose limit is at least as tight.
+pub spec fn is_as_strict(timers: [Timer], others: [Timer]) -> Bool {
   every time: Unbounded {
-    if time.value >= 0 { is_due(timers, time.value) == is_due(others, time.value) }
+    every other in others {
+      if time.value >= 0 and other.is_due(time.value) {
+        any timer in timers {
+          timer.is_due(time.value) and timer.own_slack(max_nanos) <= other.own_slack(max_nanos)
+        }
+      }
+    }
   }
+}
+
+// True if the sets have the same due times, and each has the same tightest limit in both.
+pub spec fn have_same_deadlines(timers: [Timer], others: [Timer]) -> Bool {
+  is_as_strict(timers, others) and is_as_strict(others, timers)
 }
 
 // True if this is a whole number of every period, so that the due times repeat after it.
@@ -98,22 +118,24 @@ pub fn horizon_within(timers: [Timer], cap: Period) -> Period? {
   Period(multiple.low)
 }
 
-// True if this timer is due whenever the other is.
+// True if this timer is due whenever the other is, and can't wait any longer.
 fn Timer.covers(self, other: Timer) -> Bool {
-  other.period % @period == 0 and other.offset % @period == @offset
+  other.period % @period == 0
+    and other.offset % @period == @offset
+    and @own_slack(max_nanos) <= other.own_slack(max_nanos)
 }
 
-// Leaves out each timer that's only ever due along with another, and returns the rest with their
-// own horizon. That can be far shorter to simulate, as 10us is than 10us,30s.
+// Leaves out each timer that another covers, and returns the rest with their own horizon. That can
+// be far shorter to simulate, as 10us is than 10us,30s.
 pub fn essential(timers: [Timer], horizon: Period) -> (List<Timer>, Period) {
   require timers.size > 0
   proved require is_common_multiple(timers, horizon)
   claim never panics
-  claim result.0.size > 0 and have_same_due_times(result.0, timers)
+  claim result.0.size > 0 and have_same_deadlines(result.0, timers)
   claim is_common_multiple(result.0, result.1)
 
   var kept = List<Timer>()
-  rising = timers.sorted_by(timer => timer.period)
+  rising = timers.sorted_by(timer => (timer.period, timer.own_slack(max_nanos)))
   for at, timer in rising {
     invariant every seen in rising[..at] {
       any shorter in kept { shorter.covers(seen) }

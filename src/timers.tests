@@ -46,3 +46,11 @@ test "a timer with an offset is left out only if it still falls on the shorter o
   expect essential(written("20+13,10+3"), 20) == (written("10+3"), 10)
   expect essential(written("20+3,10,10+9"), 20) == (written("10,10+9,20+3"), 20)
 }
+
+test "a timer isn't left out if its limit is the tighter one" {
+  loose = Timer { period: 10, limit: 2 }
+  tight = Timer { period: 10, limit: 1 }
+  expect essential([loose, Timer { period: 10 }, tight], 10).0 == [tight]
+  expect essential([loose, Timer { period: 20, limit: 2 }], 20).0 == [loose]
+  expect essential([loose, Timer { period: 20, limit: 1 }], 20).0.size == 2
+}
