@@ -35,12 +35,19 @@ pub fn Repeat.has_rate(self, rate: Rate) -> Bool {
   @wakeups * rate.length() == rate.wakeups * @length
 }
 
+// A timer with a limit wakes within its period and its limit of the last wakeup, so no slack beyond
+// that makes a difference. It's none if there are no limits.
+pub fn most_useful_slack(timers: [Timer]) -> Int? {
+  timers.filter_map(timer => timer.limit.map(limit => timer.period + limit)).max()
+}
+
 // Tries each slack in turn, for a target in millions of wakeups per second.
-pub fn least_slack(timers: [Timer], millions: Int) -> Int {
+pub fn least_slack(timers: [Timer], millions: Int) -> Int? {
   var slack = 0
   loop {
     repeat = repeat_of(timers, slack)
     if repeat.wakeups * 1000 <= millions * repeat.length { return slack }
+    if most_useful_slack(timers) == slack { return none }
     slack += 1
   }
 }

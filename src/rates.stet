@@ -3,7 +3,9 @@ import ./averaging { Limit }
 import ./repeating
 import ./schedule { carried_over }
 import ./simulation
-import ./timers { Nanos, Period, Timer, essential, have_same_deadlines, is_common_multiple }
+import ./timers {
+  Nanos, Period, Timer, essential, have_same_deadlines, is_common_multiple, max_nanos,
+}
 
 pub const nanos_per_second = 1_000_000_000
 
@@ -188,18 +190,46 @@ pub proof fn same_deadlines_have_the_same_rate(
   more_slack_never_raises_the_rate(others, other, slack, rate, slack)
 }
 
-pub fn least_slack(timers: [Timer], horizon: Period, target: Level) -> Nanos {
+pub spec fn is_least_slack(least: Nanos, timers: [Timer], target: Level) -> Bool {
+  reaches(timers, least, target) and every less in 0..least { not reaches(timers, less, target) }
+}
+
+pub spec fn is_out_of_reach(timers: [Timer], target: Level) -> Bool {
+  every slack: Nanos { not reaches(timers, slack, target) }
+}
+
+proof fn less_slack_falls_short(timers: [Timer], slack: Nanos, target: Level) {
+  require not reaches(timers, slack, target)
+  claim every less in 0..slack + 1 { not reaches(timers, less, target) } by {
+    averaging.more_slack_stays_within(timers, less, slack, limit_of(target))
+  }
+}
+
+// Returns none if the timers' limits put the target out of reach.
+pub fn least_slack(timers: [Timer], horizon: Period, target: Level) -> Nanos? {
   require timers.size > 0
   proved require is_common_multiple(timers, horizon)
-  claim reaches(timers, result, target)
-  claim every less in 0..result { not reaches(timers, less, target) }
+  claim if result is some(least) { is_least_slack(least, timers, target) }
+  claim if result is none { is_out_of_reach(timers, target) }
 
   shortest = timers.map(timer => timer.period).min() else panic("there's a period")
 
-  // A binary search, which works because more slack never costs wakeups. Wakeups are more than the
-  // slack apart, so a nanosecond less than the target's own interval is always enough.
+  // Wakeups are more than the slack apart, so a nanosecond less than the target's own interval is
+  // enough, unless some timer can't wait that long. Then the most slack is the best there is.
   var low = 0, high = (nanos_per_second * 1_000_000).ceil_div(target.units) - 1
-  proof averaging.enough_slack_stays_within(timers, high, limit_of(target))
+  if timers.all(timer => timer.own_slack(high) == high) {
+    proof averaging.enough_slack_stays_within(timers, high, limit_of(target))
+  } else {
+    high = max_nanos
+    best = rate_with(timers, horizon, high)
+    proof the_rate_decides(best, timers, high, target)
+    if not best.is_at_most(target) {
+      proof less_slack_falls_short(timers, high, target)
+      return none
+    }
+  }
+
+  // A binary search, which works because more slack never costs wakeups.
   while low < high {
     // Everything below `low` is too little, and `high` is enough.
     invariant every less in 0..low { not reaches(timers, less, target) }
@@ -212,10 +242,7 @@ pub fn least_slack(timers: [Timer], horizon: Period, target: Level) -> Nanos {
     if rate.is_at_most(target) {
       high = middle
     } else {
-      prove every less in 0..middle + 1 { not reaches(timers, less, target) } by {
-        averaging.more_slack_stays_within(timers, less, middle, limit_of(target))
-      }
-
+      proof less_slack_falls_short(timers, middle, target)
       low = middle + 1
     }
   }

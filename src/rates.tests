@@ -86,12 +86,27 @@ test "the least slack is exact to the nanosecond" {
   expect least_slack(plain([4 * ms, 6 * ms]), 12 * ms, 83) == 12 * ms
 }
 
+test "a target that equals the lowest rate is reached, and one just below it isn't" {
+  set = [Timer { period: 4 * ms, limit: 0 }, Timer { period: 10 * ms }]
+  expect least_slack(set, 20 * ms, 250) == 2 * ms
+  expect least_slack(set, 20 * ms, 249.999999) is none
+}
+
+test "with limits, the least slack can be longer than the target's interval" {
+  set = [
+    Timer { period: 100, limit: 0 },
+    Timer { period: 100, offset: 1, limit: 0 },
+    Timer { period: 100, offset: 2 },
+  ]
+  expect least_slack(set, 100, 20_000_000) == 98
+}
+
 test "the search agrees with trying each slack in turn" (
-  a: SmallPeriod,
-  b: SmallPeriod,
+  drawn: [SmallTimer; 2],
   millions: MillionsPerSecond,
 ) {
-  horizon = horizon_within(plain([a, b]), 144) else panic("it's at most 12 * 12")
-  expect least_slack(plain([a, b]), horizon, Level(millions * 1_000_000))
-    == model.least_slack(plain([a, b]), millions)
+  set = each(plain(drawn.map(one => Period(one.period))), small(drawn))
+  horizon = horizon_within(set, 144) else panic("it's at most 12 * 12")
+  expect least_slack(set, horizon, Level(millions * 1_000_000)).map(least => Int(least))
+    == model.least_slack(set, millions)
 }

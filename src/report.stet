@@ -2,7 +2,7 @@
 import unicode
 import ./axes { Scale, ScaleRange }
 import ./notation { TimerSet, time_text }
-import ./rates { Level, Rate, reaches }
+import ./rates { Level, Rate }
 import ./timers { Nanos, Period, Timer, horizon_within, least_common_multiple, max_nanos }
 
 type Row = List<Text>
@@ -50,8 +50,16 @@ spec fn says_least_slack(cell: Str, rate_cell: Str, timers: [Timer], target: Lev
   any least: Nanos {
     cell == time_text(least)
       and says_rate(rate_cell, timers, least)
-      and reaches(timers, least, target)
-      and every less in 0..least { not reaches(timers, less, target) }
+      and rates.is_least_slack(least, timers, target)
+  }
+}
+
+fn best_rate_text(rate: Rate) -> Text { "at best {rate_text(rate)}" }
+
+// True if these are what they should say when no slack is enough.
+spec fn says_out_of_reach(cell: Str, rate_cell: Str, timers: [Timer]) -> Bool {
+  cell == "out of reach" and any best: Rate {
+    rates.is_long_run_rate(best, timers, max_nanos) and rate_cell == best_rate_text(best)
   }
 }
 
@@ -62,20 +70,23 @@ fn findings(timers: [Timer], cap: Period, target: Level) -> List<Text> {
   claim if horizon_within(timers, cap) is some(horizon) {
     result[0] == time_text(horizon)
       and says_rate(result[1], timers, 0)
-      and says_least_slack(result[2], result[3], timers, target)
+      and if rates.is_out_of_reach(timers, target) {
+        says_out_of_reach(result[2], result[3], timers)
+      } else {
+        says_least_slack(result[2], result[3], timers, target)
+      }
   } else {
     result[2] == "over the cap"
   }
 
   horizon =
     horizon_within(timers, cap) else return [long_horizon_text(timers), "-", "over the cap", "-"]
-  slack = rates.least_slack(timers, horizon, target)
-  [
-    time_text(horizon),
-    rate_text(rates.rate_with(timers, horizon, 0)),
-    time_text(slack),
-    rate_text(rates.rate_with(timers, horizon, slack)),
-  ]
+  (least, with_that) = match rates.least_slack(timers, horizon, target) {
+    some(slack) => (time_text(slack), rate_text(rates.rate_with(timers, horizon, slack)))
+    none => (Text("out of reach"), best_rate_text(rates.rate_with(timers, horizon, max_nanos)))
+  }
+
+  [time_text(horizon), rate_text(rates.rate_with(timers, horizon, 0)), least, with_that]
 }
 
 fn row_for(set: TimerSet, scale: Scale, cap: Period, target: Level) -> Row {

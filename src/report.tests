@@ -1,5 +1,5 @@
 import ./model
-import ./samples { plain }
+import ./samples { SmallTimer, plain, small, small_cap }
 
 fn scales_text(range: Str) -> Text {
   scales = reported_scales(ScaleRange.read(range) else panic("it's a range"))
@@ -56,8 +56,26 @@ test "the printed table agrees with trying each slack in turn" (
     return
   }
 
-  least = model.least_slack(timers, millions)
+  least = model.least_slack(timers, millions) else panic("they have no limits")
   expect is_about(cells[3], model.repeat_of(timers, 0))
   expect cells[4] == if least == 0 { "0" } else { "{least}ns" }
   expect is_about(cells[5], model.repeat_of(timers, least))
+}
+
+test "so does a table of timers with offsets and limits, which may be out of reach" (
+  drawn: [SmallTimer; 3],
+  millions: MillionsPerSecond,
+) {
+  timers = small(drawn)
+  cells = findings(timers, small_cap, Level(millions * 1_000_000))
+  expect is_about(cells[1], model.repeat_of(timers, 0))
+  if model.least_slack(timers, millions) is some(least) {
+    expect cells[2] == if least == 0 { "0" } else { "{least}ns" }
+    expect is_about(cells[3], model.repeat_of(timers, least))
+  } else {
+    most = model.most_useful_slack(timers) else panic("only a limit puts it out of reach")
+    expect cells[2] == "out of reach"
+    expect cells[3].strip_prefix("at best ") is some(best)
+      and is_about(best, model.repeat_of(timers, most))
+  }
 }
