@@ -17,6 +17,7 @@ table glyph(character: u8) -> Str? {
   ','  => "..... ..... ..... ..... ..... .##.. .##.. ..#.. .#..."
   ':'  => "..... ..... .##.. .##.. ..... .##.. .##.."
   '+'  => "..... ..#.. ..#.. ##### ..#.. ..#.. ....."
+  '~'  => "..... ..... .#... #.#.# ...#. ..... ....."
   '0'  => ".###. #...# #...# #...# #...# #...# .###."
   '1'  => "..#.. .##.. ..#.. ..#.. ..#.. ..#.. .###."
   '2'  => ".###. #...# ....# ...#. ..#.. .#... #####"

@@ -13,10 +13,11 @@ import ./sweep { Grid }
 type TimerSets = List<TimerSet> where it.size > 0
 
 // Draws each timer set's wakeups per second as scale and slack vary, and prints the least slack
-// that reaches a target rate.
+// that reaches a target rate. A timer is PERIOD, PERIOD+OFFSET, PERIOD~LIMIT or
+// PERIOD+OFFSET~LIMIT. It's first due at its offset, and is never delayed by more than its limit.
 data Options {
-  sets: TimerSets,  // a timer set's periods, such as 4ms,10ms,25ms
-  scale: ScaleRange,  // what the periods are multiplied by, such as 0.5..2
+  sets: TimerSets,  // a set of timers, such as 4ms,10ms~1ms,25ms+3ms~0
+  scale: ScaleRange,  // what periods and offsets are multiplied by, such as 0.5..2
   slack: SlackRange,  // how long a timer may be delayed, such as 0..10ms
   target: Level,  // the wakeups per second to reach
   out: cli.File,  // where to save the PPM picture

@@ -37,17 +37,20 @@ pub fn read_list<T>(text: Str, read_item: fn(Str) -> T?) -> List<T>? {
   items
 }
 
-// Reads PERIOD or PERIOD+OFFSET.
+// Reads PERIOD+OFFSET~LIMIT, of which only the period is needed.
 fn read_timer(text: Str) -> Timer? {
-  (period_text, offset_text) = text.cut('+')
+  (timing, limit_text) = text.cut('~')
+  (period_text, offset_text) = timing.cut('+')
   period = try Period.of(try read_time(period_text))
   offset = try read_time(offset_text else "0")
-  if offset < period { Timer { period, offset } } else { none }
+  limit = if limit_text is some(given) { some(try read_time(given)) } else { none }
+  if offset < period { Timer { period, offset, limit } } else { none }
 }
 
 fn timer_text(timer: Timer) -> Text {
   var text = time_text(timer.period)
   if timer.offset > 0 { text.add("+{time_text(timer.offset)}") }
+  if timer.limit is some(limit) { text.add("~{time_text(limit)}") }
   text
 }
 
@@ -58,7 +61,7 @@ pub TimerSet is Shown {
 }
 
 pub TimerSet is FromText {
-  misfit = "must be periods such as 4ms,25ms+3ms, each written PERIOD or PERIOD+OFFSET, in whole nanoseconds up to 10^18, with 0 <= OFFSET < PERIOD"
+  misfit = "must be periods such as 4ms,10ms~1ms,25ms+3ms~0, each written PERIOD, PERIOD+OFFSET, PERIOD~LIMIT or PERIOD+OFFSET~LIMIT, in whole nanoseconds up to 10^18, with 0 <= OFFSET < PERIOD"
 
   fn read(text: Str) -> TimerSet? {
     TimerSet { timers: try read_list(text, item => read_timer(item)) }

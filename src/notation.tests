@@ -54,3 +54,30 @@ test "a timer may have an offset, which isn't written if it's 0" {
   expect read_timer(each("10+10", "10+11", "0+0", "10+", "+1", "10++1", "10+1+2", "10+-1", "10 +1"))
     is none
 }
+
+test "a timer may have a limit, which is written even if it's 0" {
+  expect read_timer("25ms+3ms~1s")
+    == Timer { period: 25_000_000, offset: 3_000_000, limit: 1_000_000_000 }
+  expect "{TimerSet.read("4ms+0~0ms,10+1~2.50ms,1~1000000000s") else panic("it's a set")}"
+    == "4ms~0,10ns+1ns~2.5ms,1ns~1000000000s"
+  expect read_timer(each("10~1000000000.000000001s", "10~0.5", "10~-1", "10+10~1", "10~ 1")) is none
+}
+
+test "a timer with an empty, repeated or misplaced part is refused" {
+  characters = ["2", "1", "+", "~"]
+  for size in 0..=6 {
+    for code in 0..4.pow(size) {
+      text = List.filled_by(size, at => Text(characters[code / 4.pow(at) % 4])).join("")
+      signs = text.replace("1", "").replace("2", "")
+      parts = text.replace("~", "+").split('+').map(part => part.to_int())
+      is_timer = signs is "" | "+" | "~" | "+~"
+        and parts.all(part => part is not none)
+        and (not signs.starts_with("+") or (parts[1] else 0) < (parts[0] else 0))
+      expect (text, read_timer(text) is not none) == (text, is_timer)
+    }
+  }
+}
+
+test "a timer reads back as it was written" (timer: Timer) {
+  expect read_timer(timer_text(timer)) == timer
+}
