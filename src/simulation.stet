@@ -54,26 +54,35 @@ fn first_due(timer: Timer, from: Int) -> Int {
   claim result >= from and timer.is_due(result)
   claim every time in from..result { not timer.is_due(time) }
 
-  latest = from + timer.period - 1
-  latest - (latest - timer.offset) % timer.period
+  latest = from + (timer.period - 1 - timer.offset)
+  latest + timer.offset - latest % timer.period
 }
 
-// The first due time at or after `from`, or the horizon if there's none before that, and the
-// earliest deadline, which may be a later due time's.
-fn next_due(timers: [Timer], horizon: Period, slack: Nanos, from: Int) -> (Nanos, Int) {
+// The first due time at or after `from`, or the horizon if there's none before that.
+fn next_due(timers: [Timer], horizon: Period, from: Int) -> Nanos {
   require 0 <= from <= 2 * max_nanos
-  claim result.0 == horizon or (from <= result.0 < horizon and is_due(timers, result.0))
-  claim every time in from..result.0 { not is_due(timers, time) }
-  claim if result.0 < horizon { is_last_moment(result.1, timers, slack, from) }
+  claim result == horizon or (from <= result < horizon and is_due(timers, result))
+  claim every time in from..result { not is_due(timers, time) }
 
-  var earliest: Nanos = horizon, deadline = horizon + slack
+  var earliest: Nanos = horizon
+  for timer in timers { earliest = min(earliest, first_due(timer, from)) }
+
+  earliest
+}
+
+// The earliest deadline of what's due from this due time on. Only a timer whose limit is below the
+// slack can bring it forward.
+fn earliest_deadline(timers: [Timer], slack: Nanos, due: Nanos) -> Int {
+  proved require is_due(timers, due)
+  claim due <= result <= due + slack and is_last_moment(result, timers, slack, due)
+
+  var earliest = due + slack
   for timer in timers {
-    due = first_due(timer, from)
-    earliest = min(earliest, due)
-    deadline = min(deadline, due + timer.own_slack(slack))
+    own = timer.own_slack(slack)
+    if own < slack { earliest = min(earliest, first_due(timer, due) + own) }
   }
 
-  (earliest, deadline)
+  earliest
 }
 
 // Skips from each wakeup to the next, so its time depends on the count and not on the horizon.
@@ -96,6 +105,7 @@ pub fn count_wakeups(timers: [Timer], horizon: Period, slack: Nanos, from: Nanos
       and count_wakeups_by_stepping.after(now).deadline is none
   }
 
+  is_any_limited = timers.any(timer => timer.own_slack(slack) < slack)
   var count = 0, unserved_from: Int = from
   spec var woken: [Int] = []
   loop {
@@ -114,7 +124,7 @@ pub fn count_wakeups(timers: [Timer], horizon: Period, slack: Nanos, from: Nanos
     invariant count_wakeups_by_stepping.after(unserved_from).carried
       == max(unserved_from - horizon, 0)
 
-    (due, wakeup) = next_due(timers, horizon, slack, unserved_from)
+    due = next_due(timers, horizon, unserved_from)
     prove every now in unserved_from..due + 1 {
       wake_times(timers, horizon, slack, now) == wake_times(timers, horizon, slack, unserved_from)
     }
@@ -137,6 +147,8 @@ pub fn count_wakeups(timers: [Timer], horizon: Period, slack: Nanos, from: Nanos
     if due == horizon {
       return Count { wakeups: count, carried: max(unserved_from - horizon, 0) }
     }
+
+    wakeup = if is_any_limited { earliest_deadline(timers, slack, due) } else { due + slack }
 
     // It then waits, until what falls due has brought its deadline forward to this one.
     prove every now in due + 1..wakeup + 1 {
