@@ -64,6 +64,8 @@ fn next_due(timers: [Timer], horizon: Period, from: Int) -> Nanos {
   claim result == horizon or (from <= result < horizon and is_due(timers, result))
   claim every time in from..result { not is_due(timers, time) }
 
+  if from >= horizon { return horizon }
+
   var earliest: Nanos = horizon
   for timer in timers { earliest = min(earliest, first_due(timer, from)) }
 
