@@ -1,7 +1,7 @@
 import ./axes { ScaleRange, SlackRange, Thousandths }
 import ./notation { TimerSet }
 import ./samples { plain }
-import ./timers { Period }
+import ./timers { Nanos, Period, Timer }
 
 type SmallExtent = Int where 2 <= it <= 6
 type SetCount = Int where 1 <= it <= 3
@@ -35,6 +35,8 @@ test "every label fits in the picture, whatever its numbers" (
   height: SmallExtent,
   set_count: SetCount,
   period: ShortPeriod,
+  offset: ShortPeriod,
+  limit: Nanos?,
   scale_units: ScaleUnits,
   slacks: SlackRange,
   cap: Period,
@@ -43,7 +45,8 @@ test "every label fits in the picture, whatever its numbers" (
 ) {
   scales = ScaleRange { low: 0.5, high: Thousandths.units(scale_units) }
   grid = Grid { scales, slacks, width, height, cap }
-  maps = List.filled(set_count, sweep.simulate_set(TimerSet { timers: plain([period]) }, grid))
+  timer = each(Timer { period }, Timer { period, offset: offset % period, limit })
+  maps = List.filled(set_count, sweep.simulate_set(TimerSet { timers: [timer] }, grid))
   levels = level.map(only => Levels { rising: [only] })
   expect draw(maps, grid, levels, target).width > width
 }

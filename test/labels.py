@@ -115,6 +115,20 @@ picture = Picture(f"{options} {start},500ms {start},1s")
 titles = [take_title(picture, panel) for panel in picture.panels]
 assert titles == ["set 1: 2ms,4ms,5ms,8ms,10ms,20ms..", "set 2: 2ms,4ms,5ms,8ms,10ms,20ms.."], titles
 
+# Offsets and limits are spelled as times are, without an offset of 0, and are cut like the rest.
+sets = "4ms,10ms~1ms,25ms+3ms~0 10000us+0,10000000+1~2.50ms 4ms,10ms+1ms~1ms,25ms+2.5ms~100us"
+picture = Picture(f"--scale 0.5..2 --slack 0..10ms --target 150 --width 300 --height 40 {sets}")
+titles = [take_title(picture, panel) for panel in picture.panels]
+assert titles == [
+    "periods 4ms,10ms~1ms,25ms+3ms~0",
+    "periods 10ms,10ms+1ns~2.5ms",
+    "set 3: 4ms,10ms+1ms~1ms,25ms+2.5..",
+], titles
+
+# Sets that differ only in an offset or a limit, with titles that are cut anywhere.
+for width in range(2, 230, 12):
+    check("4ms,6ms 4ms,6ms+1ms 4ms,6ms~1ms 4ms,6ms+1ms~0", "1..1", "0..1ms", width, 2)
+
 # The longest labels.
 check("1ns", "1..1000000000", "0..1000000000s", 700, 90, "9000000000000", "1000000000s", "0.000001")
 check("1s", "1..1.002", "999999999.999999997s..1000000000s", 300, 300, levels="999999999.999999")

@@ -1,8 +1,9 @@
 #!/usr/bin/env python3
 # Reads the built program's picture as a user would, by matching each pixel with the legend strip
 # and the levels that are written under it, and compares it with a model that serves every tick.
+import re
 from fractions import Fraction
-from math import floor, lcm, log
+from math import floor, inf, lcm, log
 
 from reader import CYAN, HATCH, Picture, nanos
 
@@ -15,14 +16,22 @@ def evenly(low, high, count):
     return [nearest(low + (high - low) * Fraction(index, count - 1)) for index in range(count)]
 
 
-def model_rate(periods, thousandths, slack, cap):
+def read_timer(text):
+    """Its period, its offset and its limit."""
+    period, offset, limit = re.fullmatch(r"([^+~]+)(?:\+([^+~]+))?(?:~([^+~]+))?", text).groups()
+    return nanos(period), nanos(offset or "0"), int(nanos(limit)) if limit else inf
+
+
+def model_rate(timers, thousandths, slack, cap):
     """Runs the timers until a wakeup leaves each of them just as an earlier one did."""
-    scaled = [nearest(period * Fraction(thousandths, 1000)) for period in periods]
+    scale = Fraction(thousandths, 1000)
+    scaled = [nearest(period * scale) for period, _, _ in timers]
     if lcm(*scaled) > cap:
         return None
-    pending, seen = [0] * len(scaled), {}
+    pending = [nearest(offset * scale) % period for (_, offset, _), period in zip(timers, scaled)]
+    seen = {}
     while True:
-        now = min(pending) + slack
+        now = min(due + min(slack, limit) for due, (_, _, limit) in zip(pending, timers))
         for at, period in enumerate(scaled):
             while pending[at] <= now:
                 pending[at] += period
@@ -46,11 +55,11 @@ def check(sets, scale, slack, width, height, target, cap, more=""):
     slacks = evenly(*map(nanos, slack.split("..")), height)
     maps = [
         {
-            (x, y): model_rate(periods, scales[x], slacks[y], cap)
+            (x, y): model_rate(timers, scales[x], slacks[y], cap)
             for x in range(width)
             for y in range(height)
         }
-        for periods in (list(map(nanos, text.split(","))) for text in sets.split())
+        for timers in (list(map(read_timer, text.split(","))) for text in sets.split())
     ]
     assert len(picture.panels) == len(maps)
 
@@ -110,3 +119,14 @@ assert levels[0] < 5000 and levels[-1] > 200_000 and {0, len(levels)} <= seen, (
 levels = "--levels 30000000,60000000"
 found = check("1s 7,10,25", "0.5..2", "3..40", 47, 23, 40_000_000, 900, levels)
 assert found == ([30_000_000, 60_000_000], LINES | {0, 1, 2}), found
+
+# The same periods with limits, with offsets and with both. No slack takes the last to the target.
+levels = "--levels 100000,200000,250000,400000"
+sets = "4us,10us~1us,25us 4us,10us+1us,25us+2.5us 4us+3us~5us,10us~1us,25us+3us~0 4us+1us~0,10us"
+found = check(sets, "0.5..2", "0..10us", 61, 41, 110_000, 170_000, levels)
+assert found == ([100_000, 200_000, 250_000, 400_000], LINES | {0, 1, 2, 3, 4}), found
+
+# Offsets that are rounded, some of them up to their periods, and a limit that exceeds its period.
+sets = "10+9,20~3 10+4,20 7+6~12,10+5,25+24~2"
+levels, seen = check(sets, "0.1..1.5", "0..20", 43, 21, 100_000_000, 900)
+assert LINES | {0, len(levels)} <= seen, (levels, seen)

@@ -23,13 +23,13 @@ SPECIMEN = """
                                                                     #
                                                                    #
 
-g     h     i     k     l     m     n     o     p     r     s     t     u     v     w     z     :
+g     h     i     k     l     m     n     o     p     r     s     t     u     v     w     z     :     +     ~
       #       #   #      ##                                        #
-      #           #       #                                        #
- #### ####   ##   #  #    #   ## #  ####   ###  ####  # ##   #### ####  #   # #   # #   # #####  ##
-#   # #   #   #   # #     #   # # # #   # #   # #   # ##  # #      #    #   # #   # #   #    #   ##
-#   # #   #   #   ##      #   # # # #   # #   # #   # #      ###   #    #   # #   # # # #   #
-#   # #   #   #   # #     #   # # # #   # #   # #   # #         #  #  # #   #  # #  # # #  #     ##
+      #           #       #                                        #                                    #
+ #### ####   ##   #  #    #   ## #  ####   ###  ####  # ##   #### ####  #   # #   # #   # #####  ##     #    #
+#   # #   #   #   # #     #   # # # #   # #   # #   # ##  # #      #    #   # #   # #   #    #   ##   ##### # # #
+#   # #   #   #   ##      #   # # # #   # #   # #   # #      ###   #    #   # #   # # # #   #           #      #
+#   # #   #   #   # #     #   # # # #   # #   # #   # #         #  #  # #   #  # #  # # #  #     ##     #
  #### #   #  ###  #  #   ###  # # # #   #  ###  ####  #     ####    ##   ####   #    # #  #####  ##
     #                                           #
  ###                                            #
@@ -39,7 +39,7 @@ g     h     i     k     l     m     n     o     p     r     s     t     u     v 
 CELL_WIDTH, CELL_HEIGHT, DIGIT_HEIGHT = 12, 18, 14
 CELL = [(x, y) for x in range(CELL_WIDTH) for y in range(CELL_HEIGHT)]
 GLYPHS = {
-    name: {(x, y) for x, y in CELL if lines[y // 2].ljust(102)[at + x // 2] == "#"}
+    name: {(x, y) for x, y in CELL if lines[y // 2].ljust(114)[at + x // 2] == "#"}
     for names, *lines in (block.split("\n") for block in SPECIMEN.strip("\n").split("\n\n"))
     for at, name in enumerate(names)
     if name != " "

@@ -29,3 +29,13 @@ for set in 100us,1ms,30s 10us,30s 1ms,16.667ms; do
   (ulimit -t 10; "$PROGRAM" --scale 0.5..2 --slack 0..10ms --target 150 -o slack.ppm $set > out)
 done
 grep -q '^1ms,16.667ms  *1  *16.667s  *1059.939/s  *6ms  *144.997/s$' out
+
+# The same watchdog with a limit, beside a timer with an offset. It gets ten seconds too.
+(ulimit -t 10; "$PROGRAM" --scale 0.5..2 --slack 0..10ms --target 150 -o limit.ppm \
+  100us,1ms+250us,30s~1ms > out)
+grep -q '^100us,1ms+250us,30s~1ms  *1  *30s  *11000/s  *6.6ms  *150/s$' out
+
+# The longest period, offset and limit.
+"$PROGRAM" --scale 1..1 --slack "0..$longest" --cap $longest --target 0.000001 -o long.ppm \
+  "$longest+999999999.999999999s~$longest,500000000s~0" > out
+grep -q " $longest  *0.000000003/s  *0  *0.000000003/s$" out
