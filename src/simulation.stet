@@ -54,8 +54,10 @@ fn first_due(timer: Timer, from: Int) -> Int {
   claim result >= from and timer.is_due(result)
   claim every time in from..result { not timer.is_due(time) }
 
-  latest = from + (timer.period - 1 - timer.offset)
-  latest + timer.offset - latest % timer.period
+  // Most timers have no offset, and this is the simulator's hottest line.
+  latest = from + timer.period - 1
+  if timer.offset == 0 { return latest - latest % timer.period }
+  latest - (latest - timer.offset) % timer.period
 }
 
 // The first due time at or after `from`, or the horizon if there's none before that.
