@@ -30,8 +30,9 @@ for set in 100us,1ms,30s 10us,30s 1ms,16.667ms; do
 done
 grep -q '^1ms,16.667ms  *1  *16.667s  *1059.939/s  *6ms  *144.997/s$' out
 
-# The same watchdog with a limit, beside a timer with an offset. It gets ten seconds too.
-(ulimit -t 10; "$PROGRAM" --scale 0.5..2 --slack 0..10ms --target 150 -o limit.ppm \
+# The same watchdog with a limit, beside a timer with an offset. It has to take under ten
+# seconds, so it gets less processor time than four cores have in that.
+(ulimit -t 30; "$PROGRAM" --scale 0.5..2 --slack 0..10ms --target 150 -o limit.ppm \
   100us,1ms+250us,30s~1ms > out)
 grep -q '^100us,1ms+250us,30s~1ms  *1  *30s  *11000/s  *6.6ms  *150/s$' out
 
