@@ -4,7 +4,7 @@ import ./repeating
 import ./schedule { carried_over }
 import ./simulation
 import ./timers {
-  Nanos, Period, Timer, essential, have_same_deadlines, is_common_multiple, max_nanos,
+  Nanos, Period, Timer, essential, have_same_deadlines, is_common_multiple, is_due, max_nanos,
 }
 
 pub const nanos_per_second = 1_000_000_000
@@ -71,8 +71,9 @@ pub fn run_until_repeat(timers: [Timer], horizon: Period, slack: Nanos) -> Rate 
     repeating.nothing_is_carried_over(timers, horizon, slack, 0)
   }
 
-  spec stride = 1 + slack / horizon  // The most horizons that one wakeup can finish.
-  spec var skipped = 0               // The horizons before the mark.
+  // The most horizons that one wakeup can finish, and one for the idle horizon that may come first.
+  spec stride = 2 + slack / horizon
+  spec var skipped = 0  // The horizons before the mark.
   var from: Nanos = 0, mark = 0, patience = 0
   var wakeups = 0, horizons = 0  // These are counted from the mark.
   loop {
@@ -89,16 +90,18 @@ pub fn run_until_repeat(timers: [Timer], horizon: Period, slack: Nanos) -> Rate 
     invariant wakeups > 0 or from == mark or from == 0
     invariant horizons <= wakeups * stride + if from == 0 { 1 } else { 0 }
 
-    prove horizons <= horizon + slack + 1 by { mul_monotonic(wakeups, horizon, stride) }
+    prove horizons <= 2 * horizon + slack + 1 by { mul_monotonic(wakeups, horizon, stride) }
     proof repeating.run_goes_on(timers, horizon, slack, mark, horizons, wakeups, from)
     proof repeating.horizons_are_common_multiples(timers, horizon, skipped)
 
     count = simulation.count_wakeups(timers, horizon, slack, from)
+    prove timers[0].offset < horizon and timers[0].is_due(timers[0].offset)
+    prove is_due(timers, timers[0].offset)
     prove if count.wakeups == 0 {
       from != 0 and count.carried / horizon == 0 and count.carried % horizon == 0
     }
 
-    prove 1 + count.carried / horizon <= stride
+    prove 1 + count.carried / horizon < stride
     prove if count.wakeups > 0 { stride <= count.wakeups * stride }
     prove (wakeups + count.wakeups) * stride == wakeups * stride + count.wakeups * stride
 

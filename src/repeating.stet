@@ -1,7 +1,11 @@
 // What it is for the wakeups of timers that never stop to repeat, and why a simulation can find
 // that out a horizon at a time. Nothing here runs.
-import ./schedule { carried_over, moved_on, wake_times }
-import ./timers { Nanos, Timer, Unbounded, have_same_deadlines, is_common_multiple, is_due }
+import ./schedule {
+  carried_over, is_deadline, misses_no_deadline, moved_on, wake_times, wakeup_for,
+}
+import ./timers {
+  Nanos, Timer, Unbounded, have_same_deadlines, is_as_strict, is_common_multiple, is_due,
+}
 
 // How many wakeups it takes to serve all that's due before `end`, from time 0 on.
 pub spec fn wakeups_before(timers: [Timer], slack: Nanos, end: Int) -> Int {
@@ -46,6 +50,36 @@ pub spec fn is_run(
     and carried == carried_over(timers, length, slack, from)
 }
 
+proof fn due_times_repeat(timer: Timer, horizon: Int, time: Int) {
+  require horizon >= 0, horizon % timer.period == 0, time >= 0
+  claim timer.is_due(time + horizon) == timer.is_due(time)
+}
+
+proof fn wakeups_repeat(timers: [Timer], horizon: Int, slack: Nanos, due: Int) {
+  require horizon >= 0, is_common_multiple(timers, horizon), due >= 0, is_due(timers, due)
+  claim is_due(timers, due + horizon)
+  claim wakeup_for(timers, slack, due + horizon) == wakeup_for(timers, slack, due) + horizon
+
+  wakeup = wakeup_for(timers, slack, due)
+  prove every timer in timers {
+    if wakeup - timer.own_slack(slack) >= due and timer.is_due(wakeup - timer.own_slack(slack)) {
+      is_deadline(wakeup + horizon, timers, slack, due + horizon)
+    }
+  } by {
+    due_times_repeat(timer, horizon, wakeup - timer.own_slack(slack))
+  }
+
+  prove every timer in timers {
+    every later in due + horizon..wakeup + horizon - timer.own_slack(slack) {
+      not timer.is_due(later)
+    }
+  } by {
+    due_times_repeat(timer, horizon, later - horizon)
+  }
+
+  schedule.last_moment_is_the_wakeup(wakeup + horizon, timers, slack, due + horizon)
+}
+
 // A run that starts a whole number of horizons later does the same.
 proof fn runs_repeat(timers: [Timer], horizon: Int, slack: Nanos, from: Int, end: Int) {
   require horizon >= 0, is_common_multiple(timers, horizon), from >= 0
@@ -56,6 +90,7 @@ proof fn runs_repeat(timers: [Timer], horizon: Int, slack: Nanos, from: Int, end
     == carried_over(timers, end, slack, from)
 
   if from < end {
+    if is_due(timers, from) { wakeups_repeat(timers, horizon, slack, from) }
     runs_repeat(timers, horizon, slack, moved_on(timers, slack, from), end)
   }
 }
@@ -199,6 +234,34 @@ pub proof fn running_on_gives_the_same_rate(
   repeats_forever(timers, slack, 0, horizon, wakeups_before(timers, slack, horizon), repeats)
 }
 
+proof fn is_matched(timers: [Timer], others: [Timer], other: Timer, slack: Nanos, due: Unbounded) {
+  require is_as_strict(timers, others), others.has(other), due.value >= 0, other.is_due(due.value)
+  claim any timer in timers {
+    timer.is_due(due.value) and timer.own_slack(slack) <= other.own_slack(slack)
+  }
+}
+
+// Whichever timer the others wake for, one of these is due with it and can't wait any longer.
+proof fn stricter_wakes_no_later(timers: [Timer], others: [Timer], slack: Nanos, due: Unbounded) {
+  require is_as_strict(timers, others), due.value >= 0
+  claim if is_due(others, due.value) {
+    is_due(timers, due.value)
+      and wakeup_for(timers, slack, due.value) <= wakeup_for(others, slack, due.value)
+  }
+
+  if is_due(others, due.value) {
+    wakeup = wakeup_for(others, slack, due.value)
+    prove every other in others {
+      if wakeup - other.own_slack(slack) >= due.value
+          and other.is_due(wakeup - other.own_slack(slack)) {
+        wakeup_for(timers, slack, due.value) <= wakeup
+      }
+    } by {
+      is_matched(timers, others, other, slack, Unbounded { value: wakeup - other.own_slack(slack) })
+    }
+  }
+}
+
 proof fn same_deadlines_wake_alike(
   timers: [Timer],
   others: [Timer],
@@ -211,6 +274,8 @@ proof fn same_deadlines_wake_alike(
   claim wake_times(timers, end, slack, from.value) == wake_times(others, end, slack, from.value)
 
   if from.value < end {
+    stricter_wakes_no_later(timers, others, slack, from)
+    stricter_wakes_no_later(others, timers, slack, from)
     next = moved_on(timers, slack, from.value)
     same_deadlines_wake_alike(timers, others, slack, Unbounded { value: next }, end)
   }
@@ -232,5 +297,17 @@ pub proof fn same_deadlines_settle_alike(
     }
   } by {
     same_deadlines_wake_alike(timers, others, slack, Unbounded { value: 0 }, start.value)
+    prove every spans: Unbounded {
+      wakeups_before(timers, slack, start.value + spans.value * length)
+        == wakeups_before(others, slack, start.value + spans.value * length)
+    } by {
+      same_deadlines_wake_alike(
+        timers,
+        others,
+        slack,
+        Unbounded { value: 0 },
+        start.value + spans.value * length,
+      )
+    }
   }
 }

@@ -10,6 +10,23 @@ pub spec fn is_deadline(time: Int, timers: [Timer], slack: Nanos, from: Int) -> 
   }
 }
 
+// A due time that has this deadline.
+pub spec fn due_time_for(deadline: Int, timers: [Timer], slack: Nanos, from: Int) -> Int {
+  opaque
+
+  require is_deadline(deadline, timers, slack, from)
+  claim from <= result <= deadline
+  claim any timer in timers {
+    timer.is_due(result) and result + timer.own_slack(slack) == deadline
+  }
+
+  cause = timers.first_where(timer => {
+    deadline - timer.own_slack(slack) >= from and timer.is_due(deadline - timer.own_slack(slack))
+  }) else return from
+
+  deadline - cause.own_slack(slack)
+}
+
 // True if nothing that's due from `from` on has its deadline before this time.
 pub spec fn misses_no_deadline(time: Int, timers: [Timer], slack: Nanos, from: Int) -> Bool {
   every timer in timers {
@@ -26,6 +43,8 @@ pub spec fn is_last_moment(wakeup: Int, timers: [Timer], slack: Nanos, from: Int
 spec fn first_deadline(timers: [Timer], slack: Nanos, from: Int, time: Int) -> Int {
   decreases max(from + slack - time, 0)
   claim time <= result <= max(from + slack, time)
+  claim result >= from + slack or is_deadline(result, timers, slack, from)
+  claim every earlier in time..result { not is_deadline(earlier, timers, slack, from) }
 
   if time >= from + slack or is_deadline(time, timers, slack, from) { return time }
   first_deadline(timers, slack, from, time + 1)
@@ -33,10 +52,27 @@ spec fn first_deadline(timers: [Timer], slack: Nanos, from: Int, time: Int) -> I
 
 // The wakeup that serves this due time, if all before it have been served.
 pub spec fn wakeup_for(timers: [Timer], slack: Nanos, due: Int) -> Int {
+  opaque
+
   claim due <= result <= due + slack
   claim if is_due(timers, due) { is_last_moment(result, timers, slack, due) }
 
-  first_deadline(timers, slack, due, due)
+  wakeup = first_deadline(timers, slack, due, due)
+  prove every timer in timers {
+    every later in due..wakeup + 1 {
+      if timer.is_due(later) { wakeup <= later + timer.own_slack(slack) }
+    }
+  } by {
+    prove is_deadline(later + timer.own_slack(slack), timers, slack, due)
+  }
+
+  wakeup
+}
+
+// There's only one earliest deadline, so a wakeup is known by that rule alone.
+pub proof fn last_moment_is_the_wakeup(wakeup: Int, timers: [Timer], slack: Nanos, due: Int) {
+  require is_due(timers, due), is_last_moment(wakeup, timers, slack, due)
+  claim wakeup == wakeup_for(timers, slack, due)
 }
 
 // The first time that's still unserved once `from` has been dealt with.
@@ -62,6 +98,24 @@ pub spec fn carried_over(timers: [Timer], horizon: Int, slack: Nanos, from: Int)
 
   if from >= horizon { return from - horizon }
   carried_over(timers, horizon, slack, moved_on(timers, slack, from))
+}
+
+// Nothing happens while nothing is due.
+pub proof fn idling_changes_nothing(
+  timers: [Timer],
+  horizon: Int,
+  slack: Nanos,
+  from: Int,
+  until: Int,
+) {
+  require from <= until <= horizon, every time in from..until { not is_due(timers, time) }
+  decreases until - from
+  claim wake_times(timers, horizon, slack, from) == wake_times(timers, horizon, slack, until)
+  claim carried_over(timers, horizon, slack, from) == carried_over(timers, horizon, slack, until)
+
+  if from < until {
+    idling_changes_nothing(timers, horizon, slack, from + 1, until)
+  }
 }
 
 // True if every due time has a wakeup that's neither early nor later than its own slack allows.

@@ -10,6 +10,16 @@ pub data Count { wakeups: Int, carried: Nanos }
 // The earliest of this deadline and those of the timers that are due now.
 fn tightened(deadline: Int?, timers: [Timer], slack: Nanos, now: Int) -> Int? {
   require 0 <= now <= 2 * max_nanos
+  claim if deadline is some(held) { result is some(earliest) and earliest <= held }
+  claim every timer in timers {
+    if timer.is_due(now) {
+      result is some(earliest) and earliest <= now + timer.own_slack(slack)
+    }
+  }
+
+  claim result == deadline or any timer in timers {
+    timer.is_due(now) and result is some(earliest) and earliest == now + timer.own_slack(slack)
+  }
 
   var earliest = deadline
   for timer in timers {
@@ -129,14 +139,7 @@ pub fn count_wakeups(timers: [Timer], horizon: Period, slack: Nanos, from: Nanos
       == max(unserved_from - horizon, 0)
 
     due = next_due(timers, horizon, unserved_from)
-    prove every now in unserved_from..due + 1 {
-      wake_times(timers, horizon, slack, now) == wake_times(timers, horizon, slack, unserved_from)
-    }
-
-    prove every now in unserved_from..due + 1 {
-      carried_over(timers, horizon, slack, now)
-        == carried_over(timers, horizon, slack, unserved_from)
-    }
+    proof schedule.idling_changes_nothing(timers, horizon, slack, min(unserved_from, horizon), due)
 
     // The plain version is idle until then, or to its end if nothing more is due.
     spec idle_until = if due == horizon { horizon + slack } else { due }
@@ -154,13 +157,21 @@ pub fn count_wakeups(timers: [Timer], horizon: Period, slack: Nanos, from: Nanos
 
     wakeup = if is_any_limited { earliest_deadline(timers, slack, due) } else { due + slack }
 
-    // It then waits, until what falls due has brought its deadline forward to this one.
+    proof schedule.last_moment_is_the_wakeup(wakeup, timers, slack, due)
+
+    // The plain version then waits, and has this deadline once its due time has passed.
+    spec cause = schedule.due_time_for(wakeup, timers, slack, due)
     prove every now in due + 1..wakeup + 1 {
       count_wakeups_by_stepping.after(now).count == count
         and count_wakeups_by_stepping.after(now).deadline is some(held)
         and held >= wakeup
+        and (now <= cause or held == wakeup)
     }
 
+    prove wake_times(timers, horizon, slack, due)
+      == [wakeup] + wake_times(timers, horizon, slack, wakeup + 1)
+    prove carried_over(timers, horizon, slack, due)
+      == carried_over(timers, horizon, slack, wakeup + 1)
     spec woken = woken + [wakeup]
     count += 1
     unserved_from = wakeup + 1

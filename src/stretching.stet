@@ -2,15 +2,95 @@
 // unit of time, so is every due time, and only the whole units of the slack and the limits make
 // a difference. Nothing here runs.
 import ./repeating { repeats_from, settles_into, wakeups_before }
-import ./schedule { moved_on, wake_times }
+import ./schedule { moved_on, wake_times, wakeup_for }
 import ./timers { Nanos, Timer, Unbounded, is_due }
+
+pub spec fn is_stretched_timer(timer: Timer, short: Timer, unit: Int) -> Bool {
+  unit > 0
+    and timer.period == short.period * unit
+    and timer.offset == short.offset * unit
+    and if timer.limit is some(limit) {
+      short.limit is some(units) and units == limit / unit
+    } else {
+      short.limit is none
+    }
+}
 
 // True if `short` has the same timers, counted in this unit.
 pub spec fn is_stretched(timers: [Timer], short: [Timer], unit: Int) -> Bool {
-  unit > 0 and timers.size == short.size and every at, timer in timers {
-    timer.period == short[at].period * unit
-      and timer.offset == short[at].offset * unit
-      and short[at].limit == timer.limit.map(limit => Nanos(limit / unit))
+  unit > 0
+    and timers.size == short.size
+    and every at, timer in timers { is_stretched_timer(timer, short[at], unit) }
+}
+
+// A timer is only ever due on a whole unit, and then exactly when its short one is.
+proof fn is_due_on_units(timer: Timer, short: Timer, unit: Int, time: Int, step: Int) {
+  require is_stretched_timer(timer, short, unit), time >= 0, (step - 1) * unit < time <= step * unit
+  claim timer.is_due(time) == (time == step * unit and short.is_due(step))
+
+  if timer.is_due(time) {
+    periods = time / timer.period
+    prove time == (periods * short.period + short.offset) * unit
+    prove step == periods * short.period + short.offset
+    division_is_unique(step, short.period, periods, short.offset)
+  } else if time == step * unit and short.is_due(step) {
+    prove step >= 0
+    periods = step / short.period
+    prove step == periods * short.period + short.offset
+    multiply_both_sides(step, periods * short.period + short.offset, unit)
+    division_is_unique(time, timer.period, periods, timer.offset)
+  }
+}
+
+proof fn own_slack_in_units(timer: Timer, short: Timer, unit: Int, slack: Nanos) {
+  require is_stretched_timer(timer, short, unit)
+  claim short.own_slack(slack / unit) == timer.own_slack(slack) / unit
+}
+
+// Each deadline is within the unit that its short one is at, and so is the earliest.
+proof fn wakes_in_the_same_unit(
+  timers: [Timer],
+  short: [Timer],
+  unit: Int,
+  slack: Nanos,
+  step: Int,
+) {
+  spec wakeup = wakeup_for(timers, slack, step * unit)
+  spec short_wakeup = wakeup_for(short, slack / unit, step)
+
+  require is_stretched(timers, short, unit),
+    step >= 0,
+    is_due(timers, step * unit),
+    is_due(short, step)
+
+  claim short_wakeup * unit <= wakeup < (short_wakeup + 1) * unit
+
+  prove every at, timer in timers {
+    if wakeup - timer.own_slack(slack) >= step * unit
+        and timer.is_due(wakeup - timer.own_slack(slack)) {
+      short_wakeup * unit <= wakeup
+    }
+  } by {
+    own = timer.own_slack(slack)
+    due_step = (wakeup - own + unit - 1) / unit
+    is_due_on_units(timer, short[at], unit, wakeup - own, due_step)
+    own_slack_in_units(timer, short[at], unit, slack)
+    prove due_step >= step
+    prove short_wakeup <= due_step + own / unit
+    mul_monotonic(short_wakeup, due_step + own / unit, unit)
+  }
+
+  prove every at, timer in short {
+    if short_wakeup - timer.own_slack(slack / unit) >= step
+        and timer.is_due(short_wakeup - timer.own_slack(slack / unit)) {
+      wakeup < (short_wakeup + 1) * unit
+    }
+  } by {
+    due_step = short_wakeup - timer.own_slack(slack / unit)
+    mul_monotonic(step, due_step, unit)
+    is_due_on_units(timers[at], timer, unit, due_step * unit, due_step)
+    own_slack_in_units(timers[at], timer, unit, slack)
+    prove wakeup <= due_step * unit + timers[at].own_slack(slack)
   }
 }
 
@@ -31,14 +111,16 @@ pub proof fn stretching_keeps_the_count(
 
   if from >= steps * unit { return }
 
-  // A timer is only ever due on a whole unit, and then exactly when its short one is.
   prove every at, timer in timers {
     timer.is_due(from) == (from == step * unit and short[at].is_due(step))
+  } by {
+    is_due_on_units(timer, short[at], unit, from, step)
   }
 
   if from < step * unit {
     stretching_keeps_the_count(timers, short, unit, steps, slack, from + 1, step)
   } else if is_due(timers, from) {
+    wakes_in_the_same_unit(timers, short, unit, slack, step)
     stretching_keeps_the_count(
       timers,
       short,
