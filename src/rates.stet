@@ -4,7 +4,7 @@ import ./repeating
 import ./schedule { carried_over }
 import ./simulation
 import ./timers {
-  Nanos, Period, Timer, essential, have_same_deadlines, is_common_multiple, is_due, max_nanos,
+  Nanos, Period, Timer, essential, have_same_deadlines, is_common_multiple, max_nanos,
 }
 
 pub const nanos_per_second = 1_000_000_000
@@ -78,39 +78,26 @@ pub fn run_until_repeat(timers: [Timer], horizon: Period, slack: Nanos) -> Rate 
   var wakeups = 0, horizons = 0  // These are counted from the mark.
   loop {
     invariant skipped >= 0 and mark == carried_over(timers, skipped * horizon, slack, 0)
+
+    // The counts are those of one unbroken run from the mark.
     invariant horizons >= 0
       and repeating.is_run(timers, slack, mark, horizons * horizon, wakeups, from)
-    invariant if repeating.needs_one_horizon(timers, slack) {
-      horizons == 0 and wakeups == 0 and from == 0 and mark == 0
-    }
 
     // Nothing overflows, since only a horizon that carries nothing over can pass without a wakeup.
     invariant from < horizon and 0 <= wakeups <= patience <= horizon
-    invariant wakeups <= horizons * horizon
     invariant wakeups > 0 or from == mark or from == 0
     invariant horizons <= wakeups * stride + if from == 0 { 1 } else { 0 }
 
-    prove horizons <= 2 * horizon + slack + 1 by { mul_monotonic(wakeups, horizon, stride) }
     proof repeating.run_goes_on(timers, horizon, slack, mark, horizons, wakeups, from)
-    proof repeating.horizons_are_common_multiples(timers, horizon, skipped)
 
     count = simulation.count_wakeups(timers, horizon, slack, from)
-    prove timers[0].offset < horizon and timers[0].is_due(timers[0].offset)
-    prove is_due(timers, timers[0].offset)
-    prove if count.wakeups == 0 {
-      from != 0 and count.carried / horizon == 0 and count.carried % horizon == 0
-    }
 
-    prove 1 + count.carried / horizon < stride
-    prove if count.wakeups > 0 { stride <= count.wakeups * stride }
-    prove (wakeups + count.wakeups) * stride == wakeups * stride + count.wakeups * stride
+    // A whole horizon always has a due time.
+    prove timers[0].offset < horizon and timers[0].is_due(timers[0].offset)
 
     wakeups += count.wakeups
     horizons += 1 + count.carried / horizon
     from = count.carried % horizon
-    prove horizons <= wakeups * stride + if from == 0 { 1 } else { 0 } by {
-      cases count.wakeups == 0
-    }
 
     if from == mark {
       proof repeating.settles(timers, slack, skipped * horizon, horizons * horizon, wakeups)
@@ -242,12 +229,7 @@ pub fn least_slack(timers: [Timer], horizon: Period, target: Level) -> Nanos? {
     middle = if low < shortest <= high { shortest - 1 } else { (low + high) / 2 }
     rate = rate_with(timers, horizon, middle)
     proof the_rate_decides(rate, timers, middle, target)
-    if rate.is_at_most(target) {
-      high = middle
-    } else {
-      proof less_slack_falls_short(timers, middle, target)
-      low = middle + 1
-    }
+    if rate.is_at_most(target) { high = middle } else { low = middle + 1 }
   }
 
   low

@@ -1,8 +1,6 @@
 // What it is for the wakeups of timers that never stop to repeat, and why a simulation can find
 // that out a horizon at a time. Nothing here runs.
-import ./schedule {
-  carried_over, is_deadline, misses_no_deadline, moved_on, wake_times, wakeup_for,
-}
+import ./schedule { carried_over, is_deadline, moved_on, wake_times, wakeup_for }
 import ./timers {
   Nanos, Timer, Unbounded, have_same_deadlines, is_as_strict, is_common_multiple, is_due,
 }
@@ -65,8 +63,6 @@ proof fn wakeups_repeat(timers: [Timer], horizon: Int, slack: Nanos, due: Int) {
     if wakeup - timer.own_slack(slack) >= due and timer.is_due(wakeup - timer.own_slack(slack)) {
       is_deadline(wakeup + horizon, timers, slack, due + horizon)
     }
-  } by {
-    due_times_repeat(timer, horizon, wakeup - timer.own_slack(slack))
   }
 
   prove every timer in timers {
@@ -77,6 +73,7 @@ proof fn wakeups_repeat(timers: [Timer], horizon: Int, slack: Nanos, due: Int) {
     due_times_repeat(timer, horizon, later - horizon)
   }
 
+  // So it's the earliest deadline there too.
   schedule.last_moment_is_the_wakeup(wakeup + horizon, timers, slack, due + horizon)
 }
 
@@ -198,8 +195,6 @@ proof fn wakeup_is_within_horizon(timers: [Timer], horizon: Int, slack: Nanos, d
   require is_common_multiple(timers, horizon), needs_one_horizon(timers, slack)
   require 0 <= due < horizon, is_due(timers, due)
   claim due + slack < horizon
-
-  prove every timer in timers { due % timer.period != 0 or due + timer.period <= horizon }
 }
 
 // So nothing is carried over the end of the first horizon.
@@ -234,31 +229,12 @@ pub proof fn running_on_gives_the_same_rate(
   repeats_forever(timers, slack, 0, horizon, wakeups_before(timers, slack, horizon), repeats)
 }
 
-proof fn is_matched(timers: [Timer], others: [Timer], other: Timer, slack: Nanos, due: Unbounded) {
-  require is_as_strict(timers, others), others.has(other), due.value >= 0, other.is_due(due.value)
-  claim any timer in timers {
-    timer.is_due(due.value) and timer.own_slack(slack) <= other.own_slack(slack)
-  }
-}
-
 // Whichever timer the others wake for, one of these is due with it and can't wait any longer.
 proof fn stricter_wakes_no_later(timers: [Timer], others: [Timer], slack: Nanos, due: Unbounded) {
   require is_as_strict(timers, others), due.value >= 0
   claim if is_due(others, due.value) {
     is_due(timers, due.value)
       and wakeup_for(timers, slack, due.value) <= wakeup_for(others, slack, due.value)
-  }
-
-  if is_due(others, due.value) {
-    wakeup = wakeup_for(others, slack, due.value)
-    prove every other in others {
-      if wakeup - other.own_slack(slack) >= due.value
-          and other.is_due(wakeup - other.own_slack(slack)) {
-        wakeup_for(timers, slack, due.value) <= wakeup
-      }
-    } by {
-      is_matched(timers, others, other, slack, Unbounded { value: wakeup - other.own_slack(slack) })
-    }
   }
 }
 
@@ -274,6 +250,7 @@ proof fn same_deadlines_wake_alike(
   claim wake_times(timers, end, slack, from.value) == wake_times(others, end, slack, from.value)
 
   if from.value < end {
+    // Neither set wakes later than the other.
     stricter_wakes_no_later(timers, others, slack, from)
     stricter_wakes_no_later(others, timers, slack, from)
     next = moved_on(timers, slack, from.value)
@@ -296,7 +273,6 @@ pub proof fn same_deadlines_settle_alike(
       repeats_from(start.value, others, slack, wakeups, length)
     }
   } by {
-    same_deadlines_wake_alike(timers, others, slack, Unbounded { value: 0 }, start.value)
     prove every spans: Unbounded {
       wakeups_before(timers, slack, start.value + spans.value * length)
         == wakeups_before(others, slack, start.value + spans.value * length)

@@ -31,20 +31,7 @@ proof fn is_due_on_units(timer: Timer, short: Timer, unit: Int, time: Int, step:
   if timer.is_due(time) {
     periods = time / timer.period
     prove time == (periods * short.period + short.offset) * unit
-    prove step == periods * short.period + short.offset
-    division_is_unique(step, short.period, periods, short.offset)
-  } else if time == step * unit and short.is_due(step) {
-    prove step >= 0
-    periods = step / short.period
-    prove step == periods * short.period + short.offset
-    multiply_both_sides(step, periods * short.period + short.offset, unit)
-    division_is_unique(time, timer.period, periods, timer.offset)
   }
-}
-
-proof fn own_slack_in_units(timer: Timer, short: Timer, unit: Int, slack: Nanos) {
-  require is_stretched_timer(timer, short, unit)
-  claim short.own_slack(slack / unit) == timer.own_slack(slack) / unit
 }
 
 // Each deadline is within the unit that its short one is at, and so is the earliest.
@@ -74,10 +61,7 @@ proof fn wakes_in_the_same_unit(
     own = timer.own_slack(slack)
     due_step = (wakeup - own + unit - 1) / unit
     is_due_on_units(timer, short[at], unit, wakeup - own, due_step)
-    own_slack_in_units(timer, short[at], unit, slack)
-    prove due_step >= step
     prove short_wakeup <= due_step + own / unit
-    mul_monotonic(short_wakeup, due_step + own / unit, unit)
   }
 
   prove every at, timer in short {
@@ -87,10 +71,7 @@ proof fn wakes_in_the_same_unit(
     }
   } by {
     due_step = short_wakeup - timer.own_slack(slack / unit)
-    mul_monotonic(step, due_step, unit)
     is_due_on_units(timers[at], timer, unit, due_step * unit, due_step)
-    own_slack_in_units(timers[at], timer, unit, slack)
-    prove wakeup <= due_step * unit + timers[at].own_slack(slack)
   }
 }
 
