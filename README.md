@@ -24,42 +24,64 @@ That saves map.ppm, with a panel for each of the two sets, and prints:
 
 Times are in `s`, `ms`, `us` or `ns`, and a bare number is in nanoseconds. Each must be a whole number of nanoseconds, up to 10^18.
 
+## Offsets and limits
+A timer is `PERIOD`, `PERIOD+OFFSET`, `PERIOD~LIMIT` or `PERIOD+OFFSET~LIMIT`, as in `4ms,10ms~1ms,25ms+3ms~0`.
+
+- The *offset* is when it's first due. That's 0 by default, and must be below the period. The scale multiplies it.
+- The *limit* is the most that it may be delayed, whatever the slack. It's never scaled. A timer with no limit takes all the slack.
+
+Limits can put a target beyond any slack. The row then gives the lowest rate that any slack gives. With the options above, `4ms,10ms~1ms,25ms` prints:
+
+    set                scale  horizon  with no slack  least slack   with that slack
+    4ms,10ms~1ms,25ms  0.5    50ms     640/s          out of reach  at best 200/s
+    4ms,10ms~1ms,25ms  1      100ms    320/s          6ms           150/s
+    4ms,10ms~1ms,25ms  2      200ms    160/s          2ms           150/s
+
 ## Reading the map
-Each pixel's rate comes from an exact simulation. All the timers are due at time 0 and at each multiple of their periods, and never stop. A wakeup comes at the last moment that serves the earliest pending timer, and serves everything that's due by then. The due times repeat after the *horizon*, which is the periods' least common multiple. Sooner or later the wakeups repeat too, after a whole number of horizons, and the rate is the wakeups in one repeat divided by its length. For `4ms,6ms` with 6ms of slack, they come at 6, 14 and 22ms and repeat every 24ms, which is 125/s.
+Each pixel's rate comes from an exact simulation. Each timer is due at its offset and every period after that, and never stops. A due time's *deadline* is that time plus the slack, or plus its timer's limit if that's smaller. A wakeup comes at the earliest deadline of anything not yet served, and serves everything that's due by then. The due times repeat after the *horizon*, which is the periods' least common multiple. Sooner or later the wakeups repeat too, after a whole number of horizons, and the rate is the wakeups in one repeat divided by its length. For `4ms,6ms` with 6ms of slack, they come at 6, 14 and 22ms and repeat every 24ms, which is 125/s.
 
 Brighter means more wakeups. Dark lines are contours, and the cyan line is where the target is just reached. A title that doesn't fit begins with its set's place on the command line, as in `set 2: 2ms,4ms,5ms,..`.
 
-- Scales are whole thousandths, and scaled periods are rounded to the nearest nanosecond. Periods of whole microseconds never need rounding. With others, the horizon can jump from one column to the next, which shows as hatched stripes. If you get stripes or a slow run, give whole microseconds, such as `122us,976us` for `122.07us,976.56us`.
-- Enough slack reaches any target, though it may be more than the map shows.
-- Pixels that are bound to have the same count share one simulation, so periods of whole microseconds usually take under a second. Columns whose periods are rounded share little, and their time follows the number of wakeups: `122.07us,976.56us` with `--scale 0.5..2 --slack 0..100us` takes about 40 seconds on four cores. A lower `--cap` hatches the slow columns.
-- A slack below the shortest period needs only one horizon. With more slack, in the map or to reach the target, a simulation runs on until the wakeups repeat, which can take a few steps for each due time in the horizon. That's slow when the horizon has many due times and the slacks span many periods. On four cores, `1ms,16.667ms` with `--scale 0.5..2` takes under a second with `--slack 0..10ms`, 4 seconds with `0..100ms` and 9 seconds with `0..1s`. A timer whose period is a multiple of another's is left out first, so `10us,30s` is as quick as `10us`.
+- Scales are whole thousandths, and scaled periods and offsets are rounded to the nearest nanosecond. An offset that then equals its period counts as 0. Periods of whole microseconds never need rounding. With others, the horizon can jump from one column to the next, which shows as hatched stripes. If you get stripes or a slow run, give whole microseconds, such as `122us,976us` for `122.07us,976.56us`.
+- Without limits, enough slack reaches any target, though it may be more than the map shows.
+- Pixels that are bound to have the same count share one simulation, so periods of whole microseconds, with no offsets or limits, usually take under a second. Columns whose periods are rounded share little, and their time follows the number of wakeups: `122.07us,976.56us` with `--scale 0.5..2 --slack 0..100us` takes about 40 seconds on four cores. A lower `--cap` hatches the slow columns.
+- Without offsets, a slack below the shortest period needs only one horizon. With more slack, in the map or to reach the target, a simulation runs on until the wakeups repeat, which can take a few steps for each due time in the horizon. That's slow when the horizon has many due times and the slacks span many periods. On four cores, `1ms,16.667ms` with `--scale 0.5..2` takes about a second with `--slack 0..10ms`, 4 seconds with `0..100ms` and 9 seconds with `0..1s`. A timer that's only ever due along with another, and whose limit is no tighter, is left out first, so `10us,30s` is as quick as `10us`.
+- Offsets and limits can make a run much slower, if its horizon has many due times. A limit isn't scaled, so fewer columns share a simulation, and an offset that's finer than the periods has the same effect. Either can also keep a slow timer from being left out. A smaller picture or a lower `--cap` helps. These were measured on four cores at the default size, with `--scale 0.5..2 --slack 0..10ms`:
+
+| Set | Seconds |
+|-|-:|
+| `1ms,16.667ms` | 1.1 |
+| `1ms,16.667ms+1ns` | 15 |
+| `1ms~100us,16.667ms` | 16 |
+| `100us,1ms+250us,30s~1ms` | 1.2 |
+| `10us,30s~1ms` | 92 |
 
 ## What's proved
-A rate here is always the long-run rate of timers that start together at 0 and never stop.
+A rate here is always the long-run rate of timers that start at their offsets and never stop, and a slack is any from 0 to 10^18 ns.
 
-For any periods and slack:
-- Every due time, however late, has a wakeup that's neither before it nor later than its slack allows.
-- Each wakeup is at the last moment that serves the earliest pending timer.
+For any periods, offsets, limits and slack:
+- Every due time, however late, has a wakeup that's neither before it nor later than the slack or its timer's limit allows.
+- Each wakeup is at the earliest deadline of anything not yet served.
 - The rate is exact: from some time on and forever, each span of the repeat's length has the repeat's number of wakeups.
 - With zero slack, the count is the number of distinct due times in the horizon.
 - The simulator, which skips from event to event, gives the same count as a loop over every nanosecond, and carries as much over into the next horizon. Neither can overflow, and nor can the search for the repeat.
 - No other schedule serves the due times up to any moment on time with fewer wakeups, and more slack never raises the rate.
-- Two sets that have the same due times have the same rate.
-- The horizon is the least common multiple, and finding it can't overflow. A column is left unsimulated exactly when that exceeds the cap.
-- With a slack below the shortest period, n horizons have exactly n times the wakeups of one, and the repeat that's found is one horizon long.
+- Two sets that have the same due times, each with the same tightest limit in both, have the same rate.
+- The horizon is the periods' least common multiple, and finding it can't overflow. A column is left unsimulated exactly when that exceeds the cap.
+- With no offsets and a slack below the shortest period, n horizons have exactly n times the wakeups of one, and the repeat that's found is one horizon long.
 
 These proofs are about the rates that are found. That the search for a repeat always ends is only tested.
 
 For the table:
 - Each set has a row for both ends of the scale's range, for scale 1 if that's in the range, and for no other scale.
-- A row says "over the cap" exactly when the horizon is. Otherwise its slack reaches the target with that row's scaled periods, and no smaller slack does.
-- Its two rates are those with no slack and with that slack.
+- A row says "over the cap" exactly when the horizon is. Otherwise it says "out of reach" exactly when no slack reaches the target with that row's scaled timers. In any other row, the slack reaches the target, and no smaller slack does.
+- Its two rates are those with no slack and with that slack. The rate "at best" is the one with the most slack, so no slack gives a lower one.
 - That table is what's printed, and only once the picture has been saved.
 
 These proofs stop at the text: how a number is rounded and spelled, and how the rows are put under their headings, are only tested.
 
 For each panel:
-- The columns' scales and the rows' slacks are evenly spaced, to the nearest thousandth and nanosecond. Each scaled period is the nearest nanosecond, and a scale is refused exactly when that's outside 1 to 10^18.
+- The columns' scales and the rows' slacks are evenly spaced, to the nearest thousandth and nanosecond. Each scaled period is the nearest nanosecond, and a scale is refused exactly when that's outside 1 to 10^18. Each scaled offset is the nearest too, or 0 if that equals its period, and the limits are unchanged.
 - Each pixel has the rate for its own column's scale and its own row's slack, even if it shares a simulation with others.
 - A rate is in the band between the levels on either side of it, and one that equals a level is in the band below. Sorting the levels loses none.
 - A pixel is hatched if it has no rate. It's on the target's line, or else on a contour, exactly when its rate is at or below that level and a neighbor's is above it. Otherwise it gets its own rate's color.
@@ -68,12 +90,12 @@ For each panel:
 These stop at the palette and at the panel's edge: which color a rate has, where the panel goes, and that nothing is later drawn over it are only tested.
 
 ## What's only tested
-- Reading the command line, and passing its options on to the picture.
+- Reading the command line, including each timer's offset and limit, and passing its options on to the picture.
 - That a repeat is always found. Small sets are compared with a model that runs the timers on, and knows nothing of horizons.
 - The table's spelling and layout. Generated tables are compared with trying each slack in turn.
 - The colors, the automatic levels and the legend's range of rates. test/picture.py matches each pixel of a saved picture with its place in the legend strip, by the levels written there and a separate model's rates.
 - The titles, ticks and labels. test/labels.py reads all the text in a saved picture, and checks what each label says and where it stands.
 - That the picture is saved whole or not at all, under simulated crashes, power cuts and disk failures.
-- The time taken. test/speed.py and test/run.sh limit it for sets of whole microseconds.
+- The time taken. test/speed.py and test/run.sh limit it for plain sets of whole microseconds, and for `100us,1ms+250us,30s~1ms`.
 
 That the drawing stays inside the picture, and uses only the font's characters, is checked at run time. The scripts need python3.
