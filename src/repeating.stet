@@ -111,11 +111,6 @@ pub proof fn run_splits(timers: [Timer], horizon: Int, slack: Nanos, from: Int, 
   }
 }
 
-pub proof fn horizons_are_common_multiples(timers: [Timer], horizon: Int, count: Int) {
-  require horizon > 0, is_common_multiple(timers, horizon), count >= 0
-  claim is_common_multiple(timers, count * horizon)
-}
-
 // A run that ends as it began does so again and again.
 proof fn repeats_forever(
   timers: [Timer],
