@@ -1,7 +1,7 @@
 # Notes
 
 ## Open questions
-None.
+- What should the overall row say if the set's other rows all have a slack, but a scale between them is out of reach or over the cap? The ticket doesn't say. No slack is then known to be enough, so the row says "out of reach" if any scale is, and failing that "over the cap". For example, `122.07us,976.56us` is within the cap at scales 1 and 2, but rounding takes it over at 1.002.
 
 ## Rules that must always hold
 1. No timer fires before its due time, or later than the slack or its own limit allows, and no schedule that keeps to that wakes less often.
@@ -16,6 +16,9 @@ None.
 10. Sharing a simulation between pixels never changes a rate.
 11. Every rate, printed or drawn, is exactly the long-run rate of timers that are due at their offsets and every period after that, forever. More slack never raises it. This outranks SPEC.md where that speaks of one horizon.
 12. Two sets that have the same due times, each with the same tightest limit in both, have the same rate at every slack, wherever both are within the cap.
+13. A set's overall slack reaches the target at every scale in the range, and no smaller slack does. That's every whole thousandth, whether or not it has a row or a column of the picture.
+14. A set's overall slack is never less than the slack in any of its other rows.
+15. `--overall` only adds rows, and widens columns to fit them. Without it, none of its work is done.
 
 ## Other rules
 - Sets are alternatives, and never run together. Each has its own horizon and its own panel.
@@ -23,6 +26,7 @@ None.
 - The least slack is exact to the nanosecond, and may lie outside the range that the picture shows.
 - A row that's out of reach gives the lowest rate that any slack gives, as in `at best 250/s`. A target that equals that rate is reached.
 - The least slack is printed for both ends of the scale's range, and for scale 1 if that lies between them.
+- The overall row says "out of reach" if one of its set's other rows does, and failing that "over the cap" if one does. In that last case the scales between aren't tried, so as in any row that's over the cap, the target may also be out of reach.
 - A horizon that equals the cap is simulated. Only the horizon is printed and compared with the cap. A repeat of the wakeups may be longer than the cap, or than 10^18 ns, and is still counted exactly.
 - All the panels share one legend, in which every band is the same width. Its outer bands end at the lowest and highest rates in any panel, and within a band the shade follows the rate's logarithm.
 - The panels are in the order that the sets were given, from left to right and then down.
