@@ -1,0 +1,65 @@
+import ./model
+import ./samples { SmallTimer, small, written }
+
+fn overall_of(set: Str, range: Str, per_second: Int) -> Overall {
+  scales = ScaleRange.read(range) else panic("it's a range")
+  least_slack(written(set), scales, 60 * rates.nanos_per_second, Level(per_second))
+}
+
+test overall_of {
+  // The most is needed at the high end, at the low end, or at the only scale.
+  "4ms,10ms,25ms", "1..1.5", 150          => :slack(6_000_000)
+  "10ms,25ms", "0.999..1.2", 100          => :slack(9_990_000)
+  "10ms,10ms+9ms", "1..1", 100            => :slack(1_000_000)
+  "10ms,20ms", "0.9..1.1", 120            => :slack(0)
+
+  // These need 5ms at scale 1 and none at 1.2, but the most at 1.199.
+  "10ms,25ms", "1..1.2", 100              => :slack(5_995_000)
+
+  // These need 1ms at scale 1 and none at 2. In between, the limit is too short to join them.
+  "10ms~1ms,10ms+1ms", "1..2", 100        => :slack(17_991_000)
+  "10ms~1ms,10ms+1ms~1ms", "1..2", 100    => :out_of_reach
+
+  // Both ends are within the cap, but rounding takes scale 1.002 over it.
+  "122.07us,976.56us", "1..1.003", 5000   => :over_cap
+
+  // With this limit, the other scales are also out of reach.
+  "122.07us~0,976.56us", "1..1.003", 5000 => :out_of_reach
+}
+
+type LowUnits = Int where 500 <= it <= 2000
+type MoreUnits = Int where 0 <= it <= 400
+type SmallCap = Int where 1 <= it <= 600
+type MillionsPerSecond = Int where 20 <= it <= 600
+
+test "it agrees with trying each slack in turn at every scale" (
+  drawn: [SmallTimer; 2],
+  low: LowUnits,
+  more: MoreUnits,
+  cap: SmallCap,
+  millions: MillionsPerSecond,
+) {
+  timers = small(drawn)
+
+  // Most of these scales round to the same timers as the one before.
+  var sets = List<List<Timer>>()
+  for units in low..=low + more {
+    sets.push_unique(timers.map(timer => {
+      period = (timer.period * units + 500) / 1000
+      Timer { ..timer, period, offset: (timer.offset * units + 500) / 1000 % period }
+    }))
+  }
+
+  within =
+    sets.filter(set => set[0].period * set[1].period / set[0].period.gcd(set[1].period) <= cap)
+  slacks = within.filter_map(set => model.least_slack(set, millions))
+  range = ScaleRange { low: Thousandths.units(low), high: Thousandths.units(low + more) }
+  found = least_slack(timers, range, cap, Level(millions * 1_000_000))
+  if slacks.size < within.size {
+    expect found == :out_of_reach
+  } else if within.size < sets.size {
+    expect found == :over_cap
+  } else {
+    expect found is :slack(least) and slacks.max() == least
+  }
+}
