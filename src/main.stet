@@ -21,6 +21,7 @@ data Options {
   slack: SlackRange,  // how long a timer may be delayed, such as 0..10ms
   target: Level,  // the wakeups per second to reach
   out: cli.File,  // where to save the PPM picture
+  overall: Bool,  // also print the least slack that's enough for the whole range of scales
   levels: Levels?,  // the contours' rates, such as 50,100,200 (round ones by default)
   cap: Cap = Cap { horizon: 60 * rates.nanos_per_second },  // the longest horizon to simulate
   width: Extent = 600,  // how many scales to simulate
@@ -40,7 +41,7 @@ Options is cli.Cli {
 fn run(options: Options) {
   claim if succeeds {
     report.least_slacks(
-      options.sets, options.scale, options.cap.horizon, options.target,
+      options.sets, options.scale, options.cap.horizon, options.target, options.overall,
     ) returns text and io.printed() == text.bytes
   }
 
@@ -55,8 +56,9 @@ fn run(options: Options) {
     cap: options.cap.horizon,
   }
 
-  // The table comes first, since it's quick and finds any period that a scale puts out of range.
-  table = report.least_slacks(options.sets, grid.scales, grid.cap, options.target)
+  // The table comes first, since it's usually quick and finds any period that a scale puts out of
+  // range.
+  table = report.least_slacks(options.sets, grid.scales, grid.cap, options.target, options.overall)
   maps = options.sets.map(set => sweep.simulate_set(set, grid))
   io.save(options.out.path(), picture.draw(maps, grid, options.levels, options.target).to_ppm())
   io.with_stdout(add => add(table))

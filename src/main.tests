@@ -284,6 +284,172 @@ test "a fast tick beside a slow watchdog that has a limit" with scenarios {
   expect_table("{options} {sets}", expected)
 }
 
+test "--overall adds a row for the whole range" with scenarios {
+  expected = """
+    target 150 wakeups/s, horizon cap 60s
+    set            scale   horizon  with no slack  least slack  with that slack
+    4ms,10ms,25ms  1       100ms    320/s          4ms          150/s
+    4ms,10ms,25ms  1.5     150ms    213.333/s      6ms          100/s
+    4ms,10ms,25ms  1..1.5  -        -              6ms          -
+
+    """
+  options = "--scale 1..1.5 --slack 0..10ms --target 150 --overall"
+  expect_table("{options} 4ms,10ms,25ms", expected)
+}
+
+test "each set's overall row comes straight after its others" with scenarios {
+  expected = """
+    target 120 wakeups/s, horizon cap 60s
+    set        scale     horizon  with no slack  least slack  with that slack
+    10ms,15ms  0.9       27ms     148.148/s      4.5ms        111.111/s
+    10ms,15ms  1         30ms     133.333/s      5ms          100/s
+    10ms,15ms  1.1       33ms     121.212/s      5.5ms        90.909/s
+    10ms,15ms  0.9..1.1  -        -              5.5ms        -
+    10ms,20ms  0.9       18ms     111.111/s      0            111.111/s
+    10ms,20ms  1         20ms     100/s          0            100/s
+    10ms,20ms  1.1       22ms     90.909/s       0            90.909/s
+    10ms,20ms  0.9..1.1  -        -              0            -
+
+    """
+  options = "--scale 0.9..1.1 --slack 0..10ms --target 120 --overall"
+  expect_table("{options} 10ms,15ms 10ms,20ms", expected)
+}
+
+test "the scale column widens to fit the range" with scenarios {
+  expected = """
+    target 100 wakeups/s, horizon cap 60s
+    set        scale       horizon  with no slack  least slack  with that slack
+    10ms,25ms  0.999       49.95ms  120.12/s       9.99ms       60.06/s
+    10ms,25ms  1           50ms     120/s          5ms          100/s
+    10ms,25ms  1.2         60ms     100/s          0            100/s
+    10ms,25ms  0.999..1.2  -        -              9.99ms       -
+
+    """
+  options = "--scale 0.999..1.2 --slack 0..10ms --target 100 --overall"
+  expect_table("{options} 10ms,25ms", expected)
+}
+
+test "a set with a limit has an overall slack too" with scenarios {
+  expected = """
+    target 150 wakeups/s, horizon cap 60s
+    set                scale   horizon  with no slack  least slack  with that slack
+    4ms,10ms~1ms,25ms  1       100ms    320/s          6ms          150/s
+    4ms,10ms~1ms,25ms  1.3     130ms    246.154/s      7.8ms        115.385/s
+    4ms,10ms~1ms,25ms  1..1.3  -        -              7.8ms        -
+
+    """
+  options = "--scale 1..1.3 --slack 0..10ms --target 150 --overall"
+  expect_table("{options} 4ms,10ms~1ms,25ms", expected)
+}
+
+test "the overall row is there even if the ends are equal" with scenarios {
+  expected = """
+    target 100 wakeups/s, horizon cap 60s
+    set            scale  horizon  with no slack  least slack  with that slack
+    10ms,10ms+9ms  1      10ms     200/s          1ms          100/s
+    10ms,10ms+9ms  1..1   -        -              1ms          -
+
+    """
+  options = "--scale 1..1 --slack 0..10ms --target 100 --overall"
+  expect_table("{options} 10ms,10ms+9ms", expected)
+}
+
+test "the overall row is out of reach if another row is" with scenarios {
+  expected = """
+    target 150 wakeups/s, horizon cap 60s
+    set                scale   horizon  with no slack  least slack   with that slack
+    4ms,10ms~1ms,25ms  0.5     50ms     640/s          out of reach  at best 200/s
+    4ms,10ms~1ms,25ms  1       100ms    320/s          6ms           150/s
+    4ms,10ms~1ms,25ms  2       200ms    160/s          2ms           150/s
+    4ms,10ms~1ms,25ms  0.5..2  -        -              out of reach  -
+
+    """
+  options = "--scale 0.5..2 --slack 0..10ms --target 150 --overall"
+  expect_table("{options} 4ms,10ms~1ms,25ms", expected)
+}
+
+test "the overall row is over the cap if another row is" with scenarios {
+  expected = """
+    target 150 wakeups/s, horizon cap 60s
+    set                scale   horizon  with no slack  least slack   with that slack
+    5ms,8ms,33ms,41ms  0.5     27.06s   675.536/s      5.5ms         150/s
+    5ms,8ms,33ms,41ms  1       54.12s   337.768/s      5ms           125.259/s
+    5ms,8ms,33ms,41ms  2       108.24s  -              over the cap  -
+    5ms,8ms,33ms,41ms  0.5..2  -        -              over the cap  -
+
+    """
+  options = "--scale 0.5..2 --slack 0..10ms --target 150 --overall"
+  expect_table("{options} 5ms,8ms,33ms,41ms", expected)
+}
+
+test "out of reach comes before over the cap" with scenarios {
+  expected = """
+    target 150 wakeups/s, horizon cap 150ms
+    set                scale   horizon  with no slack  least slack   with that slack
+    4ms,10ms~1ms,25ms  0.5     50ms     640/s          out of reach  at best 200/s
+    4ms,10ms~1ms,25ms  1       100ms    320/s          6ms           150/s
+    4ms,10ms~1ms,25ms  2       200ms    -              over the cap  -
+    4ms,10ms~1ms,25ms  0.5..2  -        -              out of reach  -
+
+    """
+  options = "--scale 0.5..2 --slack 0..10ms --target 150 --cap 150ms --overall"
+  expect_table("{options} 4ms,10ms~1ms,25ms", expected)
+}
+
+test "the overall row covers the scales that have no row and no column" with scenarios {
+  expected = """
+    target 100 wakeups/s, horizon cap 60s
+    set                      scale  horizon      with no slack  least slack   with that slack
+    10ms,25ms                1      50ms         120/s          5ms           100/s
+    10ms,25ms                2      100ms        60/s           0             60/s
+    10ms,25ms                1..2   -            -              5.995ms       -
+    10ms~1ms,10ms+1ms~1ms    1      10ms         200/s          1ms           100/s
+    10ms~1ms,10ms+1ms~1ms    2      20ms         100/s          0             100/s
+    10ms~1ms,10ms+1ms~1ms    1..2   -            -              out of reach  -
+    10.001001ms,20.002002ms  1      20.002002ms  99.99/s        0             99.99/s
+    10.001001ms,20.002002ms  2      40.004004ms  49.995/s       0             49.995/s
+    10.001001ms,20.002002ms  1..2   -            -              over the cap  -
+
+    """
+  options = "--scale 1..2 --target 100 --overall"
+  expect_table("{options} 10ms,25ms 10ms~1ms,10ms+1ms~1ms 10.001001ms,20.002002ms", expected)
+}
+
+test "a row that's over the cap decides, even if a scale with no row is out of reach"
+    with scenarios {
+  expected = """
+    target 100 wakeups/s, horizon cap 15ms
+    set                    scale  horizon  with no slack  least slack   with that slack
+    10ms~1ms,10ms+1ms~1ms  1      10ms     200/s          1ms           100/s
+    10ms~1ms,10ms+1ms~1ms  2      20ms     -              over the cap  -
+    10ms~1ms,10ms+1ms~1ms  1..2   -        -              over the cap  -
+
+    """
+  options = "--scale 1..2 --target 100 --cap 15ms --overall"
+  expect_table("{options} 10ms~1ms,10ms+1ms~1ms", expected)
+}
+
+test "--overall changes neither the picture nor a failure" with scenarios {
+  with_tool(() => {
+    arguments = "--scale 0.5..2 --target 150 4ms,10ms,25ms 4ms~0,10ms 61s"
+    expect run_small(arguments).exit_code == 0
+    expect run_small("--overall -o overall.ppm {arguments}").exit_code == 0
+    expect read_file_bytes("overall.ppm") == read_file_bytes("map.ppm")
+
+    for wrong in ["--scale 0.1..2 4ms 4ns", "--scale 1..2 -o missing/map.ppm 4ms"] {
+      without = run_small("--target 1 {wrong}")
+      expect without.exit_code != 0 and run_small("--target 1 --overall {wrong}") == without
+    }
+  })
+}
+
+test "the help shows --overall, which takes no value" with scenarios {
+  with_tool(() => {
+    expect run_command("--help").stdout.contains("  --overall  ")
+    expect_refusal("--scale 1..2 --target 1 --overall=1 4ms", "--overall")
+  })
+}
+
 test "the help and a refusal both show how to write a timer" with scenarios {
   forms = "PERIOD, PERIOD+OFFSET, PERIOD~LIMIT or PERIOD+OFFSET~LIMIT"
   with_tool(() => {

@@ -2,6 +2,7 @@
 import unicode
 import ./axes { Scale, ScaleRange }
 import ./notation { TimerSet, time_text }
+import ./overall
 import ./rates { Level, Rate }
 import ./timers { Nanos, Period, Timer, horizon_within, least_common_multiple, max_nanos }
 
@@ -114,6 +115,29 @@ fn rows_by_set(sets: [TimerSet], scales: [Scale], cap: Period, target: Level) ->
   sets.map(set => scales.map(scale => row_for(set, scale, cap, target)))
 }
 
+// What "least slack" says of the whole range, below the set's other rows.
+fn overall_cell(
+  timers: [Timer],
+  rows: [Row],
+  range: ScaleRange,
+  cap: Period,
+  target: Level,
+) -> Text {
+  require timers.size > 0
+
+  if rows.any(row => row[4] == "out of reach") { return "out of reach" }
+  if rows.any(row => row[4] == "over the cap") { return "over the cap" }
+  match overall.least_slack(timers, range, cap, target) {
+    :slack(least) => time_text(least)
+    :over_cap => "over the cap"
+    :out_of_reach => "out of reach"
+  }
+}
+
+fn overall_row(set: TimerSet, rows: [Row], range: ScaleRange, cap: Period, target: Level) -> Row {
+  ["{set}", "{range}", "-", "-", overall_cell(set.timers, rows, range, cap, target), "-"]
+}
+
 const headings: Row = ["set", "scale", "horizon", "with no slack", "least slack", "with that slack"]
 
 fn laid_out(groups: [List<Row>]) -> Text {
@@ -122,12 +146,24 @@ fn laid_out(groups: [List<Row>]) -> Text {
   unicode.format_table(rows, [])
 }
 
-pub fn least_slacks(sets: [TimerSet], scales: ScaleRange, cap: Period, target: Level) -> Text {
-  claim if succeeds {
+pub fn least_slacks(
+  sets: [TimerSet],
+  scales: ScaleRange,
+  cap: Period,
+  target: Level,
+  has_overall: Bool = false,
+) -> Text {
+  claim if succeeds and not has_overall {
     rows_by_set(sets, reported_scales(scales), cap, target) returns rows
       and result.ends_with(laid_out(rows))
   }
 
-  groups = rows_by_set(sets, reported_scales(scales), cap, target)
+  var groups = rows_by_set(sets, reported_scales(scales), cap, target)
+  if has_overall {
+    for at, set in sets {
+      groups[at].push(overall_row(set, groups[at], scales, cap, target))
+    }
+  }
+
   "target {rates.level_text(target)} wakeups/s, horizon cap {time_text(cap)}\n{laid_out(groups)}"
 }
