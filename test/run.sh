@@ -40,3 +40,17 @@ grep -q '^100us,1ms+250us,30s~1ms  *1  *30s  *11000/s  *6.6ms  *150/s$' out
 "$PROGRAM" --scale 1..1 --slack "0..$longest" --cap $longest --target 0.000001 -o long.ppm \
   "$longest+999999999.999999999s~$longest,500000000s~0" > out
 grep -q " $longest  *0.000000003/s  *0  *0.000000003/s$" out
+
+# An overall slack tries every thousandth in the range: first with many due times in each horizon,
+# and then with a million scales. Each needs about a second of processor time.
+small="--slack 0..10ms --width 2 --height 2 -o overall.ppm"
+(ulimit -t 20; "$PROGRAM" $small --scale 0.5..2 --target 150 --overall 1ms,16.667ms \
+  100us,1ms+250us,30s~1ms > out)
+grep -q '^1ms,16.667ms  *0.5\.\.2  *-  *-  *6.666ms  *-$' out
+grep -q '^100us,1ms+250us,30s~1ms  *0.5\.\.2  *-  *-  *6.6675ms  *-$' out
+(ulimit -t 20; "$PROGRAM" $small --scale 0.001..1000 --target 150 --overall 4ms,6ms > out)
+grep -q '^4ms,6ms  *0.001\.\.1000  *-  *-  *6.666ms  *-$' out
+
+# Without the option no scale between is tried, even in the widest range.
+(ulimit -t 5; "$PROGRAM" $small --scale 1..1000000000000000 --cap $longest --target 150 1us > out)
+grep -q "^1us  *1000000000000000  *$longest " out
