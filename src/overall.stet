@@ -1,5 +1,6 @@
 // The one slack that's enough for a whole range of scales. The slack that a set needs rises and
 // falls with the scale, so the ends of the range don't settle it, and every scale is tried.
+import ./averaging
 import ./axes { Scale, ScaleRange, Thousandths }
 import ./rates { Level }
 import ./runs { Runs }
@@ -7,26 +8,123 @@ import ./timers { Nanos, Period, Timer, horizon_within }
 
 pub type Overall = slack(Nanos) | over_cap | out_of_reach
 
+spec fn is_in(range: ScaleRange, scale: Scale) -> Bool { range.low <= scale <= range.high }
+
+spec fn is_over_cap(timers: [Timer], scale: Scale, cap: Period) -> Bool {
+  axes.scaled(timers, scale) returns scaled and horizon_within(scaled, cap) is none
+}
+
+spec fn is_out_of_reach(timers: [Timer], scale: Scale, cap: Period, target: Level) -> Bool {
+  axes.scaled(timers, scale) returns scaled
+    and horizon_within(scaled, cap) is not none
+    and rates.is_out_of_reach(scaled, target)
+}
+
+spec fn reaches(timers: [Timer], scale: Scale, slack: Nanos, target: Level) -> Bool {
+  axes.scaled(timers, scale) returns scaled and rates.reaches(scaled, slack, target)
+}
+
+pub spec fn is_least_slack_at(scale: Scale, least: Nanos, timers: [Timer], target: Level) -> Bool {
+  axes.scaled(timers, scale) returns scaled and rates.is_least_slack(least, scaled, target)
+}
+
 // If one scale is out of reach then so is the range, even if another is over the cap.
 pub fn least_slack(timers: [Timer], range: ScaleRange, cap: Period, target: Level) -> Overall {
   require timers.size > 0
+  claim if axes.all_in_range(timers, range.low) and axes.all_in_range(timers, range.high) {
+    succeeds
+  }
 
-  var least: Nanos = 0, is_over_cap = false, done = Runs.new()
+  claim if succeeds and result is :slack(least) {
+    every scale: Scale {
+      if is_in(range, scale) {
+        not is_over_cap(timers, scale, cap) and reaches(timers, scale, least, target)
+      }
+    }
+  }
+
+  claim if succeeds and result is :slack(least) {
+    every less in 0..least {
+      any scale: Scale {
+        is_in(range, scale) and not reaches(timers, scale, less, target)
+      }
+    }
+  }
+
+  claim if succeeds {
+    (result is :out_of_reach) == any scale: Scale {
+      is_in(range, scale) and is_out_of_reach(timers, scale, cap, target)
+    }
+  }
+
+  claim if succeeds and result is :over_cap {
+    any scale: Scale { is_in(range, scale) and is_over_cap(timers, scale, cap) }
+  }
+
+  // It's never less than the slack in a row for one scale.
+  claim if succeeds and result is :slack(least) {
+    every scale: Scale {
+      every own: Nanos {
+        if is_in(range, scale) and is_least_slack_at(scale, own, timers, target) { own <= least }
+      }
+    }
+  }
+
+  spec var neediest = range.high, too_long = range.high
+  var least: Nanos = 0, is_any_over_cap = false, done = Runs.new()
 
   // The slack that's needed mostly climbs with the scale and then drops. Going down meets the top
   // of each climb first, so that few scales need a search of their own.
   for units in reverse range.low.units..=range.high.units {
-    scaled = axes.scaled(timers, Thousandths.units(units))
+    invariant every tried: Scale {
+      if units < tried.units <= range.high.units {
+        reaches(timers, tried, least, target) or is_over_cap(timers, tried, cap)
+      }
+    }
+
+    invariant if not is_any_over_cap {
+      every tried: Scale {
+        if units < tried.units <= range.high.units { not is_over_cap(timers, tried, cap) }
+      }
+    }
+
+    invariant if least > 0 {
+      is_in(range, neediest) and is_least_slack_at(neediest, least, timers, target)
+    }
+
+    invariant if is_any_over_cap {
+      is_in(range, too_long) and is_over_cap(timers, too_long, cap)
+    }
+
+    scale: Scale = Thousandths.units(units)
+    scaled = axes.scaled(timers, scale)
     horizon = horizon_within(scaled, cap) else {
-      is_over_cap = true
+      is_any_over_cap = true
+      spec too_long = scale
       continue
     }
 
     rate = done.rates_with(scaled, horizon, [least])[0]
+    proof rates.the_rate_decides(rate, scaled, least, target)
     if not rate.is_at_most(target) {
+      spec less = least
       least = rates.least_slack(scaled, horizon, target) else return :out_of_reach
+      spec neediest = scale
+      proof averaging.more_slack_stays_within(
+        scaled,
+        min(least, less),
+        less,
+        rates.limit_of(target),
+      )
+      prove every tried: Scale {
+        if reaches(timers, tried, less, target) { reaches(timers, tried, least, target) }
+      } by {
+        if axes.scaled(timers, tried) returns others {
+          averaging.more_slack_stays_within(others, less, least, rates.limit_of(target))
+        }
+      }
     }
   }
 
-  if is_over_cap { :over_cap } else { :slack(least) }
+  if is_any_over_cap { :over_cap } else { :slack(least) }
 }

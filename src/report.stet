@@ -2,7 +2,7 @@
 import unicode
 import ./axes { Scale, ScaleRange }
 import ./notation { TimerSet, time_text }
-import ./overall
+import ./overall { Overall }
 import ./rates { Level, Rate }
 import ./timers { Nanos, Period, Timer, horizon_within, least_common_multiple, max_nanos }
 
@@ -115,27 +115,70 @@ fn rows_by_set(sets: [TimerSet], scales: [Scale], cap: Period, target: Level) ->
   sets.map(set => scales.map(scale => row_for(set, scale, cap, target)))
 }
 
-// What "least slack" says of the whole range, below the set's other rows.
-fn overall_cell(
-  timers: [Timer],
-  rows: [Row],
-  range: ScaleRange,
-  cap: Period,
-  target: Level,
-) -> Text {
-  require timers.size > 0
-
-  if rows.any(row => row[4] == "out of reach") { return "out of reach" }
-  if rows.any(row => row[4] == "over the cap") { return "over the cap" }
-  match overall.least_slack(timers, range, cap, target) {
+fn overall_text(found: Overall) -> Text {
+  match found {
     :slack(least) => time_text(least)
     :over_cap => "over the cap"
     :out_of_reach => "out of reach"
   }
 }
 
+// True if one of the rows has this under "least slack".
+fn any_says(rows: [Row], cell: Str) -> Bool { rows.any(row => row[4] == cell) }
+
+// The row that follows a set's others.
 fn overall_row(set: TimerSet, rows: [Row], range: ScaleRange, cap: Period, target: Level) -> Row {
-  ["{set}", "{range}", "-", "-", overall_cell(set.timers, rows, range, cap, target), "-"]
+  require rows.all(row => row.size == 6)
+  claim if succeeds {
+    result.size == 6
+      and result[0] == "{set}"
+      and result[1] == "{range}"
+      and result[2] == "-"
+      and result[3] == "-"
+      and result[5] == "-"
+  }
+
+  claim if succeeds {
+    if any row in rows { row[4] == "out of reach" } {
+      result[4] == "out of reach"
+    } else if any row in rows { row[4] == "over the cap" } {
+      result[4] == "over the cap"
+    } else {
+      overall.least_slack(set.timers, range, cap, target) returns found
+        and result[4] == overall_text(found)
+    }
+  }
+
+  found: Overall = if any_says(rows, "out of reach") {
+    :out_of_reach
+  } else if any_says(rows, "over the cap") {
+    :over_cap
+  } else {
+    overall.least_slack(set.timers, range, cap, target)
+  }
+
+  ["{set}", "{range}", "-", "-", overall_text(found), "-"]
+}
+
+fn with_overall_rows(
+  groups: [List<Row>],
+  sets: [TimerSet],
+  range: ScaleRange,
+  cap: Period,
+  target: Level,
+) -> List<List<Row>> {
+  require groups.size == sets.size
+  claim if succeeds {
+    result.size == sets.size and every at, set in sets {
+      overall_row(set, groups[at], range, cap, target) returns last
+        and result[at] == groups[at] + [last]
+    }
+  }
+
+  List.filled_by(
+    sets.size,
+    at => groups[at] + [overall_row(sets[at], groups[at], range, cap, target)],
+  )
 }
 
 const headings: Row = ["set", "scale", "horizon", "with no slack", "least slack", "with that slack"]
@@ -153,16 +196,22 @@ pub fn least_slacks(
   target: Level,
   has_overall: Bool = false,
 ) -> Text {
-  claim if succeeds and not has_overall {
+  claim if succeeds {
     rows_by_set(sets, reported_scales(scales), cap, target) returns rows
-      and result.ends_with(laid_out(rows))
+      and if has_overall {
+        with_overall_rows(rows, sets, scales, cap, target) returns more
+          and result.ends_with(laid_out(more))
+      } else {
+        result.ends_with(laid_out(rows))
+      }
   }
+
+  // Only the option makes it try every scale.
+  claim if not has_overall { overall.least_slack never called }
 
   var groups = rows_by_set(sets, reported_scales(scales), cap, target)
   if has_overall {
-    for at, set in sets {
-      groups[at].push(overall_row(set, groups[at], scales, cap, target))
-    }
+    groups = with_overall_rows(groups, sets, scales, cap, target)
   }
 
   "target {rates.level_text(target)} wakeups/s, horizon cap {time_text(cap)}\n{laid_out(groups)}"
