@@ -24,7 +24,7 @@ spec fn reaches(timers: [Timer], scale: Scale, slack: Nanos, target: Level) -> B
   axes.scaled(timers, scale) returns scaled and rates.reaches(scaled, slack, target)
 }
 
-pub spec fn is_least_slack_at(scale: Scale, least: Nanos, timers: [Timer], target: Level) -> Bool {
+spec fn is_least_slack_at(scale: Scale, least: Nanos, timers: [Timer], target: Level) -> Bool {
   axes.scaled(timers, scale) returns scaled and rates.is_least_slack(least, scaled, target)
 }
 
@@ -110,6 +110,8 @@ pub fn least_slack(timers: [Timer], range: ScaleRange, cap: Period, target: Leve
       spec less = least
       least = rates.least_slack(scaled, horizon, target) else return :out_of_reach
       spec neediest = scale
+
+      // The slack has only grown, so it's still enough for the scales that were tried before.
       proof averaging.more_slack_stays_within(
         scaled,
         min(least, less),

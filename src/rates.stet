@@ -85,6 +85,8 @@ pub fn run_until_repeat(timers: [Timer], horizon: Period, slack: Nanos) -> Rate 
 
     // Nothing overflows, since only a horizon that carries nothing over can pass without a wakeup.
     invariant from < horizon and 0 <= wakeups <= patience <= horizon
+
+    // Until there's a wakeup, nothing new is carried over.
     invariant wakeups > 0 or from == mark or from == 0
     invariant horizons <= wakeups * stride + if from == 0 { 1 } else { 0 }
 

@@ -59,6 +59,8 @@ proof fn wakeups_repeat(timers: [Timer], horizon: Int, slack: Nanos, due: Int) {
   claim wakeup_for(timers, slack, due + horizon) == wakeup_for(timers, slack, due) + horizon
 
   wakeup = wakeup_for(timers, slack, due)
+
+  // The same deadline comes a horizon later.
   prove every timer in timers {
     if wakeup - timer.own_slack(slack) >= due and timer.is_due(wakeup - timer.own_slack(slack)) {
       is_deadline(wakeup + horizon, timers, slack, due + horizon)
