@@ -18,11 +18,24 @@ That saves map.ppm, with a panel for each of the two sets, and prints:
 
 | Option | Meaning |
 |-|-|
+| `--overall` | Adds a row for each set, with the least slack that's enough for the whole range of scales. |
 | `--levels 50,100,200` | The contours, in wakeups per second. By default, round ones are chosen to suit the picture. |
 | `--cap 60s` | The longest horizon to simulate. Columns with a longer one are hatched. |
 | `--width 600`, `--height 400` | How many scales and slacks to simulate, from 2 to 4096. Each pair is one pixel. |
 
 Times are in `s`, `ms`, `us` or `ns`, and a bare number is in nanoseconds. Each must be a whole number of nanoseconds, up to 10^18.
+
+## One slack for the whole range
+A system has one slack setting, however its periods are scaled. With `--overall`, each set gets one more row, with the least slack that reaches the target at every scale in the range. That's every whole thousandth, whatever the picture's width, so it can be more than any other row says. With `--scale 1..1.2 --target 100 --overall`, scale 1.199 needs the most:
+
+    set        scale   horizon  with no slack  least slack  with that slack
+    10ms,25ms  1       50ms     120/s          5ms          100/s
+    10ms,25ms  1.2     60ms     100/s          0            100/s
+    10ms,25ms  1..1.2  -        -              5.995ms      -
+
+If another of the set's rows says `out of reach`, so does this one. Failing that, if one says `over the cap`, so does this one. Failing both, the scales between the rows are treated in the same way. Rounding can take one of those over the cap, if a period isn't whole microseconds.
+
+The time it takes follows the number of scales, and the wakeups in each horizon. With `--scale 0.5..2 --target 150`, it adds under a second for `1ms,16.667ms`, and about two for `122.07us,976.56us`. Even the simplest set takes a second for every five million scales, so `--scale 0.001..300000` takes a minute. The picture is the same as without the option.
 
 ## Offsets and limits
 A timer is `PERIOD`, `PERIOD+OFFSET`, `PERIOD~LIMIT` or `PERIOD+OFFSET~LIMIT`, as in `4ms,10ms~1ms,25ms+3ms~0`.
@@ -73,9 +86,12 @@ For any periods, offsets, limits and slack:
 These proofs are about the rates that are found. That the search for a repeat always ends is only tested.
 
 For the table:
-- Each set has a row for both ends of the scale's range, for scale 1 if that's in the range, and for no other scale.
-- A row says "over the cap" exactly when the horizon is. Otherwise it says "out of reach" exactly when no slack reaches the target with that row's scaled timers. In any other row, the slack reaches the target, and no smaller slack does.
+- Each set has a row for both ends of the scale's range, for scale 1 if that's in the range, and for no other single scale.
+- Such a row says "over the cap" exactly when the horizon is. Otherwise it says "out of reach" exactly when no slack reaches the target with that row's scaled timers. If it says neither, the slack reaches the target, and no smaller slack does.
 - Its two rates are those with no slack and with that slack. The rate "at best" is the one with the most slack, so no slack gives a lower one.
+- With `--overall`, each set has one more row after those. Without it, there's no such row and no search of the range.
+- That row says "out of reach" if another of the set's rows does, and failing that "over the cap" if one does. Otherwise it says "out of reach" exactly when some scale in the range is within the cap and out of reach, and failing that "over the cap" exactly when some scale is over it.
+- If it says neither, its slack reaches the target at every scale in the range, and no smaller slack does. It's never less than the least slack of any one scale.
 - That table is what's printed, and only once the picture has been saved.
 
 These proofs stop at the text: how a number is rounded and spelled, and how the rows are put under their headings, are only tested.
@@ -93,9 +109,10 @@ These stop at the palette and at the panel's edge: which color a rate has, where
 - Reading the command line, including each timer's offset and limit, and passing its options on to the picture.
 - That a repeat is always found. Small sets are compared with a model that runs the timers on, and knows nothing of horizons.
 - The table's spelling and layout. Generated tables are compared with trying each slack in turn.
+- That `--overall` leaves the picture and the exit code as they are.
 - The colors, the automatic levels and the legend's range of rates. test/picture.py matches each pixel of a saved picture with its place in the legend strip, by the levels written there and a separate model's rates.
 - The titles, ticks and labels. test/labels.py reads all the text in a saved picture, and checks what each label says and where it stands.
 - That the picture is saved whole or not at all, under simulated crashes, power cuts and disk failures.
-- The time taken. test/speed.py and test/run.sh limit it for plain sets of whole microseconds, and for `100us,1ms+250us,30s~1ms`.
+- The time taken. test/speed.py and test/run.sh limit it for plain sets of whole microseconds, for `100us,1ms+250us,30s~1ms`, and for `--overall` with a million scales.
 
 That the drawing stays inside the picture, and uses only the font's characters, is checked at run time. The scripts need python3.
