@@ -35,7 +35,7 @@ A system has one slack setting, however its periods are scaled. With `--overall`
 
 If another of the set's rows says `out of reach`, so does this one. Failing that, if one says `over the cap`, so does this one. Failing both, the scales between the rows are treated in the same way. Rounding can take one of those over the cap, if a period isn't whole microseconds.
 
-The time it takes follows the number of scales, and the wakeups in each horizon. With `--scale 0.5..2 --target 150`, it adds under a second for `1ms,16.667ms`, and about two for `122.07us,976.56us`. Even the simplest set takes a second for every five million scales, so `--scale 0.001..300000` takes a minute. The picture is the same as without the option.
+The time it takes follows the number of scales, and the wakeups in each horizon. With `--scale 0.5..2 --target 150`, it adds under a second for `1ms,16.667ms`, and about two for `122.07us,976.56us`. Even the simplest set takes a second for every five million scales, so `--scale 0.001..300000` takes a minute. A timer of nanoseconds beside one of seconds is far slower, since rounding gives some scales hundreds of millions of due times: `1s,5ns` takes over six minutes with `--scale 1..1.2 --target 100`. A lower `--cap` cuts that short, and the row then says `over the cap`. The picture is the same as without the option.
 
 ## Offsets and limits
 A timer is `PERIOD`, `PERIOD+OFFSET`, `PERIOD~LIMIT` or `PERIOD+OFFSET~LIMIT`, as in `4ms,10ms~1ms,25ms+3ms~0`.
