@@ -70,40 +70,47 @@ Brighter means more wakeups. Dark lines are contours, and the cyan line is where
 | `10us,30s~1ms` | 92 |
 
 ## What's proved
-A rate here is always the long-run rate of timers that start at their offsets and never stop, and a slack is any from 0 to 10^18 ns.
+A rate here is the long-run rate of timers that start at their offsets and never stop. A slack is any from 0 to 10^18 ns, and a scale is any whole thousandth. The proofs say that an answer is right. That you get one, and how soon, is only tested.
 
 For any periods, offsets, limits and slack:
-- Every due time, however late, has a wakeup that's neither before it nor later than the slack or its timer's limit allows.
+- No timer ever fires early, or later than the slack or its own limit allows.
 - Each wakeup is at the earliest deadline of anything not yet served.
-- The rate is exact: from some time on and forever, each span of the repeat's length has the repeat's number of wakeups.
-- With zero slack, the count is the number of distinct due times in the horizon.
-- The simulator, which skips from event to event, gives the same count as a loop over every nanosecond, and carries as much over into the next horizon. Neither can overflow, and nor can the search for the repeat.
-- No other schedule serves the due times up to any moment on time with fewer wakeups, and more slack never raises the rate.
-- Two sets that have the same due times, each with the same tightest limit in both, have the same rate.
-- The horizon is the periods' least common multiple, and finding it can't overflow. A column is left unsimulated exactly when that exceeds the cap.
-- With no offsets and a slack below the shortest period, n horizons have exactly n times the wakeups of one, and the repeat that's found is one horizon long.
+- No other schedule that's on time wakes less often, and more slack never raises the rate.
+- The rate is exact: once the wakeups settle, every repeat has the number that was counted, forever.
+- With zero slack, there's one wakeup for each distinct due time.
+- Skipping from event to event gives the same count as stepping through every nanosecond.
+- Two sets have the same rate if they have the same due times, and the same tightest limit at each.
+- With no offsets and a slack below the shortest period, every horizon has the same number of wakeups, so only one is simulated.
+- The horizon is the periods' least common multiple.
+- Nothing overflows in finding the horizon, counting the wakeups or looking for their repeat.
 
-These proofs are about the rates that are found. That the search for a repeat always ends is only tested.
+For scaling:
+- Each scaled period and offset is the nearest nanosecond, and an offset that then equals its period is 0. Limits don't change.
+- A scale is refused if it takes a period outside 1 to 10^18 ns.
 
 For the table:
-- Each set has a row for both ends of the scale's range, for scale 1 if that's in the range, and for no other single scale.
-- Such a row says "over the cap" exactly when the horizon is. Otherwise it says "out of reach" exactly when no slack reaches the target with that row's scaled timers. If it says neither, the slack reaches the target, and no smaller slack does.
-- Its two rates are those with no slack and with that slack. The rate "at best" is the one with the most slack, so no slack gives a lower one.
-- With `--overall`, each set has one more row after those. Without it, there's no such row and no search of the range.
-- That row says "out of reach" if another of the set's rows does, and failing that "over the cap" if one does. Otherwise it says "out of reach" exactly when some scale in the range is within the cap and out of reach, and failing that "over the cap" exactly when some scale is over it.
-- If it says neither, its slack reaches the target at every scale in the range, and no smaller slack does. It's never less than the least slack of any one scale.
-- That table is what's printed, and only once the picture has been saved.
+- Each set has a row for both ends of the scale's range, and for scale 1 if that's in the range. No other scale has its own row.
+- A row says "over the cap" exactly when its horizon exceeds the cap. Otherwise it says "out of reach" exactly when no slack reaches the target.
+- If it says neither, its slack reaches the target, and no smaller slack does.
+- Its rates come from the exact counts with no slack and with that slack. "At best" is the lowest rate that any slack gives.
+- The table is printed only once the picture has been saved.
 
-These proofs stop at the text: how a number is rounded and spelled, and how the rows are put under their headings, are only tested.
+For `--overall`:
+- Each set gets one more row, after its others. Without the option there's no such row, and the range isn't searched.
+- The row says "out of reach" if another of the set's rows does, and failing that "over the cap" if one does. If none says either, the same rule is applied to every scale in the range.
+- Otherwise its slack reaches the target at every scale in the range, and no smaller slack does. So it's never less than the slack in another of the set's rows.
+
+The table's proofs stop before the text. Working out a printed rate per second from its count is only tested. So are writing each number, laying out the rows, and the horizon that's shown in a row that's over the cap.
 
 For each panel:
-- The columns' scales and the rows' slacks are evenly spaced, to the nearest thousandth and nanosecond. Each scaled period is the nearest nanosecond, and a scale is refused exactly when that's outside 1 to 10^18. Each scaled offset is the nearest too, or 0 if that equals its period, and the limits are unchanged.
-- Each pixel has the rate for its own column's scale and its own row's slack, even if it shares a simulation with others.
-- A rate is in the band between the levels on either side of it, and one that equals a level is in the band below. Sorting the levels loses none.
-- A pixel is hatched if it has no rate. It's on the target's line, or else on a contour, exactly when its rate is at or below that level and a neighbor's is above it. Otherwise it gets its own rate's color.
-- Painting the panel puts each of those colors at its own pixel, with scale across and slack up.
+- The columns' scales and the rows' slacks are evenly spaced, to the nearest thousandth and nanosecond.
+- A column is hatched exactly when its horizon exceeds the cap.
+- Every other pixel has the rate for its own scale and slack, even if it shares a simulation with others.
+- A rate is in the band between the levels on either side of it, or in the band below a level that it equals. Sorting the levels loses none.
+- A pixel is on a level's contour exactly when its rate is at or below that level and a neighbor's is above it. The target's line follows the same rule, and covers any contour. A pixel on neither gets its own rate's color.
+- Each pixel is painted in its own place, with scale across and slack up.
 
-These stop at the palette and at the panel's edge: which color a rate has, where the panel goes, and that nothing is later drawn over it are only tested.
+The panel's proofs stop before the finished picture. Which color a rate has, where the panel goes, that nothing is later drawn over it, and writing the PPM file are only tested.
 
 ## What's only tested
 - Reading the command line, including each timer's offset and limit, and passing its options on to the picture.
