@@ -36,6 +36,17 @@ grep -q '^1ms,16.667ms  *1  *16.667s  *1059.939/s  *6ms  *144.997/s$' out
   100us,1ms+250us,30s~1ms > out)
 grep -q '^100us,1ms+250us,30s~1ms  *1  *30s  *11000/s  *6.6ms  *150/s$' out
 
+# A limit that no slack in the map reaches. It needs about a second of processor time.
+(ulimit -t 10; "$PROGRAM" --scale 0.5..2 --slack 0..10ms --target 150 -o loose.ppm \
+  20us,1ms,30s~1s > out)
+cmp out - <<END
+target 150 wakeups/s, horizon cap 60s
+set              scale  horizon  with no slack  least slack  with that slack
+20us,1ms,30s~1s  0.5    15s      100000/s       6.66ms       149.925/s
+20us,1ms,30s~1s  1      30s      50000/s        6.66ms       149.701/s
+20us,1ms,30s~1s  2      60s      25000/s        6.64ms       149.701/s
+END
+
 # The longest period, offset and limit.
 "$PROGRAM" --scale 1..1 --slack "0..$longest" --cap $longest --target 0.000001 -o long.ppm \
   "$longest+999999999.999999999s~$longest,500000000s~0" > out
