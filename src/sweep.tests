@@ -1,4 +1,4 @@
-import ./samples { plain }
+import ./samples { SmallTimer, plain, small, small_cap }
 
 fn wakeups(map: PhaseMap, column: Int) -> List<Int?> {
   List.filled_by(3, row => map.rate_at(column, row)?.wakeups)
@@ -35,4 +35,25 @@ test "the horizon is that of the rounded periods" {
     small_grid(ScaleRange { low: 1, high: 1.5 }, 39),
   )
   expect map.columns.map(column => column is :over_cap) == [false, true, false]
+}
+
+type SmallSlack = Int where 0 <= it <= 40
+
+// A rate says which horizon was simulated, and how many times, so equal rates took equal work.
+test "a limit at or above the top slack makes no difference to what's simulated" (
+  drawn: [SmallTimer; 3],
+  top: SmallSlack,
+) {
+  grid = Grid {
+    ..small_grid(ScaleRange { low: 1, high: 3 }, 3 * small_cap),
+    slacks: SlackRange { low: 0, high: top },
+  }
+
+  timers = small(drawn)
+  without = timers.map(timer => {
+    if timer.limit is some(limit) and limit >= top { Timer { ..timer, limit: none } } else { timer }
+  })
+
+  expect simulate_set(TimerSet { timers }, grid).columns
+    == simulate_set(TimerSet { timers: without }, grid).columns
 }

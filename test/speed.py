@@ -23,13 +23,21 @@ def draw_periods(rng, unit):
             return periods
 
 
-rng = random.Random(1)
+def run(arguments):
+    print(arguments, flush=True)
+    command = [os.environ["PROGRAM"], "-o", "map.ppm", *arguments.split()]
+    subprocess.run(command, check=True, stdout=subprocess.DEVNULL, preexec_fn=limit_time)
+
+
+rng, limits = random.Random(1), random.Random(2)
 for unit in [1, 10, 125]:
     for scale in ["0.5..2", "0.999..1.001", "1..1", "0.1..1.5"]:
         periods = draw_periods(rng, unit)
         most_slack = min(periods) * rng.choice([1, 3, 10])
-        arguments = f"--scale {scale} --slack {rng.choice([0, most_slack // 2])}us..{most_slack}us"
-        arguments += " --target 1000 " + ",".join(f"{period}us" for period in periods)
-        print(arguments, flush=True)
-        command = [os.environ["PROGRAM"], "-o", "map.ppm", *arguments.split()]
-        subprocess.run(command, check=True, stdout=subprocess.DEVNULL, preexec_fn=limit_time)
+        options = f"--scale {scale} --slack {rng.choice([0, most_slack // 2])}us..{most_slack}us"
+        options += " --target 1000 "
+        run(options + ",".join(f"{period}us" for period in periods))
+
+        # Limits at or above the top slack change no pixel, so they get no more time.
+        loose = [f"~{most_slack}us", f"~{most_slack + 1}us", "~1s", ""]
+        run(options + ",".join(f"{period}us{limits.choice(loose)}" for period in periods))
