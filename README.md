@@ -58,8 +58,8 @@ Brighter means more wakeups. Dark lines are contours, and the cyan line is where
 - Scales are whole thousandths, and scaled periods and offsets are rounded to the nearest nanosecond. An offset that then equals its period counts as 0. Periods of whole microseconds never need rounding. With others, the horizon can jump from one column to the next, which shows as hatched stripes. If you get stripes or a slow run, give whole microseconds, such as `122us,976us` for `122.07us,976.56us`.
 - Without limits, enough slack reaches any target, though it may be more than the map shows.
 - Pixels that are bound to have the same count share one simulation, so periods of whole microseconds, with no offsets or limits, usually take under a second. Columns whose periods are rounded share little, and their time follows the number of wakeups: `122.07us,976.56us` with `--scale 0.5..2 --slack 0..100us` takes about 40 seconds on four cores. A lower `--cap` hatches the slow columns.
-- Without offsets, a slack below the shortest period needs only one horizon. With more slack, in the map or to reach the target, a simulation runs on until the wakeups repeat, which can take a few steps for each due time in the horizon. That's slow when the horizon has many due times and the slacks span many periods. On four cores, `1ms,16.667ms` with `--scale 0.5..2` takes about a second with `--slack 0..10ms`, 4 seconds with `0..100ms` and 9 seconds with `0..1s`. A timer that's only ever due along with another, and whose limit is no tighter, is left out first, so `10us,30s` is as quick as `10us`.
-- Offsets and limits can make a run much slower, if its horizon has many due times. A limit isn't scaled, so fewer columns share a simulation, and an offset that's finer than the periods has the same effect. Either can also keep a slow timer from being left out. A smaller picture or a lower `--cap` helps. These were measured on four cores at the default size, with `--scale 0.5..2 --slack 0..10ms`:
+- Without offsets, a slack below the shortest period needs only one horizon. With more slack, in the map or to reach the target, a simulation runs on until the wakeups repeat, which can take a few steps for each due time in the horizon. That's slow when the horizon has many due times and the slacks span many periods. On four cores, `1ms,16.667ms` with `--scale 0.5..2` takes about a second with `--slack 0..10ms`, 4 seconds with `0..100ms` and 9 seconds with `0..1s`. A timer that's only ever due along with another, and whose limit is no tighter, is left out first, so `10us,30s` is as quick as `10us`. A limit at or above the map's top slack adds nothing to the picture's time.
+- Offsets, and limits below the top slack, can make a run much slower, if its horizon has many due times. A limit isn't scaled, so fewer columns share a simulation, and an offset that's finer than the periods has the same effect. Either can also keep a slow timer from being left out. A smaller picture or a lower `--cap` helps. These were measured on four cores at the default size, with `--scale 0.5..2 --slack 0..10ms`:
 
 | Set | Seconds |
 |-|-:|

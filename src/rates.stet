@@ -125,9 +125,16 @@ pub fn rate_with(timers: [Timer], horizon: Period, slack: Nanos) -> Rate {
   claim never panics
   claim is_long_run_rate(result, timers, slack)
 
-  (kept, kept_horizon) = essential(timers, horizon)
+  (kept, kept_horizon) = essential(timers, horizon, slack)
   rate = run_until_repeat(kept, kept_horizon, slack)
-  proof repeating.same_deadlines_settle_alike(kept, timers, slack, rate.wakeups, rate.length())
+  proof repeating.same_deadlines_settle_alike(
+    kept,
+    timers,
+    slack,
+    slack,
+    rate.wakeups,
+    rate.length(),
+  )
   rate
 }
 
@@ -169,13 +176,14 @@ pub proof fn same_deadlines_have_the_same_rate(
   timers: [Timer],
   other: Rate,
   others: [Timer],
+  most: Nanos,
   slack: Nanos,
 ) {
   require is_long_run_rate(rate, timers, slack), is_long_run_rate(other, others, slack)
-  require have_same_deadlines(timers, others)
+  require have_same_deadlines(timers, others, most), slack <= most
   claim rate.wakeups * other.length() == other.wakeups * rate.length()
 
-  repeating.same_deadlines_settle_alike(timers, others, slack, rate.wakeups, rate.length())
+  repeating.same_deadlines_settle_alike(timers, others, most, slack, rate.wakeups, rate.length())
 
   // Neither rate is above the other.
   more_slack_never_raises_the_rate(others, rate, slack, other, slack)

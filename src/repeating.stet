@@ -228,7 +228,7 @@ pub proof fn running_on_gives_the_same_rate(
 
 // Whichever timer the others wake for, one of these is due with it and can't wait any longer.
 proof fn stricter_wakes_no_later(timers: [Timer], others: [Timer], slack: Nanos, due: Unbounded) {
-  require is_as_strict(timers, others), due.value >= 0
+  require is_as_strict(timers, others, slack), due.value >= 0
   claim if is_due(others, due.value) {
     is_due(timers, due.value)
       and wakeup_for(timers, slack, due.value) <= wakeup_for(others, slack, due.value)
@@ -242,7 +242,7 @@ proof fn same_deadlines_wake_alike(
   from: Unbounded,
   end: Int,
 ) {
-  require have_same_deadlines(timers, others), from.value >= 0
+  require have_same_deadlines(timers, others, slack), from.value >= 0
   decreases max(end - from.value, 0)
   claim wake_times(timers, end, slack, from.value) == wake_times(others, end, slack, from.value)
 
@@ -258,11 +258,13 @@ proof fn same_deadlines_wake_alike(
 pub proof fn same_deadlines_settle_alike(
   timers: [Timer],
   others: [Timer],
+  most: Nanos,
   slack: Nanos,
   wakeups: Int,
   length: Int,
 ) {
-  require have_same_deadlines(timers, others), settles_into(timers, slack, wakeups, length)
+  require have_same_deadlines(timers, others, most), slack <= most
+  require settles_into(timers, slack, wakeups, length)
   claim settles_into(others, slack, wakeups, length)
 
   prove every start: Unbounded {

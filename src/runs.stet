@@ -52,7 +52,8 @@ pub fn Runs.rates_with(edit self, timers: [Timer], horizon: Period, slacks: [Nan
   claim result.size == slacks.size
   claim every at, rate in result { is_long_run_rate(rate, timers, slacks[at]) }
 
-  (kept, kept_horizon) = essential(timers, horizon)
+  most = slacks.max() else return []
+  (kept, kept_horizon) = essential(timers, horizon, most)
   unit = common_unit(kept, kept_horizon)
   short = kept.map(timer => Timer {
     period: timer.period / unit,
@@ -80,6 +81,7 @@ pub fn Runs.rates_with(edit self, timers: [Timer], horizon: Period, slacks: [Nan
     repeating.same_deadlines_settle_alike(
       kept,
       timers,
+      most,
       slacks[at],
       rate.wakeups,
       rate.horizons * kept_horizon,

@@ -29,22 +29,24 @@ pub spec fn is_due(timers: [Timer], time: Int) -> Bool {
 // A time or a count with no limit, since the timers never stop.
 pub spec data Unbounded { value: Int }
 
-// True if, whenever one of the others is due, so is one of these whose limit is at least as tight.
-pub spec fn is_as_strict(timers: [Timer], others: [Timer]) -> Bool {
+// True if, whenever one of the others is due, so is one of these that can't wait any longer, with
+// any slack up to `most`.
+pub spec fn is_as_strict(timers: [Timer], others: [Timer], most: Nanos) -> Bool {
   every time: Unbounded {
     every other in others {
       if time.value >= 0 and other.is_due(time.value) {
         any timer in timers {
-          timer.is_due(time.value) and timer.own_slack(max_nanos) <= other.own_slack(max_nanos)
+          timer.is_due(time.value) and timer.own_slack(most) <= other.own_slack(most)
         }
       }
     }
   }
 }
 
-// True if the sets have the same due times, and each has the same tightest limit in both.
-pub spec fn have_same_deadlines(timers: [Timer], others: [Timer]) -> Bool {
-  is_as_strict(timers, others) and is_as_strict(others, timers)
+// True if the sets have the same due times, and each has the same tightest limit in both. Limits of
+// `most` or more don't count.
+pub spec fn have_same_deadlines(timers: [Timer], others: [Timer], most: Nanos) -> Bool {
+  is_as_strict(timers, others, most) and is_as_strict(others, timers, most)
 }
 
 // True if this is a whole number of every period, so that the due times repeat after it.
@@ -118,30 +120,37 @@ pub fn horizon_within(timers: [Timer], cap: Period) -> Period? {
   Period(multiple.low)
 }
 
-// True if this timer is due whenever the other is, and can't wait any longer.
-fn Timer.covers(self, other: Timer) -> Bool {
+// True if this timer is due whenever the other is, and can't wait any longer with any slack up
+// to `most`.
+fn Timer.covers(self, other: Timer, most: Nanos) -> Bool {
   other.period % @period == 0
     and other.offset % @period == @offset
-    and @own_slack(max_nanos) <= other.own_slack(max_nanos)
+    and @own_slack(most) <= other.own_slack(most)
 }
 
-// Leaves out each timer that another covers, and returns the rest with their own horizon. That can
-// be far shorter to simulate, as 10us is than 10us,30s.
-pub fn essential(timers: [Timer], horizon: Period) -> (List<Timer>, Period) {
+// The same timer, without its limit if no slack up to `most` exceeds that.
+fn Timer.loosened(self, most: Nanos) -> Timer {
+  if @own_slack(most) == most { Timer { ..self, limit: none } } else { self }
+}
+
+// Leaves out what makes no difference with any slack up to `most`: each limit that's no lower, and
+// each timer that another covers. It returns the rest with their own horizon, which can be far
+// shorter to simulate, as 10us is than 10us,30s.
+pub fn essential(timers: [Timer], horizon: Period, most: Nanos) -> (List<Timer>, Period) {
   require timers.size > 0
   proved require is_common_multiple(timers, horizon)
   claim never panics
-  claim result.0.size > 0 and have_same_deadlines(result.0, timers)
+  claim result.0.size > 0 and have_same_deadlines(result.0, timers, most)
   claim is_common_multiple(result.0, result.1)
 
   var kept = List<Timer>()
-  rising = timers.sorted_by(timer => (timer.period, timer.own_slack(max_nanos)))
+  rising = timers.sorted_by(timer => (timer.period, timer.own_slack(most)))
   for at, timer in rising {
     invariant every seen in rising[..at] {
-      any shorter in kept { shorter.covers(seen) }
+      any shorter in kept { shorter.covers(seen, most) }
     }
 
-    if not kept.any(shorter => shorter.covers(timer)) { kept.push(timer) }
+    if not kept.any(shorter => shorter.covers(timer, most)) { kept.push(timer.loosened(most)) }
   }
 
   prove is_common_multiple(kept, horizon)

@@ -38,19 +38,24 @@ test "the horizon is the first time that all the timers are due together again" 
 }
 
 test "a timer is left out if a shorter one is always due with it" {
-  expect essential(plain([30, 10, 4, 10, 8]), 120) == (plain([4, 10]), 20)
-  expect essential(plain([6, 10, 15]), 30) == (plain([6, 10, 15]), 30)
+  expect essential(plain([30, 10, 4, 10, 8]), 120, max_nanos) == (plain([4, 10]), 20)
+  expect essential(plain([6, 10, 15]), 30, max_nanos) == (plain([6, 10, 15]), 30)
 }
 
 test "a timer with an offset is left out only if it still falls on the shorter one" {
-  expect essential(written("20+13,10+3"), 20) == (written("10+3"), 10)
-  expect essential(written("20+3,10,10+9"), 20) == (written("10,10+9,20+3"), 20)
+  expect essential(written("20+13,10+3"), 20, max_nanos) == (written("10+3"), 10)
+  expect essential(written("20+3,10,10+9"), 20, max_nanos) == (written("10,10+9,20+3"), 20)
 }
 
 test "a timer isn't left out if its limit is the tighter one" {
   loose = Timer { period: 10, limit: 2 }
   tight = Timer { period: 10, limit: 1 }
-  expect essential([loose, Timer { period: 10 }, tight], 10).0 == [tight]
-  expect essential([loose, Timer { period: 20, limit: 2 }], 20).0 == [loose]
-  expect essential([loose, Timer { period: 20, limit: 1 }], 20).0.size == 2
+  expect essential([loose, Timer { period: 10 }, tight], 10, max_nanos).0 == [tight]
+  expect essential([loose, Timer { period: 20, limit: 2 }], 20, max_nanos).0 == [loose]
+  expect essential([loose, Timer { period: 20, limit: 1 }], 20, max_nanos).0.size == 2
+}
+
+test "a limit that no slack exceeds is left out, and so doesn't keep its timer in" {
+  expect essential(written("2~9,30~5"), 30, 5) == (written("2"), 2)
+  expect essential(written("2~9,30~5"), 30, 6) == (written("2,30~5"), 30)
 }
