@@ -399,20 +399,53 @@ test "out of reach comes before over the cap" with scenarios {
 test "the overall row covers the scales that have no row and no column" with scenarios {
   expected = """
     target 100 wakeups/s, horizon cap 60s
-    set                      scale  horizon      with no slack  least slack   with that slack
-    10ms,25ms                1      50ms         120/s          5ms           100/s
-    10ms,25ms                2      100ms        60/s           0             60/s
-    10ms,25ms                1..2   -            -              5.995ms       -
-    10ms~1ms,10ms+1ms~1ms    1      10ms         200/s          1ms           100/s
-    10ms~1ms,10ms+1ms~1ms    2      20ms         100/s          0             100/s
-    10ms~1ms,10ms+1ms~1ms    1..2   -            -              out of reach  -
-    10.001001ms,20.002002ms  1      20.002002ms  99.99/s        0             99.99/s
-    10.001001ms,20.002002ms  2      40.004004ms  49.995/s       0             49.995/s
-    10.001001ms,20.002002ms  1..2   -            -              over the cap  -
+    set                      scale  horizon            with no slack  least slack   with that slack
+    10ms,25ms                1      50ms               120/s          5ms           100/s
+    10ms,25ms                2      100ms              60/s           0             60/s
+    10ms,25ms                1..2   -                  -              5.995ms       -
+    10ms~1ms,10ms+1ms~1ms    1      10ms               200/s          1ms           100/s
+    10ms~1ms,10ms+1ms~1ms    2      20ms               100/s          0             100/s
+    10ms~1ms,10ms+1ms~1ms    1..2   19.99ms            -              out of reach  at scale 1.999
+    10.001001ms,20.002002ms  1      20.002002ms        99.99/s        0             99.99/s
+    10.001001ms,20.002002ms  2      40.004004ms        49.995/s       0             49.995/s
+    10.001001ms,20.002002ms  1..2   611922.688600251s  -              over the cap  at scale 1.749
 
     """
   options = "--scale 1..2 --target 100 --overall"
   expect_table("{options} 10ms,25ms 10ms~1ms,10ms+1ms~1ms 10.001001ms,20.002002ms", expected)
+}
+
+test "an overall row names the highest scale that's over the cap, if no other row shows one"
+    with scenarios {
+  expected = """
+    target 100 wakeups/s, horizon cap 60s
+    set                      scale  horizon             with no slack  least slack   with that slack
+    16.666667ms,33.333334ms  1      33.333334ms         60/s           0             60/s
+    16.666667ms,33.333334ms  2      66.666668ms         30/s           0             30/s
+    16.666667ms,33.333334ms  1..2   2220000.633294445s  -              over the cap  at scale 1.999
+    7.8125ms,31.25ms,1s      1      1s                  128/s          7.8125ms      64/s
+    7.8125ms,31.25ms,1s      2      2s                  64/s           0             64/s
+    7.8125ms,31.25ms,1s      1..2   7804689.703s        -              over the cap  at scale 1.999
+    10ms,20ms                1      20ms                100/s          0             100/s
+    10ms,20ms                2      40ms                50/s           0             50/s
+    10ms,20ms                1..2   -                   -              0             -
+
+    """
+  options = "--scale 1..2 --slack 0..10ms --target 100 --overall --width 60 --height 40"
+  expect_table("{options} 16.666667ms,33.333334ms 7812500,31250000,1s 10ms,20ms", expected)
+}
+
+test "and likewise the highest scale that's out of reach" with scenarios {
+  expected = """
+    target 200 wakeups/s, horizon cap 60s
+    set              scale   horizon  with no slack  least slack   with that slack
+    5ms~2ms,6ms~2ms  1       30ms     333.333/s      2ms           200/s
+    5ms~2ms,6ms~2ms  1.5     45ms     222.222/s      1.5ms         177.778/s
+    5ms~2ms,6ms~2ms  1..1.5  39.99ms  -              out of reach  at scale 1.333
+
+    """
+  options = "--scale 1..1.5 --slack 0..10ms --target 200 --overall --width 60 --height 40"
+  expect_table("{options} 5ms~2ms,6ms~2ms", expected)
 }
 
 test "a row that's over the cap decides, even if a scale with no row is out of reach"
