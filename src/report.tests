@@ -79,3 +79,43 @@ test "so does a table of timers with offsets and limits, which may be out of rea
       and is_about(best, model.repeat_of(timers, most))
   }
 }
+
+type LowUnits = Int where 500 <= it <= 2000
+type Steps = Int where 0 <= it <= 12
+type ShortLimit = Int where 0 <= it <= 400
+type LongPeriod = Int where 300 <= it <= 1500
+type Thousands = Int where 300 <= it <= 4000
+
+// The cells of each row, below the headings.
+fn rows_of(set: TimerSet, low: Int, high: Int, cap: Period, target: Level) -> List<Row> {
+  range = ScaleRange { low: axes.Thousandths.units(low), high: axes.Thousandths.units(high) }
+  least_slacks([set], range, cap, target, true).lines()[2..].map(line => cells_of(line))
+}
+
+// Rounding makes these periods' horizon, and their best rate, jump about from scale to scale.
+test "an overall row's refusal can always be seen in another row, or at the scale that it names" (
+  period: LongPeriod,
+  limits: [ShortLimit; 2],
+  low: LowUnits,
+  more: Steps,
+  thousands: Thousands,
+) {
+  set = TimerSet {
+    timers: [Timer { period, limit: limits[0] }, Timer { period: 2 * period, limit: limits[1] }],
+  }
+
+  cap = each(10_000, max_nanos)
+  target = Level(thousands * 1000)
+  rows = rows_of(set, low, low + more, cap, target)
+  last = rows[rows.size - 1]
+  verdict = last[4]
+  is_explained = rows[..rows.size - 1].any(row => row[4] is "out of reach" | "over the cap")
+  if is_explained or verdict is not "out of reach" | "over the cap" {
+    expect last[2..].join("|") == "-|-|{verdict}|-"
+    return
+  }
+
+  alone = List.filled_by(more + 1, at => rows_of(set, low + at, low + at, cap, target)[0])
+  highest = alone.last_where(row => row[4] == verdict) else panic("some scale gets that verdict")
+  expect last[2..].join("|") == "{highest[2]}|-|{verdict}|at scale {highest[1]}"
+}
