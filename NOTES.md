@@ -1,7 +1,7 @@
 # Notes
 
 ## Open questions
-- What should the overall row say if the set's other rows all have a slack, but a scale between them is out of reach or over the cap? The ticket doesn't say. No slack is then known to be enough, so the row says "out of reach" if any scale is, and failing that "over the cap". For example, `122.07us,976.56us` is within the cap at scales 1 and 2, but rounding takes it over at 1.002.
+None.
 
 ## Rules that must always hold
 1. No timer fires before its due time, or later than the slack or its own limit allows, and no schedule that keeps to that wakes less often.
@@ -19,6 +19,7 @@
 13. A set's overall slack reaches the target at every scale in the range, and no smaller slack does. That's every whole thousandth, whether or not it has a row or a column of the picture.
 14. A set's overall slack is never less than the slack in any of its other rows.
 15. `--overall` only adds rows, and widens columns to fit them. Without it, none of its work is done.
+16. The scale that an overall row names, asked for alone, gets the same verdict and the same horizon.
 
 ## Other rules
 - Sets are alternatives, and never run together. Each has its own horizon and its own panel.

@@ -33,7 +33,12 @@ A system has one slack setting, however its periods are scaled. With `--overall`
     10ms,25ms  1.2     60ms     100/s          0            100/s
     10ms,25ms  1..1.2  -        -              5.995ms      -
 
-If another of the set's rows says `out of reach`, so does this one. Failing that, if one says `over the cap`, so does this one. Failing both, the scales between the rows are treated in the same way. Rounding can take one of those over the cap, if a period isn't whole microseconds.
+If another of the set's rows says `out of reach`, so does this one. Failing that, if one says `over the cap`, so does this one. Failing both, the scales between the rows are treated in the same way, and the row names the highest scale that its verdict is true of, with that scale's horizon. Rounding can take one of them over the cap, if a period isn't whole microseconds. With `--scale 1..2 --target 100 --overall`:
+
+    set                      scale  horizon             with no slack  least slack   with that slack
+    16.666667ms,33.333334ms  1      33.333334ms         60/s           0             60/s
+    16.666667ms,33.333334ms  2      66.666668ms         30/s           0             30/s
+    16.666667ms,33.333334ms  1..2   2220000.633294445s  -              over the cap  at scale 1.999
 
 The time it takes follows the number of scales, and the wakeups in each horizon. With `--scale 0.5..2 --target 150`, it adds under a second for `1ms,16.667ms`, and about two for `122.07us,976.56us`. Even the simplest set takes a second for every five million scales, so `--scale 0.001..300000` takes a minute. A timer of nanoseconds beside one of seconds is far slower, since rounding gives some scales hundreds of millions of due times: `1s,5ns` takes over six minutes with `--scale 1..1.2 --target 100`. A lower `--cap` cuts that short, and the row then says `over the cap`. The picture is the same as without the option.
 
@@ -98,6 +103,7 @@ For the table:
 For `--overall`:
 - Each set gets one more row, after its others. Without the option there's no such row, and the range isn't searched.
 - The row says "out of reach" if another of the set's rows does, and failing that "over the cap" if one does. If none says either, the same rule is applied to every scale in the range.
+- If a refusal comes from those scales, the row names the highest one that it's true of. That scale's own row would have the same verdict and the same horizon. Every other overall row has dashes there.
 - Otherwise its slack reaches the target at every scale in the range, and no smaller slack does. So it's never less than the slack in another of the set's rows.
 
 The table's proofs stop before the text. Working out a printed rate per second from its count is only tested. So are writing each number, laying out the rows, and the horizon that's shown in a row that's over the cap.

@@ -6,7 +6,8 @@ import ./rates { Level }
 import ./runs { Runs }
 import ./timers { Nanos, Period, Timer, horizon_within }
 
-pub type Overall = slack(Nanos) | over_cap | out_of_reach
+// If there's no slack to give, it holds the highest scale that's to blame.
+pub type Overall = slack(Nanos) | over_cap(Scale) | out_of_reach(Scale)
 
 spec fn is_in(range: ScaleRange, scale: Scale) -> Bool { range.low <= scale <= range.high }
 
@@ -52,13 +53,21 @@ pub fn least_slack(timers: [Timer], range: ScaleRange, cap: Period, target: Leve
   }
 
   claim if succeeds {
-    (result is :out_of_reach) == any scale: Scale {
+    (result is :out_of_reach(_)) == any scale: Scale {
       is_in(range, scale) and is_out_of_reach(timers, scale, cap, target)
     }
   }
 
-  claim if succeeds and result is :over_cap {
-    any scale: Scale { is_in(range, scale) and is_over_cap(timers, scale, cap) }
+  claim if succeeds and result is :out_of_reach(named) {
+    is_in(range, named) and is_out_of_reach(timers, named, cap, target) and every scale: Scale {
+      if named < scale <= range.high { not is_out_of_reach(timers, scale, cap, target) }
+    }
+  }
+
+  claim if succeeds and result is :over_cap(named) {
+    is_in(range, named) and is_over_cap(timers, named, cap) and every scale: Scale {
+      if named < scale <= range.high { not is_over_cap(timers, scale, cap) }
+    }
   }
 
   // It's never less than the slack in a row for one scale.
@@ -70,11 +79,12 @@ pub fn least_slack(timers: [Timer], range: ScaleRange, cap: Period, target: Leve
     }
   }
 
-  spec var neediest = range.high, too_long = range.high
-  var least: Nanos = 0, is_any_over_cap = false, done = Runs.new()
+  spec var neediest = range.high
+  var least: Nanos = 0, highest_over_cap: Scale? = none, done = Runs.new()
 
   // The slack that's needed mostly climbs with the scale and then drops. Going down meets the top
-  // of each climb first, so that few scales need a search of their own.
+  // of each climb first, so that few scales need a search of their own. It also meets the highest
+  // scale that's to blame first.
   for units in reverse range.low.units..=range.high.units {
     invariant every tried: Scale {
       if units < tried.units <= range.high.units {
@@ -82,9 +92,9 @@ pub fn least_slack(timers: [Timer], range: ScaleRange, cap: Period, target: Leve
       }
     }
 
-    invariant if not is_any_over_cap {
-      every tried: Scale {
-        if units < tried.units <= range.high.units { not is_over_cap(timers, tried, cap) }
+    invariant every tried: Scale {
+      if units < tried.units <= range.high.units and is_over_cap(timers, tried, cap) {
+        highest_over_cap is some(highest) and tried <= highest
       }
     }
 
@@ -92,15 +102,14 @@ pub fn least_slack(timers: [Timer], range: ScaleRange, cap: Period, target: Leve
       is_in(range, neediest) and is_least_slack_at(neediest, least, timers, target)
     }
 
-    invariant if is_any_over_cap {
-      is_in(range, too_long) and is_over_cap(timers, too_long, cap)
+    invariant if highest_over_cap is some(highest) {
+      units < highest.units and is_in(range, highest) and is_over_cap(timers, highest, cap)
     }
 
     scale: Scale = Thousandths.units(units)
     scaled = axes.scaled(timers, scale)
     horizon = horizon_within(scaled, cap) else {
-      is_any_over_cap = true
-      spec too_long = scale
+      if highest_over_cap is none { highest_over_cap = scale }
       continue
     }
 
@@ -108,7 +117,7 @@ pub fn least_slack(timers: [Timer], range: ScaleRange, cap: Period, target: Leve
     proof rates.the_rate_decides(rate, scaled, least, target)
     if not rate.is_at_most(target) {
       spec less = least
-      least = rates.least_slack(scaled, horizon, target) else return :out_of_reach
+      least = rates.least_slack(scaled, horizon, target) else return :out_of_reach(scale)
       spec neediest = scale
 
       // The slack has only grown, so it's still enough for the scales that were tried before.
@@ -128,5 +137,5 @@ pub fn least_slack(timers: [Timer], range: ScaleRange, cap: Period, target: Leve
     }
   }
 
-  if is_any_over_cap { :over_cap } else { :slack(least) }
+  if highest_over_cap is some(highest) { :over_cap(highest) } else { :slack(least) }
 }

@@ -18,13 +18,13 @@ test overall_of {
 
   // These need 1ms at scale 1 and none at 2. In between, the limit is too short to join them.
   "10ms~1ms,10ms+1ms", "1..2", 100        => :slack(17_991_000)
-  "10ms~1ms,10ms+1ms~1ms", "1..2", 100    => :out_of_reach
+  "10ms~1ms,10ms+1ms~1ms", "1..2", 100    => :out_of_reach(1.999)
 
   // Both ends are within the cap, but rounding takes scale 1.002 over it.
-  "122.07us,976.56us", "1..1.003", 5000   => :over_cap
+  "122.07us,976.56us", "1..1.003", 5000   => :over_cap(1.002)
 
   // With this limit, the other scales are also out of reach.
-  "122.07us~0,976.56us", "1..1.003", 5000 => :out_of_reach
+  "122.07us~0,976.56us", "1..1.003", 5000 => :out_of_reach(1.003)
 }
 
 type LowUnits = Int where 500 <= it <= 2000
@@ -42,23 +42,33 @@ test "it agrees with trying each slack in turn at every scale" (
   timers = small(drawn)
 
   // Most of these scales round to the same timers as the one before.
-  var sets = List<List<Timer>>()
+  var highest_scales = Map<List<Timer>, Scale>()
   for units in low..=low + more {
-    sets.push_unique(timers.map(timer => {
+    set = timers.map(timer => {
       period = (timer.period * units + 500) / 1000
       Timer { ..timer, period, offset: (timer.offset * units + 500) / 1000 % period }
-    }))
+    })
+
+    highest_scales[set] = Thousandths.units(units)
   }
 
-  within =
-    sets.filter(set => set[0].period * set[1].period / set[0].period.gcd(set[1].period) <= cap)
-  slacks = within.filter_map(set => model.least_slack(set, millions))
+  var slacks = List<Int>(), over_cap = List<Scale>(), out_of_reach = List<Scale>()
+  for set, scale in highest_scales {
+    if set[0].period * set[1].period / set[0].period.gcd(set[1].period) > cap {
+      over_cap.push(scale)
+    } else if model.least_slack(set, millions) is some(slack) {
+      slacks.push(slack)
+    } else {
+      out_of_reach.push(scale)
+    }
+  }
+
   range = ScaleRange { low: Thousandths.units(low), high: Thousandths.units(low + more) }
   found = least_slack(timers, range, cap, Level(millions * 1_000_000))
-  if slacks.size < within.size {
-    expect found == :out_of_reach
-  } else if within.size < sets.size {
-    expect found == :over_cap
+  if out_of_reach.max() is some(highest) {
+    expect found == :out_of_reach(highest)
+  } else if over_cap.max() is some(highest) {
+    expect found == :over_cap(highest)
   } else {
     expect found is :slack(least) and slacks.max() == least
   }

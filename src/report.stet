@@ -2,7 +2,7 @@
 import unicode
 import ./axes { Scale, ScaleRange }
 import ./notation { TimerSet, time_text }
-import ./overall { Overall }
+import ./overall
 import ./rates { Level, Rate }
 import ./timers { Nanos, Period, Timer, horizon_within, least_common_multiple, max_nanos }
 
@@ -35,7 +35,7 @@ fn rate_text(rate: Rate) -> Text {
 }
 
 // Says how long a horizon is, however far it's over the cap.
-fn long_horizon_text(timers: [Timer]) -> Text {
+fn horizon_text(timers: [Timer]) -> Text {
   if horizon_within(timers, max_nanos) is some(horizon) { return time_text(horizon) }
   if least_common_multiple(timers) is some(multiple) { "{multiple}ns" } else { "2^128ns or more" }
 }
@@ -67,7 +67,7 @@ spec fn says_out_of_reach(cell: Str, rate_cell: Str, timers: [Timer]) -> Bool {
 // The cells from the horizon on.
 fn findings(timers: [Timer], cap: Period, target: Level) -> List<Text> {
   require timers.size > 0
-  claim result.size == 4
+  claim result.size == 4 and result[0] == horizon_text(timers)
   claim if horizon_within(timers, cap) is some(horizon) {
     result[0] == time_text(horizon)
       and says_rate(result[1], timers, 0)
@@ -80,8 +80,7 @@ fn findings(timers: [Timer], cap: Period, target: Level) -> List<Text> {
     result[2] == "over the cap"
   }
 
-  horizon =
-    horizon_within(timers, cap) else return [long_horizon_text(timers), "-", "over the cap", "-"]
+  horizon = horizon_within(timers, cap) else return [horizon_text(timers), "-", "over the cap", "-"]
   (least, with_that) = match rates.least_slack(timers, horizon, target) {
     some(slack) => (time_text(slack), rate_text(rates.rate_with(timers, horizon, slack)))
     none => (Text("out of reach"), best_rate_text(rates.rate_with(timers, horizon, max_nanos)))
@@ -115,12 +114,36 @@ fn rows_by_set(sets: [TimerSet], scales: [Scale], cap: Period, target: Level) ->
   sets.map(set => scales.map(scale => row_for(set, scale, cap, target)))
 }
 
-fn overall_text(found: Overall) -> Text {
-  match found {
-    :slack(least) => time_text(least)
-    :over_cap => "over the cap"
-    :out_of_reach => "out of reach"
+fn blame_text(scale: Scale) -> Text { "at scale {axes.scale_text(scale)}" }
+
+// The overall row's cells from the horizon on, if no other row shows a reason to refuse.
+fn overall_findings(timers: [Timer], range: ScaleRange, cap: Period, target: Level) -> List<Text> {
+  require timers.size > 0
+  claim if succeeds { result.size == 4 and result[1] == "-" }
+  claim if succeeds {
+    overall.least_slack(timers, range, cap, target) returns found and match found {
+      :slack(least) => result[0] == "-" and result[2] == time_text(least) and result[3] == "-"
+      :over_cap(scale) => result[2] == "over the cap" and result[3] == blame_text(scale)
+      :out_of_reach(scale) => result[2] == "out of reach" and result[3] == blame_text(scale)
+    }
   }
+
+  // A row for the scale that's named would have the same horizon and the same verdict.
+  claim if succeeds
+      and overall.least_slack(timers, range, cap, target) returns found
+      and found is :over_cap(scale) | :out_of_reach(scale)
+      and axes.scaled(timers, scale) returns scaled
+      and findings(scaled, cap, target) returns alone {
+    result[0] == alone[0] and result[2] == alone[2]
+  }
+
+  (verdict, scale) = match overall.least_slack(timers, range, cap, target) {
+    :slack(least) => return ["-", "-", time_text(least), "-"]
+    :over_cap(scale) => ("over the cap", scale)
+    :out_of_reach(scale) => ("out of reach", scale)
+  }
+
+  [horizon_text(axes.scaled(timers, scale)), "-", verdict, blame_text(scale)]
 }
 
 // True if one of the rows has this under "least slack".
@@ -130,34 +153,29 @@ fn any_says(rows: [Row], cell: Str) -> Bool { rows.any(row => row[4] == cell) }
 fn overall_row(set: TimerSet, rows: [Row], range: ScaleRange, cap: Period, target: Level) -> Row {
   require rows.all(row => row.size == 6)
   claim if succeeds {
-    result.size == 6
-      and result[0] == "{set}"
-      and result[1] == "{range}"
-      and result[2] == "-"
-      and result[3] == "-"
-      and result[5] == "-"
+    result.size == 6 and result[0] == "{set}" and result[1] == "{range}"
   }
 
   claim if succeeds {
     if any row in rows { row[4] == "out of reach" } {
-      result[4] == "out of reach"
+      result[2..] == ["-", "-", "out of reach", "-"]
     } else if any row in rows { row[4] == "over the cap" } {
-      result[4] == "over the cap"
+      result[2..] == ["-", "-", "over the cap", "-"]
     } else {
-      overall.least_slack(set.timers, range, cap, target) returns found
-        and result[4] == overall_text(found)
+      overall_findings(set.timers, range, cap, target) returns cells and result[2..] == cells
     }
   }
 
-  found: Overall = if any_says(rows, "out of reach") {
-    :out_of_reach
+  var row: Row = ["{set}", "{range}"]
+  if any_says(rows, "out of reach") {
+    row.append(["-", "-", "out of reach", "-"])
   } else if any_says(rows, "over the cap") {
-    :over_cap
+    row.append(["-", "-", "over the cap", "-"])
   } else {
-    overall.least_slack(set.timers, range, cap, target)
+    row.append(overall_findings(set.timers, range, cap, target))
   }
 
-  ["{set}", "{range}", "-", "-", overall_text(found), "-"]
+  row
 }
 
 fn with_overall_rows(
