@@ -1,3 +1,4 @@
+import big { Integer }
 import ./model
 import ./samples { SmallTimer, plain, small, small_cap }
 
@@ -118,4 +119,53 @@ test "an overall row's refusal can always be seen in another row, or at the scal
   alone = List.filled_by(more + 1, at => rows_of(set, low + at, low + at, cap, target)[0])
   highest = alone.last_where(row => row[4] == verdict) else panic("some scale gets that verdict")
   expect last[2..].join("|") == "{highest[2]}|-|{verdict}|at scale {highest[1]}"
+}
+
+fn power_of_ten(exponent: Size) -> Integer { Integer.from_int(10).pow(exponent) }
+
+// The rate times 10^places.
+fn units_of(rate: Rate, places: Size, rounding: Round) -> Integer {
+  Integer.from_int(rate.wakeups)
+      .mul(power_of_ten(9 + places))
+      .div_rounded(Integer.from_i128(rate.length()), rounding)
+    else panic("a length isn't 0")
+}
+
+fn is_above(units: Integer, places: Size, target: Level) -> Bool {
+  units.mul_int(1_000_000).compare(power_of_ten(places).mul_int(target.units)) > 0
+}
+
+fn expect_true_to_target(cell: Str, rate: Rate, target: Level) {
+  (whole, fraction) = cell.trim_prefix("at best ").trim_suffix("/s").cut('.')
+  places = fraction?.size else 0
+  units = Integer.parse_decimal("{whole}{fraction else ""}") else panic("it's a number")
+  expect is_above(units, places, target) != rate.is_at_most(target)
+
+  // Any decimals beyond the usual ones are rightly rounded, and none of them could be spared.
+  var usual = 3
+  while units_of(rate, usual, :floor).compare(power_of_ten(3)) < 0 { usual += 1 }
+  if places > usual { expect units == units_of(rate, places, :half_up) }
+  for fewer in usual + 1..places {
+    expect is_above(units_of(rate, fewer, :half_up), fewer, target) == rate.is_at_most(target)
+  }
+}
+
+type Stretch = Int where 1 <= it <= 1_000_000_000
+type TargetPlaces = Int where 0 <= it <= 6
+
+test "each rate reads as above the target exactly when it is, however near they are" (
+  drawn: [SmallTimer; 2],
+  stretch: Stretch,
+  places: TargetPlaces,
+) {
+  timers = drawn.map(one => one.timer(stretch))
+  horizon = horizon_within(timers, max_nanos) else panic("they're small")
+  near = units_of(rates.rate_with(timers, horizon, each(0, max_nanos)), places, :floor)
+  units = (near.to_int() else panic("it's at most 10^15")) + each(0, 1)
+  target: Level = rates.Millionths.units(max(units, 1) * 10.pow(6 - places))
+
+  cells = findings(timers, max_nanos, target)
+  slack = rates.least_slack(timers, horizon, target) else max_nanos
+  expect_true_to_target(cells[1], rates.rate_with(timers, horizon, 0), target)
+  expect_true_to_target(cells[3], rates.rate_with(timers, horizon, slack), target)
 }
