@@ -20,10 +20,11 @@ None.
 14. A set's overall slack is never less than the slack in any of its other rows.
 15. `--overall` only adds rows, and widens columns to fit them. Without it, none of its work is done.
 16. The scale that an overall row names, asked for alone, gets the same verdict and the same horizon.
+17. A printed rate is above the target exactly when the exact rate is.
 
 ## Other rules
 - Sets are alternatives, and never run together. Each has its own horizon and its own panel.
-- A rate reaches the target if it's at or below it, and a rate that equals a level is in the band below that level. Both are decided without rounding, though printed rates are rounded.
+- A rate reaches the target if it's at or below it, and a rate that equals a level is in the band below that level. Both are decided without rounding.
 - The least slack is exact to the nanosecond, and may lie outside the range that the picture shows.
 - A row that's out of reach gives the lowest rate that any slack gives, as in `at best 250/s`. A target that equals that rate is reached.
 - The least slack is printed for both ends of the scale's range, and for scale 1 if that lies between them.

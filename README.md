@@ -16,6 +16,8 @@ That saves map.ppm, with a panel for each of the two sets, and prints:
     5ms,8ms,33ms,41ms  1      54.12s   337.768/s      5ms           125.259/s
     5ms,8ms,33ms,41ms  2      108.24s  -              over the cap  -
 
+Rates are rounded to three decimals, or to four significant digits if they're below 1. If that would put one on the wrong side of the target, it gets the fewest more decimals that don't, with a half going up. So with `--target 333.333`, a 3ms timer's rate is `333.3333/s`.
+
 | Option | Meaning |
 |-|-|
 | `--overall` | Adds a row for each set, with the least slack that's enough for the whole range of scales. |
@@ -106,7 +108,7 @@ For `--overall`:
 - If a refusal comes from those scales, the row names the highest one that it's true of. That scale's own row would have the same verdict and the same horizon. Every other overall row has dashes there.
 - Otherwise its slack reaches the target at every scale in the range, and no smaller slack does. So it's never less than the slack in another of the set's rows.
 
-The table's proofs stop before the text. Working out a printed rate per second from its count is only tested. So are writing each number, laying out the rows, and the horizon that's shown in a row that's over the cap.
+The table's proofs stop before the text. Working out a printed rate per second from its count is only tested. So are writing each number, laying out the rows, and the horizon that's shown in a row that's over the cap. That a printed rate is above the target exactly when the exact rate is, is checked on every call. The code that reads the number back for that check, and that no decimal could be spared, are only tested.
 
 For each panel:
 - The columns' scales and the rows' slacks are evenly spaced, to the nearest thousandth and nanosecond.

@@ -4,6 +4,7 @@ import ./axes { Scale, ScaleRange }
 import ./notation { TimerSet, time_text }
 import ./overall
 import ./rates { Level, Rate }
+import ./rounding
 import ./timers { Nanos, Period, Timer, horizon_within, least_common_multiple, max_nanos }
 
 type Row = List<Text>
@@ -27,12 +28,7 @@ fn reported_scales(range: ScaleRange) -> List<Scale> {
   scales
 }
 
-// A low rate gets more decimals, so that one wakeup in a long horizon never reads as 0.
-fn rate_text(rate: Rate) -> Text {
-  var per_second = rate.per_second(), places = 3
-  while per_second * 10.0.powi(places) < 1000 { places += 1 }
-  "{per_second.to_fixed(places).without_trailing_zeros()}/s"
-}
+fn rate_text(rate: Rate, target: Level) -> Text { "{rounding.per_second_text(rate, target)}/s" }
 
 // Says how long a horizon is, however far it's over the cap.
 fn horizon_text(timers: [Timer]) -> Text {
@@ -40,9 +36,9 @@ fn horizon_text(timers: [Timer]) -> Text {
   if least_common_multiple(timers) is some(multiple) { "{multiple}ns" } else { "2^128ns or more" }
 }
 
-spec fn says_rate(cell: Str, timers: [Timer], slack: Nanos) -> Bool {
+spec fn says_rate(cell: Str, timers: [Timer], slack: Nanos, target: Level) -> Bool {
   any rate: Rate {
-    rates.is_long_run_rate(rate, timers, slack) and cell == rate_text(rate)
+    rates.is_long_run_rate(rate, timers, slack) and cell == rate_text(rate, target)
   }
 }
 
@@ -50,17 +46,17 @@ spec fn says_rate(cell: Str, timers: [Timer], slack: Nanos) -> Bool {
 spec fn says_least_slack(cell: Str, rate_cell: Str, timers: [Timer], target: Level) -> Bool {
   any least: Nanos {
     cell == time_text(least)
-      and says_rate(rate_cell, timers, least)
+      and says_rate(rate_cell, timers, least, target)
       and rates.is_least_slack(least, timers, target)
   }
 }
 
-fn best_rate_text(rate: Rate) -> Text { "at best {rate_text(rate)}" }
+fn best_rate_text(rate: Rate, target: Level) -> Text { "at best {rate_text(rate, target)}" }
 
 // True if these are what they should say when no slack is enough.
-spec fn says_out_of_reach(cell: Str, rate_cell: Str, timers: [Timer]) -> Bool {
+spec fn says_out_of_reach(cell: Str, rate_cell: Str, timers: [Timer], target: Level) -> Bool {
   cell == "out of reach" and any best: Rate {
-    rates.is_long_run_rate(best, timers, max_nanos) and rate_cell == best_rate_text(best)
+    rates.is_long_run_rate(best, timers, max_nanos) and rate_cell == best_rate_text(best, target)
   }
 }
 
@@ -70,9 +66,9 @@ fn findings(timers: [Timer], cap: Period, target: Level) -> List<Text> {
   claim result.size == 4 and result[0] == horizon_text(timers)
   claim if horizon_within(timers, cap) is some(horizon) {
     result[0] == time_text(horizon)
-      and says_rate(result[1], timers, 0)
+      and says_rate(result[1], timers, 0, target)
       and if rates.is_out_of_reach(timers, target) {
-        says_out_of_reach(result[2], result[3], timers)
+        says_out_of_reach(result[2], result[3], timers, target)
       } else {
         says_least_slack(result[2], result[3], timers, target)
       }
@@ -82,11 +78,12 @@ fn findings(timers: [Timer], cap: Period, target: Level) -> List<Text> {
 
   horizon = horizon_within(timers, cap) else return [horizon_text(timers), "-", "over the cap", "-"]
   (least, with_that) = match rates.least_slack(timers, horizon, target) {
-    some(slack) => (time_text(slack), rate_text(rates.rate_with(timers, horizon, slack)))
-    none => (Text("out of reach"), best_rate_text(rates.rate_with(timers, horizon, max_nanos)))
+    some(slack) => (time_text(slack), rate_text(rates.rate_with(timers, horizon, slack), target))
+    none =>
+      (Text("out of reach"), best_rate_text(rates.rate_with(timers, horizon, max_nanos), target))
   }
 
-  [time_text(horizon), rate_text(rates.rate_with(timers, horizon, 0)), least, with_that]
+  [time_text(horizon), rate_text(rates.rate_with(timers, horizon, 0), target), least, with_that]
 }
 
 fn row_for(set: TimerSet, scale: Scale, cap: Period, target: Level) -> Row {
