@@ -552,6 +552,15 @@ test "a picture that can't be saved is an error" with scenarios {
   })
 }
 
+test "a wrong command line is reported before a missing folder" with scenarios {
+  with_tool(() => {
+    options = "--target 150 -o no/map.ppm"
+    expect_refusal("--scale 0.1..1 --slack 0..10ms {options} 1ns", "at scale 0.1, a period of 1ns")
+    expect_refusal("--scale 1..2 {options} 4ms 600000000s", "at scale 2, a period of 600000000s")
+    expect_refusal("--scale 2..1 {options} 4ms", "--scale must be LOW..HIGH")
+  })
+}
+
 test "a picture replaces the file of that name, but a refused command leaves it" with scenarios {
   with_tool(() => {
     expect run_small("--scale 1..2 --target 1 -o new.ppm 4ms").exit_code == 0

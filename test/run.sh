@@ -65,3 +65,11 @@ grep -q '^4ms,6ms  *0.001\.\.1000  *-  *-  *6.666ms  *-$' out
 # Without the option no scale between is tried, even in the widest range.
 (ulimit -t 5; "$PROGRAM" $small --scale 1..1000000000000000 --cap $longest --target 150 1us > out)
 grep -q "^1us  *1000000000000000  *$longest " out
+
+# A missing folder is reported before the work, which for this set would take many seconds.
+code=0
+(ulimit -t 2; "$PROGRAM" --scale 0.5..2 --slack 0..10ms --target 150 -o no/map.ppm \
+  100us,1ms~100us,33.333ms > out 2> err) || code=$?
+test "$code" = 1
+test ! -s out
+echo 'slack-map: "no/map.ppm": no such file or folder' | cmp err -
