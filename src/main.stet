@@ -48,6 +48,7 @@ fn run(options: Options) {
   // The table is only printed once the picture has been saved.
   claim before io.with_stdout(_) { io.save returned _ }
 
+
   grid = Grid {
     scales: options.scale,
     slacks: options.slack,
