@@ -41,5 +41,6 @@ None.
 - A range has exactly two dots between its ends, so `0.25...4` is refused.
 - A scale that rounds a period to 0, or takes it past 10^18 ns, is refused.
 - The picture is saved whole or not at all, and replaces any file of that name. The table then goes to standard output, so the picture shouldn't be sent there.
+- A picture that can't be saved is refused before anything is simulated, if that can be known then, as when its folder doesn't exist. A wrong command line is reported first, even if it's a scale that takes a later set's period out of range.
 - A pipe is refused as the picture's file, with exit code 1.
 - The exit code is 2 for a wrong command line, and 1 if the picture can't be saved. A hatched set isn't an error, and nor is a target that's out of reach.

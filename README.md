@@ -128,6 +128,7 @@ The panel's proofs stop before the finished picture. Which color a rate has, whe
 - The colors, the automatic levels and the legend's range of rates. test/picture.py matches each pixel of a saved picture with its place in the legend strip, by the levels written there and a separate model's rates.
 - The titles, ticks and labels. test/labels.py reads all the text in a saved picture, and checks what each label says and where it stands.
 - That the picture is saved whole or not at all, under simulated crashes, power cuts and disk failures.
+- That a missing folder, or a scale that's out of range, is refused before any work.
 - The time taken. test/speed.py and test/run.sh limit it for plain sets of whole microseconds, for `100us,1ms+250us,30s~1ms`, and for `--overall` with a million scales.
 
 That the drawing stays inside the picture, and uses only the font's characters, is checked at run time. The scripts need python3.

@@ -38,6 +38,21 @@ Options is cli.Cli {
   cap as "--cap TIME"
 }
 
+type Abandoned {}
+
+// Begins a save and abandons it. That fails as the real one would, and leaves any old file alone.
+fn check_savable(path: Path) {
+  io.save_with(path, _ => fail Abandoned {}) catch e {
+    io.Error(problem) = e else return
+
+    // `save` writes a path in /dev directly, which `save_with` calls invalid. All that can be tried
+    // of such a file is whether it's there.
+    is_direct = problem.reason is :invalid and not path.text().ends_with("/")
+    if not is_direct { fail io.error(path, problem.reason) }
+    if not io.exists(path) { fail io.error(path, :missing) }
+  }
+}
+
 fn run(options: Options) {
   claim if succeeds {
     report.least_slacks(
@@ -48,7 +63,6 @@ fn run(options: Options) {
   // The table is only printed once the picture has been saved.
   claim before io.with_stdout(_) { io.save returned _ }
 
-
   grid = Grid {
     scales: options.scale,
     slacks: options.slack,
@@ -57,8 +71,14 @@ fn run(options: Options) {
     cap: options.cap.horizon,
   }
 
-  // The table comes first, since it's usually quick and finds any period that a scale puts out of
-  // range.
+  // What's bound to be refused is refused before the work, and a wrong command line comes first. A
+  // period that's in range at both ends is in range at every scale between.
+  for set in options.sets {
+    for scale in [grid.scales.low, grid.scales.high] { _ = axes.scaled(set.timers, scale) }
+  }
+
+  check_savable(options.out.path())
+
   table = report.least_slacks(options.sets, grid.scales, grid.cap, options.target, options.overall)
   maps = options.sets.map(set => sweep.simulate_set(set, grid))
   io.save(options.out.path(), picture.draw(maps, grid, options.levels, options.target).to_ppm())

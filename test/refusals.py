@@ -35,6 +35,8 @@ UNSAVABLE = {
     os.path.abspath("no/map.ppm"): MISSING,
     "old.ppm/map.ppm": "it isn't a folder",
     "folder": "it's a folder",
+    "no/": "the path or the operation is invalid",
+    "/dev/no/map.ppm": MISSING,
 }
 
 for overall in ["", "--overall"]:

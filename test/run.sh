@@ -10,6 +10,10 @@ code=0
 test "$code" = 2
 grep -q 'whole nanoseconds' err
 
+# A device can't be tried ahead of the work, and still gets the picture.
+"$PROGRAM" --scale 1..1 --slack 0..10ms -o /dev/stdout --target 150 4ms,10ms,25ms | cat > both
+cat map.ppm out | cmp both -
+
 # The largest picture.
 "$PROGRAM" --scale 0.5..2 --slack 0..10ms --target 150 --width 4096 --height 4096 -o big.ppm 4ms,6ms
 test "$(wc -c < big.ppm)" -gt $((4096 * 4096 * 3))
