@@ -51,6 +51,18 @@ set              scale  horizon  with no slack  least slack  with that slack
 20us,1ms,30s~1s  2      60s      25000/s        6.64ms       149.701/s
 END
 
+# A 48 kHz timer beside a 1 ms tick, whose rounded periods share no simulations. It has to take well
+# under a minute, so it gets less processor time than four cores have in that.
+(ulimit -t 180; "$PROGRAM" --scale 0.5..2 --slack 0..10ms --target 150 -o audio.ppm \
+  20.833us,1ms > out)
+cmp out - <<END
+target 150 wakeups/s, horizon cap 60s
+set           scale  horizon  with no slack  least slack  with that slack
+20.833us,1ms  0.5    5.2085s  97996.736/s    6.656463ms   150/s
+20.833us,1ms  1      20.833s  49000.72/s     6.66656ms    149.536/s
+20.833us,1ms  2      41.666s  24500.36/s     6.66656ms    149.123/s
+END
+
 # The longest period, offset and limit.
 "$PROGRAM" --scale 1..1 --slack "0..$longest" --cap $longest --target 0.000001 -o long.ppm \
   "$longest+999999999.999999999s~$longest,500000000s~0" > out
