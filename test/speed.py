@@ -1,6 +1,7 @@
 #!/usr/bin/env python3
 # A set of whole microseconds, with up to a million or so wakeups in its horizon, is drawn at the
-# default size in seconds. This limits processor time, so a busy machine doesn't change the result.
+# default size in seconds, and a fast timer beside a tick in under a minute. This limits processor
+# time, so a busy machine doesn't change the result.
 import os
 import random
 import resource
@@ -41,3 +42,12 @@ for unit in [1, 10, 125]:
         # Limits at or above the top slack change no pixel, so they get no more time.
         loose = [f"~{most_slack}us", f"~{most_slack + 1}us", "~1s", ""]
         run(options + ",".join(f"{period}us{limits.choice(loose)}" for period in periods))
+
+# A sample clock isn't whole microseconds, so each pixel has a simulation of its own. These have a
+# sixteenth of the default size's pixels.
+rng = random.Random(3)
+for hertz in [32_768, 44_100, 88_200, 96_000, 176_400, 192_000]:
+    tick = f"{rng.choice([1, 2, 4])}ms{rng.choice(['', '+250us'])}{rng.choice(['', '', '~5ms'])}"
+    timers = [f"{round(10**9 / hertz)}ns", tick]
+    rng.shuffle(timers)
+    run("--scale 0.5..2 --slack 0..10ms --target 150 --width 150 --height 100 " + ",".join(timers))
