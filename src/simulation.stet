@@ -59,17 +59,6 @@ pub fn count_wakeups_by_stepping(
   Count { wakeups: count, carried }
 }
 
-fn first_due(timer: Timer, from: Int) -> Int {
-  require 0 <= from <= 2 * max_nanos
-  claim result >= from and timer.is_due(result)
-  claim every time in from..result { not timer.is_due(time) }
-
-  // Most timers have no offset, and this is the simulator's hottest line.
-  latest = from + timer.period - 1
-  if timer.offset == 0 { return latest - latest % timer.period }
-  latest - (latest - timer.offset) % timer.period
-}
-
 // The first due time at or after `from`, or the horizon if there's none before that.
 fn next_due(timers: [Timer], horizon: Period, from: Int) -> Nanos {
   require 0 <= from <= 2 * max_nanos
@@ -79,7 +68,7 @@ fn next_due(timers: [Timer], horizon: Period, from: Int) -> Nanos {
   if from >= horizon { return horizon }
 
   var earliest: Nanos = horizon
-  for timer in timers { earliest = min(earliest, first_due(timer, from)) }
+  for timer in timers { earliest = min(earliest, timer.first_due(from)) }
 
   earliest
 }
@@ -93,7 +82,7 @@ fn earliest_deadline(timers: [Timer], slack: Nanos, due: Nanos) -> Int {
   var earliest = due + slack
   for timer in timers {
     own = timer.own_slack(slack)
-    if own < slack { earliest = min(earliest, first_due(timer, due) + own) }
+    if own < slack { earliest = min(earliest, timer.first_due(due) + own) }
   }
 
   earliest

@@ -21,6 +21,18 @@ pub fn Timer.own_slack(self, slack: Nanos) -> Nanos {
 
 pub spec fn Timer.is_due(self, time: Int) -> Bool { time % @period == @offset }
 
+// The first due time at or after `from`.
+pub fn Timer.first_due(self, from: Int) -> Int {
+  require 0 <= from <= 2 * max_nanos
+  claim result >= from and @is_due(result)
+  claim every time in from..result { not @is_due(time) }
+
+  // Most timers have no offset, and this is the simulator's hottest line.
+  latest = from + @period - 1
+  if @offset == 0 { return latest - latest % @period }
+  latest - (latest - @offset) % @period
+}
+
 // True if some timer is due at this time.
 pub spec fn is_due(timers: [Timer], time: Int) -> Bool {
   any timer in timers { timer.is_due(time) }
