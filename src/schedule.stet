@@ -118,6 +118,29 @@ pub proof fn idling_changes_nothing(
   }
 }
 
+// While anything before the horizon is unserved, the next wakeup is at the earliest deadline.
+pub proof fn last_moment_comes_next(
+  wakeup: Int,
+  timers: [Timer],
+  horizon: Int,
+  slack: Nanos,
+  from: Int,
+  due: Int,
+) {
+  require from <= due < horizon, is_due(timers, due), is_last_moment(wakeup, timers, slack, from)
+  decreases due - from
+  claim wake_times(timers, horizon, slack, from)
+    == [wakeup] + wake_times(timers, horizon, slack, wakeup + 1)
+  claim carried_over(timers, horizon, slack, from)
+    == carried_over(timers, horizon, slack, wakeup + 1)
+
+  if is_due(timers, from) {
+    last_moment_is_the_wakeup(wakeup, timers, slack, from)
+  } else {
+    last_moment_comes_next(wakeup, timers, horizon, slack, from + 1, due)
+  }
+}
+
 // True if every due time has a wakeup that's neither early nor later than its own slack allows.
 pub spec fn is_on_time(
   wakeups: [Int],

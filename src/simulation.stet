@@ -101,68 +101,90 @@ pub fn count_wakeups(timers: [Timer], horizon: Period, slack: Nanos, from: Nanos
     every time in from..horizon { not is_due(timers, time) }
   }
 
-  // The plain version is idle until `from`.
+  // The plain version is idle until `from`, and then follows the schedule, as this loop does.
   prove every now in 0..from + 1 {
     count_wakeups_by_stepping.after(now).count == 0
       and count_wakeups_by_stepping.after(now).carried == 0
       and count_wakeups_by_stepping.after(now).deadline is none
   }
 
+  proof stepping_follows_the_schedule(timers, horizon, slack, from, from, 0)
+
   is_any_limited = timers.any(timer => timer.own_slack(slack) < slack)
   var count = 0, unserved_from: Int = from
-  spec var woken: [Int] = []
   loop {
-    // The wakeups so far are the start of the schedule, so its rules are about this loop's times.
-    invariant woken + wake_times(timers, horizon, slack, unserved_from)
-      == wake_times(timers, horizon, slack, from)
+    decreases horizon + slack - unserved_from
+
+    // The wakeups so far are the start of the schedule.
+    invariant count + wake_times(timers, horizon, slack, unserved_from).size
+      == wake_times(timers, horizon, slack, from).size
     invariant carried_over(timers, horizon, slack, unserved_from)
       == carried_over(timers, horizon, slack, from)
     invariant from <= unserved_from <= horizon + slack
     invariant 0 <= count <= min(unserved_from, horizon)
     invariant if count == 0 { unserved_from == from }
 
-    // The plain version gets here with the same count, and with nothing pending.
-    invariant count_wakeups_by_stepping.after(unserved_from).count == count
-    invariant count_wakeups_by_stepping.after(unserved_from).deadline is none
-    invariant count_wakeups_by_stepping.after(unserved_from).carried
-      == max(unserved_from - horizon, 0)
-
     due = next_due(timers, horizon, unserved_from)
     proof schedule.idling_changes_nothing(timers, horizon, slack, min(unserved_from, horizon), due)
-
-    // The plain version is idle until then, or to its end if nothing more is due.
-    spec idle_until = if due == horizon { horizon + slack } else { due }
-    prove every now in unserved_from..idle_until + 1 {
-      count_wakeups_by_stepping.after(now).count == count
-        and count_wakeups_by_stepping.after(now).deadline is none
-        and count_wakeups_by_stepping.after(now).carried == max(unserved_from - horizon, 0)
-    } by {
-      prove if unserved_from < now <= horizon { not is_due(timers, now - 1) }
-    }
-
     if due == horizon {
       return Count { wakeups: count, carried: max(unserved_from - horizon, 0) }
     }
 
     wakeup = if is_any_limited { earliest_deadline(timers, slack, due) } else { due + slack }
-
-    proof schedule.last_moment_is_the_wakeup(wakeup, timers, slack, due)
-
-    // The plain version then waits, and has this deadline once its due time has passed.
-    spec cause = schedule.due_time_for(wakeup, timers, slack, due)
-    prove every now in due + 1..wakeup + 1 {
-      count_wakeups_by_stepping.after(now).count == count
-        and count_wakeups_by_stepping.after(now).deadline is some(held)
-        and held >= wakeup
-        and (now <= cause or held == wakeup)
-    }
-
-    prove wake_times(timers, horizon, slack, due)
-      == [wakeup] + wake_times(timers, horizon, slack, wakeup + 1)
-    prove carried_over(timers, horizon, slack, due)
-      == carried_over(timers, horizon, slack, wakeup + 1)
-    spec woken = woken + [wakeup]
+    proof schedule.last_moment_comes_next(wakeup, timers, horizon, slack, due, due)
     count += 1
     unserved_from = wakeup + 1
   }
+}
+
+// From any time when it has nothing pending, the plain version wakes just as the schedule does.
+proof fn stepping_follows_the_schedule(
+  timers: [Timer],
+  horizon: Period,
+  slack: Nanos,
+  from: Nanos,
+  start: Int,
+  count: Int,
+) {
+  require from < horizon, from <= start <= horizon + slack
+  require count_wakeups_by_stepping.given(timers, horizon, slack, from).after(start).count == count
+    and count_wakeups_by_stepping.given(timers, horizon, slack, from).after(start).deadline is none
+    and count_wakeups_by_stepping.given(timers, horizon, slack, from).after(start).carried
+      == max(start - horizon, 0)
+  decreases horizon + slack - start
+  claim count_wakeups_by_stepping.given(timers, horizon, slack, from).after(horizon + slack).count
+    == count + wake_times(timers, horizon, slack, start).size
+  claim count_wakeups_by_stepping.given(timers, horizon, slack, from).after(horizon + slack).carried
+    == carried_over(timers, horizon, slack, start)
+
+  // Beyond the horizon, it's idle to its end.
+  if start >= horizon {
+    prove every now in start..horizon + slack + 1 {
+      count_wakeups_by_stepping.given(timers, horizon, slack, from).after(now).count == count
+        and count_wakeups_by_stepping.given(timers, horizon, slack, from).after(now).deadline
+          is none
+        and count_wakeups_by_stepping.given(timers, horizon, slack, from).after(now).carried
+          == start - horizon
+    }
+
+    return
+  }
+
+  if not is_due(timers, start) {
+    stepping_follows_the_schedule(timers, horizon, slack, from, start + 1, count)
+    return
+  }
+
+  // It waits for the wakeup, and has that deadline once the due time that sets it has passed.
+  wakeup = schedule.wakeup_for(timers, slack, start)
+  cause = schedule.due_time_for(wakeup, timers, slack, start)
+  prove every now in start + 1..wakeup + 1 {
+    count_wakeups_by_stepping.given(timers, horizon, slack, from).after(now).count == count
+      and count_wakeups_by_stepping.given(timers, horizon, slack, from).after(now).deadline
+        is some(held)
+      and held >= wakeup
+      and (now <= cause or held == wakeup)
+  }
+
+  stepping_follows_the_schedule(timers, horizon, slack, from, wakeup + 1, count + 1)
 }
