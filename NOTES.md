@@ -7,7 +7,7 @@ None.
 1. No timer fires before its due time, or later than the slack or its own limit allows, and no schedule that keeps to that wakes less often.
 2. The simulator wakes at the earliest deadline of anything not yet served, and serves all that's due by then. A due time's deadline is that time plus the smaller of the slack and its timer's limit. This outranks SPEC.md where that speaks of the earliest pending timer.
 3. With zero slack, the count equals the number of distinct due times in the horizon.
-4. Skipping from event to event gives the same count as stepping through every nanosecond.
+4. Skipping from event to event, or over a run of wakeups, gives the same count as stepping through every nanosecond.
 5. The horizon is the least common multiple of the periods, and never overflows. A set is hatched exactly when its horizon exceeds the cap. Offsets and limits play no part in either.
 6. The slack that's printed reaches the target rate in a system that keeps running, and no smaller slack does. A row says "out of reach" exactly when no slack reaches it.
 7. Each pixel shows the rate for its own scale and slack, in the color that the legend gives that rate, unless a contour or the target's line runs through it.

@@ -42,7 +42,7 @@ If another of the set's rows says `out of reach`, so does this one. Failing that
     16.666667ms,33.333334ms  2      66.666668ms         30/s           0             30/s
     16.666667ms,33.333334ms  1..2   2220000.633294445s  -              over the cap  at scale 1.999
 
-The time it takes follows the number of scales, and the wakeups in each horizon. With `--scale 0.5..2 --target 150`, it adds under a second for `1ms,16.667ms`, and about two for `122.07us,976.56us`. Even the simplest set takes a second for every five million scales, so `--scale 0.001..300000` takes a minute. A timer of nanoseconds beside one of seconds is far slower, since rounding gives some scales hundreds of millions of due times: `1s,5ns` takes over six minutes with `--scale 1..1.2 --target 100`. A lower `--cap` cuts that short, and the row then says `over the cap`. The picture is the same as without the option.
+The time it takes follows the number of scales, and the wakeups in each horizon. With `--scale 0.5..2 --target 150`, it adds under a second for `1ms,16.667ms` or `122.07us,976.56us`. Even the simplest set takes a second for every five million scales, so `--scale 0.001..300000` takes a minute. A timer of nanoseconds beside one of seconds is slower, since rounding gives some scales hundreds of millions of due times: `1s,5ns` takes 4 seconds with `--scale 1..1.2 --target 100`. A lower `--cap` cuts that short, and the row then says `over the cap`. The picture is the same as without the option.
 
 ## Offsets and limits
 A timer is `PERIOD`, `PERIOD+OFFSET`, `PERIOD~LIMIT` or `PERIOD+OFFSET~LIMIT`, as in `4ms,10ms~1ms,25ms+3ms~0`.
@@ -64,17 +64,19 @@ Brighter means more wakeups. Dark lines are contours, and the cyan line is where
 
 - Scales are whole thousandths, and scaled periods and offsets are rounded to the nearest nanosecond. An offset that then equals its period counts as 0. Periods of whole microseconds never need rounding. With others, the horizon can jump from one column to the next, which shows as hatched stripes. If you get stripes or a slow run, give whole microseconds, such as `122us,976us` for `122.07us,976.56us`.
 - Without limits, enough slack reaches any target, though it may be more than the map shows.
-- Pixels that are bound to have the same count share one simulation, so periods of whole microseconds, with no offsets or limits, usually take under a second. Columns whose periods are rounded share little, and their time follows the number of wakeups: `122.07us,976.56us` with `--scale 0.5..2 --slack 0..100us` takes about 40 seconds on four cores. A lower `--cap` hatches the slow columns.
-- Without offsets, a slack below the shortest period needs only one horizon. With more slack, in the map or to reach the target, a simulation runs on until the wakeups repeat, which can take a few steps for each due time in the horizon. That's slow when the horizon has many due times and the slacks span many periods. On four cores, `1ms,16.667ms` with `--scale 0.5..2` takes about a second with `--slack 0..10ms`, 4 seconds with `0..100ms` and 9 seconds with `0..1s`. A timer that's only ever due along with another, and whose limit is no tighter, is left out first, so `10us,30s` is as quick as `10us`. A limit at or above the map's top slack adds nothing to the picture's time.
+- Pixels that are bound to have the same count share one simulation, so periods of whole microseconds, with no offsets or limits, usually take under a second. Columns whose periods are rounded share little. A run of wakeups at one timer's steady pace is counted in one step, so their time follows how often the other timers break that pace: `122.07us,976.56us` with `--scale 0.5..2 --slack 0..100us` takes about 10 seconds on four cores. Timers of similar periods break it all the time, and can still take minutes. A lower `--cap` hatches the slow columns.
+- Without offsets, a slack below the shortest period needs only one horizon. With more slack, in the map or to reach the target, a simulation runs on until the wakeups repeat, which can take a few steps for each due time in the horizon. That's slow when the horizon has many due times and the slacks span many periods. On four cores, `1ms,16.667ms` with `--scale 0.5..2` takes under a second with `--slack 0..100ms`, and 3 seconds with `0..1s`. A timer that's only ever due along with another, and whose limit is no tighter, is left out first, so `10us,30s` is as quick as `10us`. A limit at or above the map's top slack adds nothing to the picture's time.
 - Offsets, and limits below the top slack, can make a run much slower, if its horizon has many due times. A limit isn't scaled, so fewer columns share a simulation, and an offset that's finer than the periods has the same effect. Either can also keep a slow timer from being left out. A smaller picture or a lower `--cap` helps. These were measured on four cores at the default size, with `--scale 0.5..2 --slack 0..10ms`:
 
 | Set | Seconds |
 |-|-:|
-| `1ms,16.667ms` | 1.1 |
-| `1ms,16.667ms+1ns` | 15 |
-| `1ms~100us,16.667ms` | 16 |
-| `100us,1ms+250us,30s~1ms` | 1.2 |
-| `10us,30s~1ms` | 92 |
+| `20us,1ms,30s~1s` | 0.1 |
+| `1ms,16.667ms` | 0.2 |
+| `1ms,16.667ms+1ns` | 1.2 |
+| `100us,1ms~100us,33.333ms` | 8 |
+| `20.833us,1ms` | 12 |
+| `22.676us,1ms` | 16 |
+| `22.676us,1ms,1ms+300us` | 37 |
 
 ## What's proved
 A rate here is the long-run rate of timers that start at their offsets and never stop. A slack is any from 0 to 10^18 ns, and a scale is any whole thousandth. The proofs say that an answer is right. That you get one, and how soon, is only tested.
@@ -85,7 +87,7 @@ For any periods, offsets, limits and slack:
 - No other schedule that's on time wakes less often, and more slack never raises the rate.
 - The rate is exact: once the wakeups settle, every repeat has the number that was counted, forever.
 - With zero slack, there's one wakeup for each distinct due time.
-- Skipping from event to event gives the same count as stepping through every nanosecond.
+- Skipping from event to event, and over runs of evenly spaced wakeups, gives the same count as stepping through every nanosecond.
 - Two sets have the same rate if they have the same due times, and the same tightest limit at each.
 - With no offsets and a slack below the shortest period, every horizon has the same number of wakeups, so only one is simulated.
 - The horizon is the periods' least common multiple.
@@ -129,6 +131,6 @@ The panel's proofs stop before the finished picture. Which color a rate has, whe
 - The titles, ticks and labels. test/labels.py reads all the text in a saved picture, and checks what each label says and where it stands.
 - That the picture is saved whole or not at all, under simulated crashes, power cuts and disk failures.
 - That a missing folder, or a scale that's out of range, is refused before any work.
-- The time taken. test/speed.py and test/run.sh limit it for plain sets of whole microseconds, for `100us,1ms+250us,30s~1ms`, and for `--overall` with a million scales.
+- The time taken. test/speed.py and test/run.sh limit it for plain sets of whole microseconds, for the same with limits at or above the top slack, for sample clocks beside a tick, for `100us,1ms+250us,30s~1ms`, and for `--overall` with a million scales.
 
 That the drawing stays inside the picture, and uses only the font's characters, is checked at run time. The scripts need python3.

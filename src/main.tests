@@ -163,6 +163,18 @@ test "a set with many due times in its horizon" with scenarios {
   expect_table("--scale 0.5..2 --slack 0..10ms --target 150 1ms,16.667ms", expected)
 }
 
+test "a 48 kHz timer beside a 1 ms tick" with scenarios {
+  expected = """
+    target 150 wakeups/s, horizon cap 60s
+    set           scale  horizon  with no slack  least slack  with that slack
+    20.833us,1ms  0.5    5.2085s  97996.736/s    6.656463ms   150/s
+    20.833us,1ms  1      20.833s  49000.72/s     6.66656ms    149.536/s
+    20.833us,1ms  2      41.666s  24500.36/s     6.66656ms    149.123/s
+
+    """
+  expect_table("--scale 0.5..2 --slack 0..10ms --target 150 20.833us,1ms", expected)
+}
+
 test "long sets are printed whole" with scenarios {
   expected = """
     target 140 wakeups/s, horizon cap 60s

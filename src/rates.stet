@@ -1,5 +1,6 @@
 // Wakeups per second, kept as exact fractions, and the search for the slack that reaches a rate.
 import ./averaging { Limit }
+import ./pacing
 import ./repeating
 import ./schedule { carried_over }
 import ./simulation
@@ -71,6 +72,8 @@ pub fn run_until_repeat(timers: [Timer], horizon: Period, slack: Nanos) -> Rate 
     repeating.nothing_is_carried_over(timers, horizon, slack, 0)
   }
 
+  pacer = pacing.pacer_of(timers, horizon, slack)
+
   // The most horizons that one wakeup can finish, and one for the idle horizon that may come first.
   spec stride = 2 + slack / horizon
   spec var skipped = 0  // The horizons before the mark.
@@ -92,7 +95,7 @@ pub fn run_until_repeat(timers: [Timer], horizon: Period, slack: Nanos) -> Rate 
 
     proof repeating.run_goes_on(timers, horizon, slack, mark, horizons, wakeups, from)
 
-    count = simulation.count_wakeups(timers, horizon, slack, from)
+    count = simulation.count_wakeups(timers, horizon, slack, from, pacer)
 
     // A whole horizon always has a due time.
     prove timers[0].offset < horizon and timers[0].is_due(timers[0].offset)

@@ -55,6 +55,19 @@ test "so is the rate of timers with offsets and limits" (
   expect model.repeat_of(set, slack).has_rate(rate_with(set, horizon, slack))
 }
 
+type SlowPeriod = Int where 30 <= it <= 150
+
+test "so is the rate of a fast timer beside slow ones, whose runs of wakeups are passed over" (
+  fast: SmallTimer,
+  slow: [SmallTimer; 2],
+  period: SlowPeriod,
+  slack: SmallSlack,
+) {
+  set = [fast.timer(), Timer { ..slow[0].timer(), period }, Timer { ..slow[1].timer(), period }]
+  horizon = horizon_within(set, 12 * 150) else panic("they're small")
+  expect model.repeat_of(set, slack).has_rate(rate_with(set, horizon, slack))
+}
+
 // That the search for a repeat ends isn't proved, so this tries every small case.
 test "a repeat is found for every small pair, with any slack up to three horizons" {
   a = each(1..10)

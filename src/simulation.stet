@@ -1,5 +1,6 @@
 // Counts the wakeups that a set of timers causes. A count covers the due times in from..horizon,
 // and a wakeup serves all that are pending.
+import ./pacing
 import ./schedule { carried_over, is_last_moment, wake_times }
 import ./timers { Nanos, Period, Timer, is_due, max_nanos }
 
@@ -88,9 +89,17 @@ fn earliest_deadline(timers: [Timer], slack: Nanos, due: Nanos) -> Int {
   earliest
 }
 
-// Skips from each wakeup to the next, so its time depends on the count and not on the horizon.
-pub fn count_wakeups(timers: [Timer], horizon: Period, slack: Nanos, from: Nanos) -> Count {
+// Skips from each wakeup to the next, so its time depends on the count and not on the horizon. With
+// a pacer, it also passes over each run of wakeups that keep that timer's pace.
+pub fn count_wakeups(
+  timers: [Timer],
+  horizon: Period,
+  slack: Nanos,
+  from: Nanos,
+  pacer: Timer? = none,
+) -> Count {
   require from < horizon
+  proved require if pacer is some(timer) { timers.has(timer) }
   claim never panics
   claim same as count_wakeups_by_stepping
   claim result.wakeups == wake_times(timers, horizon, slack, from).size
@@ -132,8 +141,14 @@ pub fn count_wakeups(timers: [Timer], horizon: Period, slack: Nanos, from: Nanos
 
     wakeup = if is_any_limited { earliest_deadline(timers, slack, due) } else { due + slack }
     proof schedule.last_moment_comes_next(wakeup, timers, horizon, slack, due, due)
-    count += 1
-    unserved_from = wakeup + 1
+    run = if pacer is some(timer) {
+      pacing.run_from(wakeup, timer, timers, horizon, slack)
+    } else {
+      pacing.Run { wakeups: 1, last: wakeup }
+    }
+
+    count += run.wakeups
+    unserved_from = run.last + 1
   }
 }
 

@@ -46,6 +46,9 @@ test "both simulators agree with a list of all the ticks" (
     expected = count_by_listing(timers, horizon, slack, from)
     expect count_wakeups(timers, horizon, slack, from) == expected
     expect count_wakeups_by_stepping(timers, horizon, slack, from) == expected
+    for pacer in timers {
+      expect count_wakeups(timers, horizon, slack, from, pacer) == expected
+    }
   }
 }
 
