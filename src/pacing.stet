@@ -62,9 +62,8 @@ pub fn run_from(wakeup: Int, pacer: Timer, timers: [Timer], horizon: Period, sla
 
   stride = stride_of(pacer, slack)
   var strides: Nanos = (horizon - 1 - due) / stride
-  spec most = strides
   for at, timer in timers {
-    invariant strides <= most
+    // Each of the other timers cuts the run short at the first stride that it can't wait for.
     invariant every seen in timers[..at] {
       every index in 0..strides {
         seen == pacer or can_wait(seen, slack, wakeup + index * stride, stride)
@@ -77,7 +76,6 @@ pub fn run_from(wakeup: Int, pacer: Timer, timers: [Timer], horizon: Period, sla
     }
   }
 
-  proof mul_monotonic(strides, most, stride)
   proof keeps_pace(wakeup, pacer, stride, strides, timers, horizon, slack)
   Run { wakeups: 1 + strides, last: wakeup + strides * stride }
 }
@@ -129,7 +127,6 @@ proof fn keeps_pace(
     keeps_pace(wakeup, pacer, stride, strides - 1, timers, horizon, slack)
     pacer_can_wait(pacer, slack, before, stride)
     prove every timer in timers { can_wait(timer, slack, before, stride) }
-    prove is_last_moment(last, timers, slack, before + 1)
     schedule.last_moment_comes_next(
       last,
       timers,

@@ -134,9 +134,7 @@ pub proof fn last_moment_comes_next(
   claim carried_over(timers, horizon, slack, from)
     == carried_over(timers, horizon, slack, wakeup + 1)
 
-  if is_due(timers, from) {
-    last_moment_is_the_wakeup(wakeup, timers, slack, from)
-  } else {
+  if not is_due(timers, from) {
     last_moment_comes_next(wakeup, timers, horizon, slack, from + 1, due)
   }
 }

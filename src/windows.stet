@@ -80,7 +80,6 @@ pub fn Windows.count_empty(self, timer: Timer, most: Nanos) -> Nanos {
 
   // If it can get no closer, it's never due in a window.
   empty = if gap < 0 { min(passed, most) } else { most }
-  prove takes_at_least(empty - passed, gap, @width, closer, back)
   prove every index in 0..empty { @is_empty(index, timer) } by {
     is_empty_before(index, empty, self, timer, first_gap, next_window, next_due)
   }
