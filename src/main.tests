@@ -471,7 +471,8 @@ test "a row that's over the cap decides, even if a scale with no row is out of r
 
     """
   options = "--scale 1..2 --target 100 --cap 15ms --overall"
-  expect_table("{options} 10ms~1ms,10ms+1ms~1ms", expected)
+  picture = each("", "--slack 0..10ms --width 60 --height 40")
+  expect_table("{options} {picture} 10ms~1ms,10ms+1ms~1ms", expected)
 }
 
 test "--overall changes neither the picture nor a failure" with scenarios {
@@ -594,5 +595,111 @@ test "a picture is saved whole or not at all, whatever fails" with scenarios {
     scenarios.check_all_or_nothing(
       "--scale 1..2 --slack 0..1ms --width 2 --height 2 --target 1 --levels 1 -o map.ppm 4ms"
     )
+  })
+}
+
+test "a range below scale 1 has rows for its ends alone, and levels change no row" with scenarios {
+  expected = """
+    target 300 wakeups/s, horizon cap 60s
+    set               scale  horizon  with no slack  least slack   with that slack
+    4ms,6ms           0.25   3ms      1333.333/s     3ms           266.667/s
+    4ms,6ms           0.75   9ms      444.444/s      3ms           222.222/s
+    5ms+1ms,10ms~2ms  0.25   2.5ms    1200/s         out of reach  at best 400/s
+    5ms+1ms,10ms~2ms  0.75   7.5ms    400/s          750us         266.667/s
+
+    """
+  options = "--scale 0.25..0.75 --slack 1ms..5ms --target 300 --levels 400,200,400,300.5 --width 60 --height 40"
+  sets = "4ms,6ms 5ms+1ms,10ms~2ms"
+  expect_table("{options} {sets}", expected)
+}
+
+test "an overall row that's over the cap doesn't repeat its set's horizon, however long"
+    with scenarios {
+  expected = """
+    target 1 wakeups/s, horizon cap 60s
+    set                                                 scale  horizon                  with no slack  least slack   with that slack
+    1s                                                  1      1s                       1/s            0             1/s
+    1s                                                  1..1   -                        -              0             -
+    10s,10.000000001s                                   1      100000000010000000000ns  -              over the cap  -
+    10s,10.000000001s                                   1..1   -                        -              over the cap  -
+    10000.000000001s,10000.000000002s,10000.000000003s  1      2^128ns or more          -              over the cap  -
+    10000.000000001s,10000.000000002s,10000.000000003s  1..1   -                        -              over the cap  -
+
+    """
+  options = "--scale 1..1 --slack 0..10ms --target 1 --overall --width 60 --height 40"
+  sets = "1s 10s,10.000000001s 10000000000001,10000000000002,10000000000003"
+  expect_table("{options} {sets}", expected)
+}
+
+test "an overall slack may be more than any other row's, and more than the map shows"
+    with scenarios {
+  expected = """
+    target 100 wakeups/s, horizon cap 60s
+    set                scale  horizon  with no slack  least slack  with that slack
+    10ms,25ms          1      50ms     120/s          5ms          100/s
+    10ms,25ms          2      100ms    60/s           0            60/s
+    10ms,25ms          1..2   -        -              5.995ms      -
+    10ms~1ms,10ms+1ms  1      10ms     200/s          1ms          100/s
+    10ms~1ms,10ms+1ms  2      20ms     100/s          0            100/s
+    10ms~1ms,10ms+1ms  1..2   -        -              17.991ms     -
+
+    """
+  options = "--scale 1..2 --slack 0..10ms --target 100 --overall --width 60 --height 40"
+  sets = "10ms,25ms 10ms~1ms,10ms+1ms"
+  expect_table("{options} {sets}", expected)
+}
+
+test "between the rows, a scale that's out of reach comes before one that's over the cap"
+    with scenarios {
+  expected = """
+    target 80 wakeups/s, horizon cap 60s
+    set                                              scale  horizon             with no slack  least slack   with that slack
+    16.666667ms~1ms,16.666667ms+1ms~1ms,33.333334ms  1      33.333334ms         120/s          1ms           60/s
+    16.666667ms~1ms,16.666667ms+1ms~1ms,33.333334ms  2      66.666668ms         60/s           0             60/s
+    16.666667ms~1ms,16.666667ms+1ms~1ms,33.333334ms  1..2   49.966668ms         -              out of reach  at scale 1.499
+    16.666667ms,16.666667ms+1ms,33.333334ms          1      33.333334ms         120/s          1ms           60/s
+    16.666667ms,16.666667ms+1ms,33.333334ms          2      66.666668ms         60/s           0             60/s
+    16.666667ms,16.666667ms+1ms,33.333334ms          1..2   2220000.633294445s  -              over the cap  at scale 1.999
+
+    """
+  options = "--scale 1..2 --slack 0..10ms --target 80 --overall --width 60 --height 40"
+  sets = "16.666667ms~1ms,16.666667ms+1ms~1ms,33.333334ms 16.666667ms,16.666667ms+1ms,33.333334ms"
+  expect_table("{options} {sets}", expected)
+}
+
+test "a bare number after --levels' first is another set, in nanoseconds" with scenarios {
+  expected = """
+    target 150 wakeups/s, horizon cap 60s
+    set      scale  horizon  with no slack  least slack  with that slack
+    4ms,6ms  1      12ms     333.333/s      6ms          125/s
+    100ns    1      100ns    10000000/s     6.6666ms     149.999/s
+    200ns    1      200ns    5000000/s      6.6666ms     149.997/s
+
+    """
+  options = "--scale 1..1 --slack 0..10ms --target 150 --width 60 --height 40"
+  expect_table("{options} 4ms,6ms --levels 50 100 200", expected)
+}
+
+test "a rate that's exactly between two roundings goes the way that its float does" with scenarios {
+  expected = """
+    target 150 wakeups/s, horizon cap 80s
+    set           scale  horizon  with no slack  least slack  with that slack
+    1s,80s+1ms    1      80s      1.012/s        0            1.012/s
+    10ms,80s+1ms  1      80s      100.013/s      0            100.013/s
+    4ms,80s+1ms   1      80s      250.012/s      4ms          125/s
+
+    """
+  options = "--scale 1..1 --slack 0..10ms --target 150 --cap 80s --width 60 --height 40"
+  sets = "1s,80s+1ms 10ms,80s+1ms 4ms,80s+1ms"
+  expect_table("{options} {sets}", expected)
+}
+
+test "a picture's name can't end in a slash" with scenarios {
+  with_tool(() => {
+    arguments = "--scale 0.5..2 --slack 0..10ms --target 150 -o maps/ 22.676us,1ms,1ms+300us"
+    expect run_command(arguments) == CommandResult {
+      exit_code: 1,
+      stderr: "slack-map: \"maps/\": the path or the operation is invalid\n",
+    }
   })
 }
