@@ -55,7 +55,7 @@ fn check_savable(path: Path) {
 
 fn run(options: Options) {
   claim if succeeds {
-    report.least_slacks(
+    report.table_text(
       options.sets, options.scale, options.cap.horizon, options.target, options.overall,
     ) returns text and io.printed() == text.bytes
   }
@@ -79,7 +79,7 @@ fn run(options: Options) {
 
   check_savable(options.out.path())
 
-  table = report.least_slacks(options.sets, grid.scales, grid.cap, options.target, options.overall)
+  table = report.table_text(options.sets, grid.scales, grid.cap, options.target, options.overall)
   maps = options.sets.map(set => sweep.simulate_set(set, grid))
   io.save(options.out.path(), picture.draw(maps, grid, options.levels, options.target).to_ppm())
   io.with_stdout(add => add(table))

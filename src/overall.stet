@@ -5,9 +5,11 @@ import ./axes { Scale, ScaleRange, Thousandths }
 import ./rates { Level }
 import ./runs { Runs }
 import ./timers { Nanos, Period, Timer, horizon_within }
+import ./verdicts { Verdict }
 
-// If there's no slack to give, it holds the highest scale that's to blame.
-pub type Overall = slack(Nanos) | over_cap(Scale) | out_of_reach(Scale)
+// If there's no slack to give, `blamed` is the highest scale that the verdict is true of.
+pub data Overall { verdict: Verdict, blamed: Scale? = none }
+  where (blamed is none) == (verdict is :slack(_))
 
 spec fn is_in(range: ScaleRange, scale: Scale) -> Bool { range.low <= scale <= range.high }
 
@@ -36,7 +38,7 @@ pub fn least_slack(timers: [Timer], range: ScaleRange, cap: Period, target: Leve
     succeeds
   }
 
-  claim if succeeds and result is :slack(least) {
+  claim if succeeds and result.verdict is :slack(least) {
     every scale: Scale {
       if is_in(range, scale) {
         not is_over_cap(timers, scale, cap) and reaches(timers, scale, least, target)
@@ -44,7 +46,7 @@ pub fn least_slack(timers: [Timer], range: ScaleRange, cap: Period, target: Leve
     }
   }
 
-  claim if succeeds and result is :slack(least) {
+  claim if succeeds and result.verdict is :slack(least) {
     every less in 0..least {
       any scale: Scale {
         is_in(range, scale) and not reaches(timers, scale, less, target)
@@ -53,25 +55,25 @@ pub fn least_slack(timers: [Timer], range: ScaleRange, cap: Period, target: Leve
   }
 
   claim if succeeds {
-    (result is :out_of_reach(_)) == any scale: Scale {
+    (result.verdict is :out_of_reach) == any scale: Scale {
       is_in(range, scale) and is_out_of_reach(timers, scale, cap, target)
     }
   }
 
-  claim if succeeds and result is :out_of_reach(named) {
+  claim if succeeds and result.verdict is :out_of_reach and result.blamed is some(named) {
     is_in(range, named) and is_out_of_reach(timers, named, cap, target) and every scale: Scale {
       if named < scale <= range.high { not is_out_of_reach(timers, scale, cap, target) }
     }
   }
 
-  claim if succeeds and result is :over_cap(named) {
+  claim if succeeds and result.verdict is :over_cap and result.blamed is some(named) {
     is_in(range, named) and is_over_cap(timers, named, cap) and every scale: Scale {
       if named < scale <= range.high { not is_over_cap(timers, scale, cap) }
     }
   }
 
   // It's never less than the slack in a row for one scale.
-  claim if succeeds and result is :slack(least) {
+  claim if succeeds and result.verdict is :slack(least) {
     every scale: Scale {
       every own: Nanos {
         if is_in(range, scale) and is_least_slack_at(scale, own, timers, target) { own <= least }
@@ -117,7 +119,8 @@ pub fn least_slack(timers: [Timer], range: ScaleRange, cap: Period, target: Leve
     proof rates.the_rate_decides(rate, scaled, least, target)
     if not rate.is_at_most(target) {
       spec less = least
-      least = rates.least_slack(scaled, horizon, target) else return :out_of_reach(scale)
+      least = rates.least_slack(scaled, horizon, target)
+        else return Overall { verdict: :out_of_reach, blamed: scale }
       spec neediest = scale
 
       // The slack has only grown, so it's still enough for the scales that were tried before.
@@ -137,5 +140,6 @@ pub fn least_slack(timers: [Timer], range: ScaleRange, cap: Period, target: Leve
     }
   }
 
-  if highest_over_cap is some(highest) { :over_cap(highest) } else { :slack(least) }
+  if highest_over_cap is some(highest) { return Overall { verdict: :over_cap, blamed: highest } }
+  Overall { verdict: :slack(least) }
 }

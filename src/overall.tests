@@ -8,23 +8,23 @@ fn overall_of(set: Str, range: Str, per_second: Int) -> Overall {
 
 test overall_of {
   // The most is needed at the high end, at the low end, or at the only scale.
-  "4ms,10ms,25ms", "1..1.5", 150          => :slack(6_000_000)
-  "10ms,25ms", "0.999..1.2", 100          => :slack(9_990_000)
-  "10ms,10ms+9ms", "1..1", 100            => :slack(1_000_000)
-  "10ms,20ms", "0.9..1.1", 120            => :slack(0)
+  "4ms,10ms,25ms", "1..1.5", 150          => Overall { verdict: :slack(6_000_000), blamed: none }
+  "10ms,25ms", "0.999..1.2", 100          => Overall { verdict: :slack(9_990_000), blamed: none }
+  "10ms,10ms+9ms", "1..1", 100            => Overall { verdict: :slack(1_000_000), blamed: none }
+  "10ms,20ms", "0.9..1.1", 120            => Overall { verdict: :slack(0), blamed: none }
 
   // These need 5ms at scale 1 and none at 1.2, but the most at 1.199.
-  "10ms,25ms", "1..1.2", 100              => :slack(5_995_000)
+  "10ms,25ms", "1..1.2", 100              => Overall { verdict: :slack(5_995_000), blamed: none }
 
   // These need 1ms at scale 1 and none at 2. In between, the limit is too short to join them.
-  "10ms~1ms,10ms+1ms", "1..2", 100        => :slack(17_991_000)
-  "10ms~1ms,10ms+1ms~1ms", "1..2", 100    => :out_of_reach(1.999)
+  "10ms~1ms,10ms+1ms", "1..2", 100        => Overall { verdict: :slack(17_991_000), blamed: none }
+  "10ms~1ms,10ms+1ms~1ms", "1..2", 100    => Overall { verdict: :out_of_reach, blamed: 1.999 }
 
   // Both ends are within the cap, but rounding takes scale 1.002 over it.
-  "122.07us,976.56us", "1..1.003", 5000   => :over_cap(1.002)
+  "122.07us,976.56us", "1..1.003", 5000   => Overall { verdict: :over_cap, blamed: 1.002 }
 
   // With this limit, the other scales are also out of reach.
-  "122.07us~0,976.56us", "1..1.003", 5000 => :out_of_reach(1.003)
+  "122.07us~0,976.56us", "1..1.003", 5000 => Overall { verdict: :out_of_reach, blamed: 1.003 }
 }
 
 type LowUnits = Int where 500 <= it <= 2000
@@ -66,10 +66,10 @@ test "it agrees with trying each slack in turn at every scale" (
   range = ScaleRange { low: Thousandths.units(low), high: Thousandths.units(low + more) }
   found = least_slack(timers, range, cap, Level(millions * 1_000_000))
   if out_of_reach.max() is some(highest) {
-    expect found == :out_of_reach(highest)
+    expect found == Overall { verdict: :out_of_reach, blamed: highest }
   } else if over_cap.max() is some(highest) {
-    expect found == :over_cap(highest)
+    expect found == Overall { verdict: :over_cap, blamed: highest }
   } else {
-    expect found is :slack(least) and slacks.max() == least
+    expect found.verdict is :slack(least) and slacks.max() == least
   }
 }

@@ -2,14 +2,27 @@
 import unicode
 import ./axes { Scale, ScaleRange }
 import ./notation { TimerSet, time_text }
-import ./overall
+import ./overall { Overall }
 import ./rates { Level, Rate }
 import ./rounding
 import ./timers { Nanos, Period, Timer, horizon_within, least_common_multiple, max_nanos }
+import ./verdicts { Verdict }
 
-type Row = List<Text>
+const headings: List<Text> = [
+  "set", "scale", "horizon", "with no slack", "least slack", "with that slack",
+]
 
-// The ends of the range, and the periods as they were given if those lie between.
+// What a row says about its set and scale. A cell with nothing to say has a dash.
+data Findings {
+  horizon: Text = "-",
+  with_no_slack: Text = "-",
+  verdict: Verdict,
+  with_that_slack: Text = "-",
+}
+
+data Row { set: Text, scale: Text, findings: Findings }
+
+// The ends of the range, and scale 1 if that lies between.
 fn reported_scales(range: ScaleRange) -> List<Scale> {
   claim every scale: Scale {
     result.has(scale)
@@ -42,62 +55,63 @@ spec fn says_rate(cell: Str, timers: [Timer], slack: Nanos, target: Level) -> Bo
   }
 }
 
-// True if these are what "least slack" and "with that slack" should say of these periods.
-spec fn says_least_slack(cell: Str, rate_cell: Str, timers: [Timer], target: Level) -> Bool {
-  any least: Nanos {
-    cell == time_text(least)
-      and says_rate(rate_cell, timers, least, target)
-      and rates.is_least_slack(least, timers, target)
-  }
-}
-
 fn best_rate_text(rate: Rate, target: Level) -> Text { "at best {rate_text(rate, target)}" }
 
-// True if these are what they should say when no slack is enough.
-spec fn says_out_of_reach(cell: Str, rate_cell: Str, timers: [Timer], target: Level) -> Bool {
-  cell == "out of reach" and any best: Rate {
-    rates.is_long_run_rate(best, timers, max_nanos) and rate_cell == best_rate_text(best, target)
+// True if the findings give these timers' least slack, and their rate with it.
+spec fn says_least_slack(found: Findings, timers: [Timer], target: Level) -> Bool {
+  found.verdict is :slack(least)
+    and rates.is_least_slack(least, timers, target)
+    and says_rate(found.with_that_slack, timers, least, target)
+}
+
+// True if the findings say that no slack is enough, and give the rate with the most slack.
+spec fn says_out_of_reach(found: Findings, timers: [Timer], target: Level) -> Bool {
+  found.verdict is :out_of_reach and any best: Rate {
+    rates.is_long_run_rate(best, timers, max_nanos)
+      and found.with_that_slack == best_rate_text(best, target)
   }
 }
 
-// The cells from the horizon on.
-fn findings(timers: [Timer], cap: Period, target: Level) -> List<Text> {
+// The findings for one scale. The timers have been scaled already.
+fn findings_for(timers: [Timer], cap: Period, target: Level) -> Findings {
   require timers.size > 0
-  claim result.size == 4 and result[0] == horizon_text(timers)
+  claim result.horizon == horizon_text(timers)
   claim if horizon_within(timers, cap) is some(horizon) {
-    result[0] == time_text(horizon)
-      and says_rate(result[1], timers, 0, target)
+    result.horizon == time_text(horizon)
+      and says_rate(result.with_no_slack, timers, 0, target)
       and if rates.is_out_of_reach(timers, target) {
-        says_out_of_reach(result[2], result[3], timers, target)
+        says_out_of_reach(result, timers, target)
       } else {
-        says_least_slack(result[2], result[3], timers, target)
+        says_least_slack(result, timers, target)
       }
   } else {
-    result[2] == "over the cap"
+    result.verdict is :over_cap
   }
 
-  horizon = horizon_within(timers, cap) else return [horizon_text(timers), "-", "over the cap", "-"]
-  (least, with_that) = match rates.least_slack(timers, horizon, target) {
-    some(slack) => (time_text(slack), rate_text(rates.rate_with(timers, horizon, slack), target))
+  horizon = horizon_within(timers, cap)
+    else return Findings { horizon: horizon_text(timers), verdict: :over_cap }
+
+  (verdict, with_that_slack) = match rates.least_slack(timers, horizon, target) {
+    some(least) =>
+      (Verdict.slack(least), rate_text(rates.rate_with(timers, horizon, least), target))
     none =>
-      (Text("out of reach"), best_rate_text(rates.rate_with(timers, horizon, max_nanos), target))
+      (Verdict.out_of_reach, best_rate_text(rates.rate_with(timers, horizon, max_nanos), target))
   }
 
-  [time_text(horizon), rate_text(rates.rate_with(timers, horizon, 0), target), least, with_that]
+  with_no_slack = rate_text(rates.rate_with(timers, horizon, 0), target)
+  Findings { horizon: time_text(horizon), with_no_slack, verdict, with_that_slack }
 }
 
 fn row_for(set: TimerSet, scale: Scale, cap: Period, target: Level) -> Row {
   claim if succeeds {
-    result.size == 6
-      and result[0] == "{set}"
-      and result[1] == axes.scale_text(scale)
+    result.set == "{set}"
+      and result.scale == axes.scale_text(scale)
       and axes.scaled(set.timers, scale) returns timers
-      and result[2..] == findings(timers, cap, target)
+      and result.findings == findings_for(timers, cap, target)
   }
 
-  var row: Row = ["{set}", axes.scale_text(scale)]
-  row.append(findings(axes.scaled(set.timers, scale), cap, target))
-  row
+  findings = findings_for(axes.scaled(set.timers, scale), cap, target)
+  Row { set: "{set}", scale: axes.scale_text(scale), findings }
 }
 
 fn rows_by_set(sets: [TimerSet], scales: [Scale], cap: Period, target: Level) -> List<List<Row>> {
@@ -113,66 +127,69 @@ fn rows_by_set(sets: [TimerSet], scales: [Scale], cap: Period, target: Level) ->
 
 fn blame_text(scale: Scale) -> Text { "at scale {axes.scale_text(scale)}" }
 
-// The overall row's cells from the horizon on, if no other row shows a reason to refuse.
-fn overall_findings(timers: [Timer], range: ScaleRange, cap: Period, target: Level) -> List<Text> {
+// The overall row's findings, if no other row shows a reason to refuse.
+fn overall_findings(timers: [Timer], range: ScaleRange, cap: Period, target: Level) -> Findings {
   require timers.size > 0
-  claim if succeeds { result.size == 4 and result[1] == "-" }
   claim if succeeds {
-    overall.least_slack(timers, range, cap, target) returns found and match found {
-      :slack(least) => result[0] == "-" and result[2] == time_text(least) and result[3] == "-"
-      :over_cap(scale) => result[2] == "over the cap" and result[3] == blame_text(scale)
-      :out_of_reach(scale) => result[2] == "out of reach" and result[3] == blame_text(scale)
-    }
+    overall.least_slack(timers, range, cap, target) returns found
+      and result.verdict == found.verdict
+      and result.with_no_slack == "-"
+      and if found.blamed is some(scale) {
+        result.with_that_slack == blame_text(scale)
+      } else {
+        result.horizon == "-" and result.with_that_slack == "-"
+      }
   }
 
   // A row for the scale that's named would have the same horizon and the same verdict.
   claim if succeeds
       and overall.least_slack(timers, range, cap, target) returns found
-      and found is :over_cap(scale) | :out_of_reach(scale)
+      and found.blamed is some(scale)
       and axes.scaled(timers, scale) returns scaled
-      and findings(scaled, cap, target) returns alone {
-    result[0] == alone[0] and result[2] == alone[2]
+      and findings_for(scaled, cap, target) returns alone {
+    result.horizon == alone.horizon and result.verdict == alone.verdict
   }
 
-  (verdict, scale) = match overall.least_slack(timers, range, cap, target) {
-    :slack(least) => return ["-", "-", time_text(least), "-"]
-    :over_cap(scale) => ("over the cap", scale)
-    :out_of_reach(scale) => ("out of reach", scale)
-  }
-
-  [horizon_text(axes.scaled(timers, scale)), "-", verdict, blame_text(scale)]
+  Overall { verdict, blamed } = overall.least_slack(timers, range, cap, target)
+  scale = blamed else return Findings { verdict }
+  horizon = horizon_text(axes.scaled(timers, scale))
+  Findings { horizon, verdict, with_that_slack: blame_text(scale) }
 }
 
-// True if one of the rows has this under "least slack".
-fn any_says(rows: [Row], cell: Str) -> Bool { rows.any(row => row[4] == cell) }
+// True if the findings have this verdict, and dashes for the rest.
+spec fn says_only(found: Findings, verdict: Verdict) -> Bool {
+  found.verdict == verdict
+    and found.horizon == "-"
+    and found.with_no_slack == "-"
+    and found.with_that_slack == "-"
+}
+
+fn any_says(rows: [Row], verdict: Verdict) -> Bool {
+  rows.any(row => row.findings.verdict == verdict)
+}
 
 // The row that follows a set's others.
 fn overall_row(set: TimerSet, rows: [Row], range: ScaleRange, cap: Period, target: Level) -> Row {
-  require rows.all(row => row.size == 6)
+  claim if succeeds { result.set == "{set}" and result.scale == "{range}" }
   claim if succeeds {
-    result.size == 6 and result[0] == "{set}" and result[1] == "{range}"
-  }
-
-  claim if succeeds {
-    if any row in rows { row[4] == "out of reach" } {
-      result[2..] == ["-", "-", "out of reach", "-"]
-    } else if any row in rows { row[4] == "over the cap" } {
-      result[2..] == ["-", "-", "over the cap", "-"]
+    if any row in rows { row.findings.verdict is :out_of_reach } {
+      says_only(result.findings, :out_of_reach)
+    } else if any row in rows { row.findings.verdict is :over_cap } {
+      says_only(result.findings, :over_cap)
     } else {
-      overall_findings(set.timers, range, cap, target) returns cells and result[2..] == cells
+      overall_findings(set.timers, range, cap, target) returns found and result.findings == found
     }
   }
 
-  var row: Row = ["{set}", "{range}"]
-  if any_says(rows, "out of reach") {
-    row.append(["-", "-", "out of reach", "-"])
-  } else if any_says(rows, "over the cap") {
-    row.append(["-", "-", "over the cap", "-"])
+  findings = if any_says(rows, :out_of_reach) {
+    Findings { verdict: :out_of_reach }
+  } else if any_says(rows, :over_cap) {
+    Findings { verdict: :over_cap }
   } else {
-    row.append(overall_findings(set.timers, range, cap, target))
+    overall_findings(set.timers, range, cap, target)
   }
 
-  row
+  Row { set: "{set}", scale: "{range}", findings }
 }
 
 fn with_overall_rows(
@@ -196,15 +213,39 @@ fn with_overall_rows(
   )
 }
 
-const headings: Row = ["set", "scale", "horizon", "with no slack", "least slack", "with that slack"]
-
-fn laid_out(groups: [List<Row>]) -> Text {
-  var rows: List<Row> = [headings]
-  for group in groups { rows.extend(group) }
-  unicode.format_table(rows, [])
+// True if this is the text that a line of cells has under this heading.
+spec fn is_under(heading: Str, text: Str, cells: [Text]) -> Bool {
+  any at, name in headings { name == heading and at < cells.size and cells[at] == text }
 }
 
-pub fn least_slacks(
+fn Row.cells(self) -> List<Text> {
+  claim result.size == headings.size
+    and is_under("set", @set, result)
+    and is_under("scale", @scale, result)
+    and is_under("horizon", @findings.horizon, result)
+    and is_under("with no slack", @findings.with_no_slack, result)
+    and is_under("with that slack", @findings.with_that_slack, result)
+  claim match @findings.verdict {
+    :slack(least) => is_under("least slack", time_text(least), result)
+    :over_cap => is_under("least slack", "over the cap", result)
+    :out_of_reach => is_under("least slack", "out of reach", result)
+  }
+
+  Findings { horizon, with_no_slack, verdict, with_that_slack } = @findings
+  [@set, @scale, horizon, with_no_slack, verdict.text(), with_that_slack]
+}
+
+fn laid_out(groups: [List<Row>]) -> Text {
+  var lines: List<List<Text>> = [headings]
+  for group in groups {
+    for row in group { lines.push(row.cells()) }
+  }
+
+  unicode.format_table(lines, [])
+}
+
+// All that the command prints.
+pub fn table_text(
   sets: [TimerSet],
   scales: ScaleRange,
   cap: Period,

@@ -23,10 +23,26 @@ type Quarters = Int where 2 <= it <= 8
 type SmallCap = Int where 1 <= it <= 200
 type MillionsPerSecond = Int where 1 <= it <= 600
 
-fn cells_of(line: Str) -> List<Text> {
-  line.split_text("  ")
-    .filter_map(cell => if cell.is_blank() { none } else { some(Text(cell.trim())) })
+// The cells of a row, as they're read back from the printed table.
+data PrintedRow {
+  set: Text,
+  scale: Text,
+  horizon: Text,
+  with_no_slack: Text,
+  least_slack: Text,
+  with_that_slack: Text,
 }
+
+fn read_row(line: Str) -> PrintedRow {
+  cells = line.split_text("  ")
+    .filter_map(cell => if cell.is_blank() { none } else { some(Text(cell.trim())) })
+  [set, scale, horizon, with_no_slack, least_slack, with_that_slack] =
+    cells else panic("a row has six cells")
+  PrintedRow { set, scale, horizon, with_no_slack, least_slack, with_that_slack }
+}
+
+// The rows come after the target's line and the headings.
+fn read_rows(text: Str) -> List<PrintedRow> { text.lines()[2..].map(line => read_row(line)) }
 
 fn is_about(cell: Str, repeat: model.Repeat) -> Bool {
   cell.cut('/').0.to_float() is some(rate)
@@ -42,25 +58,25 @@ test "the printed table agrees with trying each slack in turn" (
 ) {
   scale: Scale = axes.Thousandths.units(250 * quarters)
   set = TimerSet { timers: plain([a, b]) }
-  text =
-    least_slacks([set], ScaleRange { low: scale, high: scale }, cap, Level(millions * 1_000_000))
-  cells = cells_of(text.lines()[2])
-  expect text.lines().size == 3 and cells[0] == "{a}ns,{b}ns"
-  expect cells[1].to_float() == F64(quarters) / 4.0
+  text = table_text([set], ScaleRange { low: scale, high: scale }, cap, Level(millions * 1_000_000))
+  [row] = read_rows(text) else panic("one scale has one row")
+  expect row.set == "{a}ns,{b}ns"
+  expect row.scale.to_float() == F64(quarters) / 4.0
 
   timers = plain([(a * quarters + 2) / 4, (b * quarters + 2) / 4])
   var horizon = 1
   while timers.any(timer => horizon % timer.period != 0) { horizon += 1 }
-  expect cells[2] == "{horizon}ns"
+  expect row.horizon == "{horizon}ns"
   if horizon > cap {
-    expect cells[3..].join("|") == "-|over the cap|-"
+    expect row.least_slack == "over the cap"
+    expect row.with_no_slack == "-" and row.with_that_slack == "-"
     return
   }
 
   least = model.least_slack(timers, millions) else panic("they have no limits")
-  expect is_about(cells[3], model.repeat_of(timers, 0))
-  expect cells[4] == if least == 0 { "0" } else { "{least}ns" }
-  expect is_about(cells[5], model.repeat_of(timers, least))
+  expect is_about(row.with_no_slack, model.repeat_of(timers, 0))
+  expect row.least_slack == if least == 0 { "0" } else { "{least}ns" }
+  expect is_about(row.with_that_slack, model.repeat_of(timers, least))
 }
 
 test "so does a table of timers with offsets and limits, which may be out of reach" (
@@ -68,15 +84,15 @@ test "so does a table of timers with offsets and limits, which may be out of rea
   millions: MillionsPerSecond,
 ) {
   timers = small(drawn)
-  cells = findings(timers, small_cap, Level(millions * 1_000_000))
-  expect is_about(cells[1], model.repeat_of(timers, 0))
+  found = findings_for(timers, small_cap, Level(millions * 1_000_000))
+  expect is_about(found.with_no_slack, model.repeat_of(timers, 0))
   if model.least_slack(timers, millions) is some(least) {
-    expect cells[2] == if least == 0 { "0" } else { "{least}ns" }
-    expect is_about(cells[3], model.repeat_of(timers, least))
+    expect found.verdict.text() == if least == 0 { "0" } else { "{least}ns" }
+    expect is_about(found.with_that_slack, model.repeat_of(timers, least))
   } else {
     most = model.most_useful_slack(timers) else panic("only a limit puts it out of reach")
-    expect cells[2] == "out of reach"
-    expect cells[3].strip_prefix("at best ") is some(best)
+    expect found.verdict.text() == "out of reach"
+    expect found.with_that_slack.strip_prefix("at best ") is some(best)
       and is_about(best, model.repeat_of(timers, most))
   }
 }
@@ -87,11 +103,13 @@ type ShortLimit = Int where 0 <= it <= 400
 type LongPeriod = Int where 300 <= it <= 1500
 type Thousands = Int where 300 <= it <= 4000
 
-// The cells of each row, below the headings.
-fn rows_of(set: TimerSet, low: Int, high: Int, cap: Period, target: Level) -> List<Row> {
+// The rows with --overall, for a range of scales that's given in thousandths.
+fn rows_of(set: TimerSet, low: Int, high: Int, cap: Period, target: Level) -> List<PrintedRow> {
   range = ScaleRange { low: axes.Thousandths.units(low), high: axes.Thousandths.units(high) }
-  least_slacks([set], range, cap, target, true).lines()[2..].map(line => cells_of(line))
+  read_rows(table_text([set], range, cap, target, true))
 }
+
+fn PrintedRow.is_refusal(self) -> Bool { @least_slack is "out of reach" | "over the cap" }
 
 // Rounding makes these periods' horizon, and their best rate, jump about from scale to scale.
 test "an overall row's refusal can always be seen in another row, or at the scale that it names" (
@@ -109,16 +127,17 @@ test "an overall row's refusal can always be seen in another row, or at the scal
   target = Level(thousands * 1000)
   rows = rows_of(set, low, low + more, cap, target)
   last = rows[rows.size - 1]
-  verdict = last[4]
-  is_explained = rows[..rows.size - 1].any(row => row[4] is "out of reach" | "over the cap")
-  if is_explained or verdict is not "out of reach" | "over the cap" {
-    expect last[2..].join("|") == "-|-|{verdict}|-"
+  expect last.with_no_slack == "-"
+  is_explained = rows[..rows.size - 1].any(row => row.is_refusal())
+  if is_explained or not last.is_refusal() {
+    expect last.horizon == "-" and last.with_that_slack == "-"
     return
   }
 
   alone = List.filled_by(more + 1, at => rows_of(set, low + at, low + at, cap, target)[0])
-  highest = alone.last_where(row => row[4] == verdict) else panic("some scale gets that verdict")
-  expect last[2..].join("|") == "{highest[2]}|-|{verdict}|at scale {highest[1]}"
+  highest = alone.last_where(row => row.least_slack == last.least_slack)
+    else panic("some scale gets that verdict")
+  expect last.horizon == highest.horizon and last.with_that_slack == "at scale {highest.scale}"
 }
 
 fn power_of_ten(exponent: Size) -> Integer { Integer.from_int(10).pow(exponent) }
@@ -164,8 +183,8 @@ test "each rate reads as above the target exactly when it is, however near they 
   units = (near.to_int() else panic("it's at most 10^15")) + each(0, 1)
   target: Level = rates.Millionths.units(max(units, 1) * 10.pow(6 - places))
 
-  cells = findings(timers, max_nanos, target)
+  found = findings_for(timers, max_nanos, target)
   slack = rates.least_slack(timers, horizon, target) else max_nanos
-  expect_true_to_target(cells[1], rates.rate_with(timers, horizon, 0), target)
-  expect_true_to_target(cells[3], rates.rate_with(timers, horizon, slack), target)
+  expect_true_to_target(found.with_no_slack, rates.rate_with(timers, horizon, 0), target)
+  expect_true_to_target(found.with_that_slack, rates.rate_with(timers, horizon, slack), target)
 }
