@@ -59,7 +59,6 @@ def check(sets, scale, slack, width, height, target="150", cap="60s", levels=Non
     """Returns the labels of the scale's ticks and of the slack's, from the low end."""
     arguments = f"--scale {scale} --slack {slack} --target {target} --cap {cap} {sets}"
     arguments += f" --width {width} --height {height}" + (f" --levels {levels}" if levels else "")
-    print(arguments)
     picture = Picture(arguments)
     assert len(picture.panels) == len(sets.split())
 

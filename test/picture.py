@@ -49,7 +49,6 @@ def distance(a, b):
 def check(sets, scale, slack, width, height, target, cap, more=""):
     """Returns the legend's levels, and the kinds of pixel that were seen."""
     arguments = f"--scale {scale} --slack {slack} --target {target} --cap {cap} {more} {sets}"
-    print(arguments)
     picture = Picture(f"--width {width} --height {height} {arguments}")
     scales = evenly(*(Fraction(end) * 1000 for end in scale.split("..")), width)
     slacks = evenly(*map(nanos, slack.split("..")), height)

@@ -1,10 +1,10 @@
 # A helper for the scripts. It runs the built program, and reads the saved picture as a user would:
 # it finds the panels, the legend, the ticks and the words, without being told where they are.
-import os
 import re
-import subprocess
 from collections import namedtuple
 from fractions import Fraction
+
+import program
 
 INK = {bytes.fromhex("a9adba"), bytes.fromhex("f2f3f7")}
 CYAN = bytes.fromhex("5ff5ff")
@@ -85,8 +85,7 @@ def read_labels(ink):
 
 class Picture:
     def __init__(self, arguments):
-        command = [os.environ["PROGRAM"], "-o", "map.ppm", *arguments.split()]
-        subprocess.run(command, check=True, stdout=subprocess.DEVNULL)
+        program.draw(arguments)
         with open("map.ppm", "rb") as file:
             magic, size, depth, data = file.read().split(b"\n", 3)
         width, height = map(int, size.split())

@@ -2,21 +2,17 @@
 # A run that's bound to be refused is refused before any work, and changes no file. The first set
 # has trillions of wakeups in its horizon, so neither its table nor its map would ever be finished.
 import os
-import resource
-import subprocess
 from pathlib import Path
+
+import program
 
 ENDLESS = "--slack 0..1ms --target 150 --cap 1000000000s 700001,700027,700057"
 
 
-def limit_time():
-    resource.setrlimit(resource.RLIMIT_CPU, (2, 2))
-
-
 def expect_refusal(arguments, code, message):
-    command = [os.environ["PROGRAM"], *f"{ENDLESS} {arguments}".split()]
-    run = subprocess.run(command, capture_output=True, text=True, preexec_fn=limit_time)
-    assert (run.returncode, run.stdout, run.stderr) == (code, "", f"slack-map: {message}\n"), run
+    finished = program.run(arguments, processor_seconds=2)
+    outcome = finished.returncode, finished.stdout, finished.stderr
+    assert outcome == (code, "", f"slack-map: {message}\n"), finished
     assert sorted(os.listdir()) == names and not os.listdir("folder")
     assert Path("old.ppm").read_text() == "an earlier picture"
 
@@ -41,10 +37,10 @@ UNSAVABLE = {
 
 for overall in ["", "--overall"]:
     for path, reason in UNSAVABLE.items():
-        expect_refusal(f"--scale 1..1.2 {overall} -o {path}", 1, f'"{path}": {reason}')
+        expect_refusal(f"{ENDLESS} --scale 1..1.2 {overall} -o {path}", 1, f'"{path}": {reason}')
 
     # A scale that's wrong for a later set comes before the first set's work, and before the folder.
     for path in ["old.ppm", "new.ppm", *UNSAVABLE]:
         for scale, period in [("0.1", "4ns"), ("1.2", "900000000s")]:
             message = f"at scale {scale}, a period of {period} falls outside 1 to 10^18 ns"
-            expect_refusal(f"{period} --scale 0.1..1.2 {overall} -o {path}", 2, message)
+            expect_refusal(f"{ENDLESS} {period} --scale 0.1..1.2 {overall} -o {path}", 2, message)
