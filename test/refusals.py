@@ -1,11 +1,11 @@
 #!/usr/bin/env python3
-# A run that's bound to be refused is refused before any work, and changes no file. The first set
-# has trillions of wakeups in its horizon, so neither its table nor its map would ever be finished.
+# Checks that a command that's bound to be refused is refused before any work, and changes no file.
 import os
 from pathlib import Path
 
 import program
 
+# This set has trillions of wakeups in its horizon, so its table and map would never be finished.
 ENDLESS = "--slack 0..1ms --target 150 --cap 1000000000s 700001,700027,700057"
 
 
@@ -44,3 +44,7 @@ for overall in ["", "--overall"]:
         for scale, period in [("0.1", "4ns"), ("1.2", "900000000s")]:
             message = f"at scale {scale}, a period of {period} falls outside 1 to 10^18 ns"
             expect_refusal(f"{ENDLESS} {period} --scale 0.1..1.2 {overall} -o {path}", 2, message)
+
+# An ordinary set, whose map would take many seconds.
+arguments = "--scale 0.5..2 --slack 0..10ms --target 150 -o no/map.ppm 100us,1ms~100us,33.333ms"
+expect_refusal(arguments, 1, f'"no/map.ppm": {MISSING}')
