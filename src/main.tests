@@ -34,10 +34,7 @@ test "the least slack is printed for each set, at both ends of the range and at 
     5ms      2      10ms     100/s          0            100/s
 
     """
-  with_tool(() => {
-    expect run_small("--scale 0.5..2 --target 200 4ms,6ms 5ms")
-      == CommandResult { stdout: expected }
-  })
+  expect_table("--scale 0.5..2 --target 200 4ms,6ms 5ms", expected)
 }
 
 test "scale 1 gets no row if it's outside the range" with scenarios {
@@ -48,9 +45,7 @@ test "scale 1 gets no row if it's outside the range" with scenarios {
     4ms,6ms  2      24ms     166.667/s      0            166.667/s
 
     """
-  with_tool(() => {
-    expect run_small("--scale 1.5..2 --target 200 4ms,6ms") == CommandResult { stdout: expected }
-  })
+  expect_table("--scale 1.5..2 --target 200 4ms,6ms", expected)
 }
 
 test "a set over the cap gets its horizon, and no rate" with scenarios {
@@ -62,14 +57,13 @@ test "a set over the cap gets its horizon, and no rate" with scenarios {
     10s,10.000000001s  1      100000000010000000000ns  -              over the cap  -
 
     """
-  with_tool(() => {
-    sets = "3600s 3601s 10s,10.000000001s"
-    expect run_small("--scale 1..1 --target 1 --cap 3600s {sets}")
-      == CommandResult { stdout: expected }
+  expect_table("--scale 1..1 --target 1 --cap 3600s 3600s 3601s 10s,10.000000001s", expected)
+}
 
-    sets_past_128_bits = "10000000000001,10000000000002,10000000000003"
-    expect run_small("--scale 1..1 --target 1 {sets_past_128_bits}").stdout
-      .contains("2^128ns or more")
+test "a horizon that's too long for 128 bits is only said to be so" with scenarios {
+  with_tool(() => {
+    result = run_small("--scale 1..1 --target 1 10000000000001,10000000000002,10000000000003")
+    expect result.stdout.contains("2^128ns or more")
   })
 }
 
@@ -447,7 +441,8 @@ test "an overall row names the highest scale that's over the cap, if no other ro
   expect_table("{options} 16.666667ms,33.333334ms 7812500,31250000,1s 10ms,20ms", expected)
 }
 
-test "and likewise the highest scale that's out of reach" with scenarios {
+test "an overall row names the highest scale that's out of reach, if no other row shows one"
+    with scenarios {
   expected = """
     target 200 wakeups/s, horizon cap 60s
     set              scale   horizon  with no slack  least slack   with that slack

@@ -32,7 +32,7 @@ type MoreUnits = Int where 0 <= it <= 400
 type SmallCap = Int where 1 <= it <= 600
 type MillionsPerSecond = Int where 20 <= it <= 600
 
-test "it agrees with trying each slack in turn at every scale" (
+test "the overall slack agrees with trying each slack in turn at every scale" (
   drawn: [SmallTimer; 2],
   low: LowUnits,
   more: MoreUnits,

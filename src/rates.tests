@@ -46,7 +46,7 @@ test "the rate is that of timers that never stop" (
     .has_rate(rate_with(plain([a, b, c]), horizon, slack))
 }
 
-test "so is the rate of timers with offsets and limits" (
+test "with offsets and limits, the rate is that of timers that never stop" (
   drawn: [SmallTimer; 3],
   slack: SmallSlack,
 ) {
@@ -57,7 +57,7 @@ test "so is the rate of timers with offsets and limits" (
 
 type SlowPeriod = Int where 30 <= it <= 150
 
-test "so is the rate of a fast timer beside slow ones, whose runs of wakeups are passed over" (
+test "passing over a fast timer's runs of wakeups gives the rate of timers that never stop" (
   fast: SmallTimer,
   slow: [SmallTimer; 2],
   period: SlowPeriod,

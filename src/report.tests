@@ -79,7 +79,7 @@ test "the printed table agrees with trying each slack in turn" (
   expect is_about(row.with_that_slack, model.repeat_of(timers, least))
 }
 
-test "so does a table of timers with offsets and limits, which may be out of reach" (
+test "with offsets and limits, a row agrees with trying each slack in turn, even if none is enough" (
   drawn: [SmallTimer; 3],
   millions: MillionsPerSecond,
 ) {

@@ -21,7 +21,7 @@ expect Windows { start: 1, stride: 10, width: 2 }.count_empty(written("23")[0], 
 // This one is only ever due between the windows.
 expect Windows { start: 1, stride: 10, width: 2 }.count_empty(written("15")[0], 100) == 100
 
-test "it finds the same window as visiting each in turn" (
+test "counting the empty windows agrees with visiting each in turn" (
   start: Start,
   stride: Small,
   width: Small,
@@ -34,7 +34,7 @@ test "it finds the same window as visiting each in turn" (
   expect windows.count_empty(timer, most) == count_by_visiting(windows, timer, most)
 }
 
-test "it takes no time to pass any number of windows" {
+test "passing any number of empty windows takes no time" {
   windows = Windows { start: 1, stride: max_nanos - 1, width: 1 }
   expect windows.count_empty(Timer { period: max_nanos, offset: 2 }, max_nanos) == max_nanos - 1
 }
