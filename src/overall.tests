@@ -1,5 +1,5 @@
 import ./model
-import ./samples { SmallTimer, small, written }
+import ./samples { CapUpTo600, Millions20To600, SmallTimer, Thousandths500To2000, small, written }
 
 fn overall_of(set: Str, range: Str, per_second: Int) -> Overall {
   scales = ScaleRange.read(range) else panic("it's a range")
@@ -27,17 +27,14 @@ test overall_of {
   "122.07us~0,976.56us", "1..1.003", 5000 => Overall { verdict: :out_of_reach, blamed: 1.003 }
 }
 
-type LowUnits = Int where 500 <= it <= 2000
 type MoreUnits = Int where 0 <= it <= 400
-type SmallCap = Int where 1 <= it <= 600
-type MillionsPerSecond = Int where 20 <= it <= 600
 
 test "the overall slack agrees with trying each slack in turn at every scale" (
   drawn: [SmallTimer; 2],
-  low: LowUnits,
+  low: Thousandths500To2000,
   more: MoreUnits,
-  cap: SmallCap,
-  millions: MillionsPerSecond,
+  cap: CapUpTo600,
+  millions: Millions20To600,
 ) {
   timers = small(drawn)
 

@@ -1,12 +1,10 @@
 import ./model
-import ./samples { SmallTimer, plain, small, small_cap }
+import ./samples {
+  MillionsUpTo1000, PeriodUpTo12, SlackUpTo100, SmallTimer, plain, small, small_cap,
+}
 import ./timers { horizon_within }
 
 const ms = 1_000_000
-
-type SmallPeriod = Int where 1 <= it <= 12
-type SmallSlack = Int where 0 <= it <= 100
-type MillionsPerSecond = Int where 1 <= it <= 1000
 
 test "a rate is compared with a level exactly" {
   expect Rate { wakeups: 1, horizons: 1, horizon: 4 * ms }.is_at_most(250)
@@ -36,10 +34,10 @@ test "a repeat that's too long for an Int is counted exactly" {
 }
 
 test "the rate is that of timers that never stop" (
-  a: SmallPeriod,
-  b: SmallPeriod,
-  c: SmallPeriod,
-  slack: SmallSlack,
+  a: PeriodUpTo12,
+  b: PeriodUpTo12,
+  c: PeriodUpTo12,
+  slack: SlackUpTo100,
 ) {
   horizon = horizon_within(plain([a, b, c]), 2000) else panic("it's at most 12 * 12 * 12")
   expect model.repeat_of(plain([a, b, c]), slack)
@@ -48,7 +46,7 @@ test "the rate is that of timers that never stop" (
 
 test "with offsets and limits, the rate is that of timers that never stop" (
   drawn: [SmallTimer; 3],
-  slack: SmallSlack,
+  slack: SlackUpTo100,
 ) {
   set = small(drawn)
   horizon = horizon_within(set, small_cap) else panic("they're small")
@@ -61,7 +59,7 @@ test "passing over a fast timer's runs of wakeups gives the rate of timers that 
   fast: SmallTimer,
   slow: [SmallTimer; 2],
   period: SlowPeriod,
-  slack: SmallSlack,
+  slack: SlackUpTo100,
 ) {
   set = [fast.timer(), Timer { ..slow[0].timer(), period }, Timer { ..slow[1].timer(), period }]
   horizon = horizon_within(set, 12 * 150) else panic("they're small")
@@ -79,10 +77,10 @@ test "a repeat is found for every small pair, with any slack up to three horizon
 }
 
 test "a timer that adds no due times changes no rate" (
-  a: SmallPeriod,
-  b: SmallPeriod,
-  times: SmallPeriod,
-  slack: SmallSlack,
+  a: PeriodUpTo12,
+  b: PeriodUpTo12,
+  times: PeriodUpTo12,
+  slack: SlackUpTo100,
 ) {
   without = rate_with(plain([a, b]), a * b, slack).per_second()
   expect rate_with(plain([a * times, b, a]), a * b * times, slack).per_second() == without
@@ -116,7 +114,7 @@ test "with limits, the least slack can be longer than the target's interval" {
 
 test "the search agrees with trying each slack in turn" (
   drawn: [SmallTimer; 2],
-  millions: MillionsPerSecond,
+  millions: MillionsUpTo1000,
 ) {
   set = each(plain(drawn.map(one => Period(one.period))), small(drawn))
   horizon = horizon_within(set, 144) else panic("it's at most 12 * 12")

@@ -1,6 +1,9 @@
 import big { Integer }
 import ./model
-import ./samples { SmallTimer, plain, small, small_cap }
+import ./samples {
+  CapUpTo200, MillionsUpTo600, PeriodUpTo9, SmallTimer, Thousandths500To2000, plain, small,
+  small_cap,
+}
 
 fn scales_text(range: Str) -> Text {
   scales = reported_scales(ScaleRange.read(range) else panic("it's a range"))
@@ -18,10 +21,7 @@ test scales_text {
   "3..3"         => "3"
 }
 
-type SmallPeriod = Int where 1 <= it <= 9
 type Quarters = Int where 2 <= it <= 8
-type SmallCap = Int where 1 <= it <= 200
-type MillionsPerSecond = Int where 1 <= it <= 600
 
 // The cells of a row, as they're read back from the printed table.
 data PrintedRow {
@@ -50,11 +50,11 @@ fn is_about(cell: Str, repeat: model.Repeat) -> Bool {
 }
 
 test "the printed table agrees with trying each slack in turn" (
-  a: SmallPeriod,
-  b: SmallPeriod,
+  a: PeriodUpTo9,
+  b: PeriodUpTo9,
   quarters: Quarters,
-  cap: SmallCap,
-  millions: MillionsPerSecond,
+  cap: CapUpTo200,
+  millions: MillionsUpTo600,
 ) {
   scale: Scale = axes.Thousandths.units(250 * quarters)
   set = TimerSet { timers: plain([a, b]) }
@@ -81,7 +81,7 @@ test "the printed table agrees with trying each slack in turn" (
 
 test "with offsets and limits, a row agrees with trying each slack in turn, even if none is enough" (
   drawn: [SmallTimer; 3],
-  millions: MillionsPerSecond,
+  millions: MillionsUpTo600,
 ) {
   timers = small(drawn)
   found = findings_for(timers, small_cap, Level(millions * 1_000_000))
@@ -97,7 +97,6 @@ test "with offsets and limits, a row agrees with trying each slack in turn, even
   }
 }
 
-type LowUnits = Int where 500 <= it <= 2000
 type Steps = Int where 0 <= it <= 12
 type ShortLimit = Int where 0 <= it <= 400
 type LongPeriod = Int where 300 <= it <= 1500
@@ -115,7 +114,7 @@ fn PrintedRow.is_refusal(self) -> Bool { @least_slack is "out of reach" | "over 
 test "an overall row's refusal can always be seen in another row, or at the scale that it names" (
   period: LongPeriod,
   limits: [ShortLimit; 2],
-  low: LowUnits,
+  low: Thousandths500To2000,
   more: Steps,
   thousands: Thousands,
 ) {
@@ -169,12 +168,12 @@ fn expect_true_to_target(cell: Str, rate: Rate, target: Level) {
   }
 }
 
-type Stretch = Int where 1 <= it <= 1_000_000_000
+type StretchUpToBillion = Int where 1 <= it <= 1_000_000_000
 type TargetPlaces = Int where 0 <= it <= 6
 
 test "each rate reads as above the target exactly when it is, however near they are" (
   drawn: [SmallTimer; 2],
-  stretch: Stretch,
+  stretch: StretchUpToBillion,
   places: TargetPlaces,
 ) {
   timers = drawn.map(one => one.timer(stretch))

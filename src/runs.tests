@@ -1,12 +1,10 @@
 import ./model
-import ./samples { SmallTimer, plain }
+import ./samples { PeriodUpTo6, SlackUpTo40, SmallTimer, plain }
 import ./timers { horizon_within }
 
-type SmallPeriod = Int where 1 <= it <= 6
-type Stretch = Int where 1 <= it <= 4
-type SmallSlack = Int where 0 <= it <= 40
+type StretchUpTo4 = Int where 1 <= it <= 4
 
-data Request { a: SmallPeriod, b: SmallPeriod, stretch: Stretch, slacks: List<SmallSlack> }
+data Request { a: PeriodUpTo6, b: PeriodUpTo6, stretch: StretchUpTo4, slacks: List<SlackUpTo40> }
 
 test "a shared run gives the rate of timers that never stop, whatever came before" (
   requests: List<Request>,
@@ -27,7 +25,7 @@ test "a shared run gives the rate of timers that never stop, whatever came befor
 test "sets that differ only in their offsets or limits don't share a run" (
   a: SmallTimer,
   b: SmallTimer,
-  slacks: [SmallSlack; 4],
+  slacks: [SlackUpTo40; 4],
 ) {
   var shared_runs = Runs.new()
   for stretch in [1, 2, 3] {

@@ -1,8 +1,5 @@
-import ./samples { SmallTimer, plain, small, written }
+import ./samples { PeriodUpTo12, SlackUpTo30, SmallTimer, plain, small, written }
 import ./timers { horizon_within }
-
-type SmallPeriod = Int where 1 <= it <= 12
-type SmallSlack = Int where 0 <= it <= 30
 
 // Timers of 4 and 6 are due at 0, 4, 6 and 8.
 test "slack merges the due times that are near each other" {
@@ -37,8 +34,8 @@ fn count_by_listing(timers: [Timer], horizon: Int, slack: Int, from: Int) -> Cou
 
 test "both simulators agree with a list of all the ticks" (
   drawn: [SmallTimer; 3],
-  slack: SmallSlack,
-  carried: SmallSlack,
+  slack: SlackUpTo30,
+  carried: SlackUpTo30,
 ) {
   timers = each(plain(drawn.map(one => Period(one.period))), small(drawn))
   horizon = horizon_within(timers, 2000) else panic("it's at most 12 * 12 * 12")
@@ -55,8 +52,8 @@ test "both simulators agree with a list of all the ticks" (
 type Repeats = Int where 1 <= it <= 4
 
 test "with a slack below the shortest period, running on across horizons gives the same rate" (
-  a: SmallPeriod,
-  b: SmallPeriod,
+  a: PeriodUpTo12,
+  b: PeriodUpTo12,
   repeats: Repeats,
 ) {
   horizon = horizon_within(plain([a, b]), 144) else panic("it's at most 12 * 12")

@@ -1,4 +1,4 @@
-import ./samples { SmallTimer, plain, small, small_cap }
+import ./samples { SlackUpTo40, SmallTimer, plain, small, small_cap }
 
 fn wakeups(map: PhaseMap, column: Int) -> List<Int?> {
   List.filled_by(3, row => map.rate_at(column, row)?.wakeups)
@@ -37,12 +37,10 @@ test "the horizon is that of the rounded periods" {
   expect map.columns.map(column => column is :over_cap) == [false, true, false]
 }
 
-type SmallSlack = Int where 0 <= it <= 40
-
 // A rate says which horizon was simulated, and how many times, so equal rates took equal work.
 test "a limit at or above the top slack makes no difference to what's simulated" (
   drawn: [SmallTimer; 3],
-  top: SmallSlack,
+  top: SlackUpTo40,
 ) {
   grid = Grid {
     ..small_grid(ScaleRange { low: 1, high: 3 }, 3 * small_cap),

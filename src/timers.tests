@@ -1,6 +1,4 @@
-import ./samples { plain, written }
-
-type SmallPeriod = Int where 1 <= it <= 24
+import ./samples { PeriodUpTo24, plain, written }
 
 expect horizon_within(plain([4, 6, 10]), 1000) == 60
 expect horizon_within(plain([7, 7]), 1000) == 7
@@ -28,9 +26,9 @@ test "a multiple that's too large for 128 bits is over every cap" {
 }
 
 test "the horizon is the first time that all the timers are due together again" (
-  a: SmallPeriod,
-  b: SmallPeriod,
-  c: SmallPeriod,
+  a: PeriodUpTo24,
+  b: PeriodUpTo24,
+  c: PeriodUpTo24,
 ) {
   var time = 1
   while time % a != 0 or time % b != 0 or time % c != 0 { time += 1 }
