@@ -1,8 +1,7 @@
 import ./model
 import ./samples {
-  MillionsUpTo1000, PeriodUpTo12, SlackUpTo100, SmallTimer, plain, small, small_cap,
+  MillionsUpTo1000, PeriodUpTo12, SlackUpTo100, SmallTimer, horizon_of, plain, small,
 }
-import ./timers { horizon_within }
 
 const ms = 1_000_000
 
@@ -39,7 +38,7 @@ test "the rate is that of timers that never stop" (
   c: PeriodUpTo12,
   slack: SlackUpTo100,
 ) {
-  horizon = horizon_within(plain([a, b, c]), 2000) else panic("it's at most 12 * 12 * 12")
+  horizon = horizon_of(plain([a, b, c]))
   expect model.repeat_of(plain([a, b, c]), slack)
     .has_rate(rate_with(plain([a, b, c]), horizon, slack))
 }
@@ -49,7 +48,7 @@ test "with offsets and limits, the rate is that of timers that never stop" (
   slack: SlackUpTo100,
 ) {
   set = small(drawn)
-  horizon = horizon_within(set, small_cap) else panic("they're small")
+  horizon = horizon_of(set)
   expect model.repeat_of(set, slack).has_rate(rate_with(set, horizon, slack))
 }
 
@@ -62,7 +61,7 @@ test "passing over a fast timer's runs of wakeups gives the rate of timers that 
   slack: SlackUpTo100,
 ) {
   set = [fast.timer(), Timer { ..slow[0].timer(), period }, Timer { ..slow[1].timer(), period }]
-  horizon = horizon_within(set, 12 * 150) else panic("they're small")
+  horizon = horizon_of(set)
   expect model.repeat_of(set, slack).has_rate(rate_with(set, horizon, slack))
 }
 
@@ -117,7 +116,7 @@ test "the search agrees with trying each slack in turn" (
   millions: MillionsUpTo1000,
 ) {
   set = each(plain(drawn.map(one => Period(one.period))), small(drawn))
-  horizon = horizon_within(set, 144) else panic("it's at most 12 * 12")
+  horizon = horizon_of(set)
   expect least_slack(set, horizon, Level(millions * 1_000_000)).map(least => Int(least))
     == model.least_slack(set, millions)
 }

@@ -1,8 +1,8 @@
 import big { Integer }
 import ./model
 import ./samples {
-  CapUpTo200, MillionsUpTo600, PeriodUpTo9, SmallTimer, Thousandths500To2000, plain, small,
-  small_cap,
+  CapUpTo200, MillionsUpTo600, PeriodUpTo9, SmallTimer, Thousandths500To2000, horizon_of, plain,
+  small, small_cap,
 }
 
 fn scales_text(range: Str) -> Text {
@@ -177,7 +177,7 @@ test "each rate reads as above the target exactly when it is, however near they 
   places: TargetPlaces,
 ) {
   timers = drawn.map(one => one.timer(stretch))
-  horizon = horizon_within(timers, max_nanos) else panic("they're small")
+  horizon = horizon_of(timers)
   near = units_of(rates.rate_with(timers, horizon, each(0, max_nanos)), places, :floor)
   units = (near.to_int() else panic("it's at most 10^15")) + each(0, 1)
   target: Level = rates.Millionths.units(max(units, 1) * 10.pow(6 - places))

@@ -1,6 +1,5 @@
 import ./model
-import ./samples { PeriodUpTo6, SlackUpTo40, SmallTimer, plain }
-import ./timers { horizon_within }
+import ./samples { PeriodUpTo6, SlackUpTo40, SmallTimer, horizon_of, plain }
 
 type StretchUpTo4 = Int where 1 <= it <= 4
 
@@ -14,7 +13,7 @@ test "a shared run gives the rate of timers that never stop, whatever came befor
     slacks = request.slacks.map(slack => Nanos(slack))
     for stretch in [request.stretch, request.stretch + 1] {
       timers = plain([request.a * stretch, request.b * stretch])
-      horizon = horizon_within(timers, 180) else panic("it's at most 6 * 6 * 5")
+      horizon = horizon_of(timers)
       found = shared_runs.rates_with(timers, horizon, slacks)
       expect found.size == slacks.size
       for at, slack in slacks { expect model.repeat_of(timers, slack).has_rate(found[at]) }
@@ -35,7 +34,7 @@ test "sets that differ only in their offsets or limits don't share a run" (
       [a.timer(stretch), Timer { ..b.timer(stretch), limit: 1 }],
       [Timer { ..a.timer(stretch), offset: a.timer().offset }, b.timer(stretch)],
     ] {
-      horizon = horizon_within(set, 12 * 12 * 3) else panic("they're small")
+      horizon = horizon_of(set)
       found = shared_runs.rates_with(set, horizon, slacks.map(slack => Nanos(slack)))
       for at, slack in slacks { expect model.repeat_of(set, slack).has_rate(found[at]) }
     }

@@ -1,10 +1,14 @@
 // Timer sets for the tests, and the ranges that they draw their inputs from.
 import ./notation { TimerSet }
-import ./timers { Nanos, Period, Timer }
+import ./timers { Nanos, Period, Timer, horizon_within, max_nanos }
 
 pub fn plain(periods: [Period]) -> List<Timer> { periods.map(period => Timer { period }) }
 
 pub fn written(text: Str) -> List<Timer> { (TimerSet.read(text) else panic("it's a set")).timers }
+
+pub fn horizon_of(timers: [Timer]) -> Period {
+  horizon_within(timers, max_nanos) else panic("a test's timers repeat within 10^18 ns")
+}
 
 // These are in nanoseconds, and small enough for the slow models.
 pub type PeriodUpTo6 = Int where 1 <= it <= 6

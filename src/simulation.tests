@@ -1,5 +1,4 @@
-import ./samples { PeriodUpTo12, SlackUpTo30, SmallTimer, plain, small, written }
-import ./timers { horizon_within }
+import ./samples { PeriodUpTo12, SlackUpTo30, SmallTimer, horizon_of, plain, small, written }
 
 // Timers of 4 and 6 are due at 0, 4, 6 and 8.
 test "slack merges the due times that are near each other" {
@@ -38,7 +37,7 @@ test "both simulators agree with a list of all the ticks" (
   carried: SlackUpTo30,
 ) {
   timers = each(plain(drawn.map(one => Period(one.period))), small(drawn))
-  horizon = horizon_within(timers, 2000) else panic("it's at most 12 * 12 * 12")
+  horizon = horizon_of(timers)
   for from in [0, carried % horizon] {
     expected = count_by_listing(timers, horizon, slack, from)
     expect count_wakeups(timers, horizon, slack, from) == expected
@@ -56,7 +55,7 @@ test "with a slack below the shortest period, running on across horizons gives t
   b: PeriodUpTo12,
   repeats: Repeats,
 ) {
-  horizon = horizon_within(plain([a, b]), 144) else panic("it's at most 12 * 12")
+  horizon = horizon_of(plain([a, b]))
   for slack in 0..min(a, b) {
     expect count_by_listing(plain([a, b]), repeats * horizon, slack, 0).wakeups
       == repeats * count_wakeups(plain([a, b]), horizon, slack, 0).wakeups
