@@ -3,7 +3,7 @@
 import ./averaging
 import ./axes { Scale, ScaleRange, Thousandths }
 import ./rates { Level }
-import ./runs { Runs }
+import ./rate_cache { RateCache }
 import ./timers { Nanos, Period, Timer, horizon_within }
 import ./verdicts { Verdict }
 
@@ -82,7 +82,7 @@ pub fn least_slack(timers: [Timer], range: ScaleRange, cap: Period, target: Leve
   }
 
   spec var neediest = range.high
-  var least: Nanos = 0, highest_over_cap: Scale? = none, done = Runs.new()
+  var least: Nanos = 0, highest_over_cap: Scale? = none, cache = RateCache.new()
 
   // The slack that's needed mostly climbs with the scale and then drops. Going down meets the top
   // of each climb first, so that few scales need a search of their own. It also meets the highest
@@ -115,7 +115,7 @@ pub fn least_slack(timers: [Timer], range: ScaleRange, cap: Period, target: Leve
       continue
     }
 
-    rate = done.rates_with(scaled, horizon, [least])[0]
+    rate = cache.rates_with(scaled, horizon, [least])[0]
     proof rates.the_rate_decides(rate, scaled, least, target)
     if not rate.is_at_most(target) {
       spec less = least

@@ -55,7 +55,7 @@ pub spec fn is_long_run_rate(rate: Rate, timers: [Timer], slack: Nanos) -> Bool 
 
 // Simulates one horizon after another, each from where the last one's wakeups left off, until one
 // starts as an earlier one did. By Brent's method, only one earlier start is kept, as the mark.
-pub fn run_until_repeat(timers: [Timer], horizon: Period, slack: Nanos) -> Rate {
+pub fn simulate_until_repeat(timers: [Timer], horizon: Period, slack: Nanos) -> Rate {
   require timers.size > 0
   proved require is_common_multiple(timers, horizon)
   claim never panics
@@ -82,9 +82,9 @@ pub fn run_until_repeat(timers: [Timer], horizon: Period, slack: Nanos) -> Rate 
   loop {
     invariant skipped >= 0 and mark == carried_over(timers, skipped * horizon, slack, 0)
 
-    // The counts are those of one unbroken run from the mark.
+    // The counts are those of one unbroken span from the mark.
     invariant horizons >= 0
-      and repeating.is_run(timers, slack, mark, horizons * horizon, wakeups, from)
+      and repeating.is_span(timers, slack, mark, horizons * horizon, wakeups, from)
 
     // Nothing overflows, since only a horizon that carries nothing over can pass without a wakeup.
     invariant from < horizon and 0 <= wakeups <= patience <= horizon
@@ -93,7 +93,7 @@ pub fn run_until_repeat(timers: [Timer], horizon: Period, slack: Nanos) -> Rate 
     invariant wakeups > 0 or from == mark or from == 0
     invariant horizons <= wakeups * stride + if from == 0 { 1 } else { 0 }
 
-    proof repeating.run_goes_on(timers, horizon, slack, mark, horizons, wakeups, from)
+    proof repeating.span_goes_on(timers, horizon, slack, mark, horizons, wakeups, from)
 
     count = simulation.count_wakeups(timers, horizon, slack, from, pacer)
 
@@ -112,7 +112,7 @@ pub fn run_until_repeat(timers: [Timer], horizon: Period, slack: Nanos) -> Rate 
     // The mark may be from before the pattern settled, so it moves on, less often each time. Each
     // wakeup of a repeat is at a different nanosecond of the horizon, so that's patience enough.
     if wakeups > patience {
-      proof repeating.run_splits(timers, skipped * horizon, slack, 0, horizons * horizon)
+      proof repeating.span_splits(timers, skipped * horizon, slack, 0, horizons * horizon)
       spec skipped += horizons
       mark = from
       patience = min(2 * wakeups, horizon)
@@ -129,7 +129,7 @@ pub fn rate_with(timers: [Timer], horizon: Period, slack: Nanos) -> Rate {
   claim is_long_run_rate(result, timers, slack)
 
   (kept, kept_horizon) = essential(timers, horizon, slack)
-  rate = run_until_repeat(kept, kept_horizon, slack)
+  rate = simulate_until_repeat(kept, kept_horizon, slack)
   proof repeating.same_deadlines_settle_alike(
     kept,
     timers,

@@ -71,7 +71,7 @@ test "a repeat is found for every small pair, with any slack up to three horizon
   b = each(a..10)
   for slack in 0..3 * a * b {
     expect model.repeat_of(plain([a, b]), slack)
-      .has_rate(run_until_repeat(plain([a, b]), a * b, slack))
+      .has_rate(simulate_until_repeat(plain([a, b]), a * b, slack))
   }
 }
 
@@ -83,7 +83,8 @@ test "a timer that adds no due times changes no rate" (
 ) {
   without = rate_with(plain([a, b]), a * b, slack).per_second()
   expect rate_with(plain([a * times, b, a]), a * b * times, slack).per_second() == without
-  expect run_until_repeat(plain([a * times, b, a]), a * b * times, slack).per_second() == without
+  expect simulate_until_repeat(plain([a * times, b, a]), a * b * times, slack).per_second()
+    == without
 }
 
 // As the slack grows, timers of 4 ms and 6 ms wake 333, 250, 167, 125 and then 83 times a second.

@@ -33,7 +33,7 @@ pub spec fn settles_into(timers: [Timer], slack: Nanos, wakeups: Int, length: In
 
 // True if a span of this length, with its first `from` nanoseconds served already, has this many
 // wakeups and carries this much over.
-pub spec fn is_run(
+pub spec fn is_span(
   timers: [Timer],
   slack: Nanos,
   from: Int,
@@ -79,8 +79,8 @@ proof fn wakeups_repeat(timers: [Timer], horizon: Int, slack: Nanos, due: Int) {
   schedule.last_moment_is_the_wakeup(wakeup + horizon, timers, slack, due + horizon)
 }
 
-// A run that starts a whole number of horizons later does the same.
-proof fn runs_repeat(timers: [Timer], horizon: Int, slack: Nanos, from: Int, end: Int) {
+// A span that starts a whole number of horizons later does the same.
+proof fn spans_repeat(timers: [Timer], horizon: Int, slack: Nanos, from: Int, end: Int) {
   require horizon >= 0, is_common_multiple(timers, horizon), from >= 0
   decreases max(end - from, 0)
   claim wake_times(timers, end + horizon, slack, from + horizon).size
@@ -90,12 +90,12 @@ proof fn runs_repeat(timers: [Timer], horizon: Int, slack: Nanos, from: Int, end
 
   if from < end {
     if is_due(timers, from) { wakeups_repeat(timers, horizon, slack, from) }
-    runs_repeat(timers, horizon, slack, moved_on(timers, slack, from), end)
+    spans_repeat(timers, horizon, slack, moved_on(timers, slack, from), end)
   }
 }
 
 // So all that the time after a horizon depends on is what's carried over.
-pub proof fn run_splits(timers: [Timer], horizon: Int, slack: Nanos, from: Int, more: Int) {
+pub proof fn span_splits(timers: [Timer], horizon: Int, slack: Nanos, from: Int, more: Int) {
   spec carried = carried_over(timers, horizon, slack, from)
 
   require horizon >= 0, is_common_multiple(timers, horizon), from >= 0, more >= 0
@@ -107,13 +107,13 @@ pub proof fn run_splits(timers: [Timer], horizon: Int, slack: Nanos, from: Int, 
     == carried_over(timers, more, slack, carried)
 
   if from >= horizon {
-    runs_repeat(timers, horizon, slack, from - horizon, more)
+    spans_repeat(timers, horizon, slack, from - horizon, more)
   } else {
-    run_splits(timers, horizon, slack, moved_on(timers, slack, from), more)
+    span_splits(timers, horizon, slack, moved_on(timers, slack, from), more)
   }
 }
 
-// A run that ends as it began does so again and again.
+// A span that ends as it began does so again and again.
 proof fn repeats_forever(
   timers: [Timer],
   slack: Nanos,
@@ -122,22 +122,22 @@ proof fn repeats_forever(
   wakeups: Int,
   spans: Int,
 ) {
-  require is_run(timers, slack, from, length, wakeups, from), spans >= 0
+  require is_span(timers, slack, from, length, wakeups, from), spans >= 0
   decreases spans
   claim wake_times(timers, spans * length, slack, from).size == spans * wakeups
 
   if spans > 0 {
     repeats_forever(timers, slack, from, length, wakeups, spans - 1)
-    run_splits(timers, length, slack, from, (spans - 1) * length)
+    span_splits(timers, length, slack, from, (spans - 1) * length)
   }
 }
 
-// Timers that never stop have settled once they get to the start of such a run.
+// Timers that never stop have settled once they get to the start of such a span.
 pub proof fn settles(timers: [Timer], slack: Nanos, start: Int, length: Int, wakeups: Int) {
   spec mark = carried_over(timers, start, slack, 0)
 
   require start >= 0, is_common_multiple(timers, start)
-  require is_run(timers, slack, mark, length, wakeups, mark)
+  require is_span(timers, slack, mark, length, wakeups, mark)
 
   claim settles_into(timers, slack, wakeups, length)
 
@@ -148,12 +148,12 @@ pub proof fn settles(timers: [Timer], slack: Nanos, start: Int, length: Int, wak
     }
   } by {
     repeats_forever(timers, slack, mark, length, wakeups, spans.value)
-    run_splits(timers, start, slack, 0, spans.value * length)
+    span_splits(timers, start, slack, 0, spans.value * length)
   }
 }
 
-// One more horizon joins a run, and so do any after it that its last wakeup serves whole.
-pub proof fn run_goes_on(
+// One more horizon joins a span, and so do any after it that its last wakeup serves whole.
+pub proof fn span_goes_on(
   timers: [Timer],
   horizon: Int,
   slack: Nanos,
@@ -165,9 +165,9 @@ pub proof fn run_goes_on(
   spec carried = carried_over(timers, horizon, slack, from)
 
   require horizon > 0, is_common_multiple(timers, horizon), horizons >= 0
-  require is_run(timers, slack, mark, horizons * horizon, wakeups, from)
+  require is_span(timers, slack, mark, horizons * horizon, wakeups, from)
 
-  claim is_run(
+  claim is_span(
     timers,
     slack,
     mark,
@@ -177,8 +177,8 @@ pub proof fn run_goes_on(
   )
 
   served = carried / horizon * horizon
-  run_splits(timers, horizon, slack, from, served)
-  run_splits(timers, horizons * horizon, slack, mark, horizon + served)
+  span_splits(timers, horizon, slack, from, served)
+  span_splits(timers, horizons * horizon, slack, mark, horizon + served)
 }
 
 // True if no timer has an offset, and the slack is below the shortest period.

@@ -2,7 +2,7 @@
 import ./axes { Extent, ScaleRange, SlackRange }
 import ./notation { TimerSet }
 import ./rates { Rate }
-import ./runs { Runs }
+import ./rate_cache { RateCache }
 import ./timers {
   Nanos, Period, Timer, horizon_within, is_common_multiple, is_least_common_multiple,
 }
@@ -28,12 +28,12 @@ spec fn is_column_for(column: Column, timers: [Timer], slacks: [Nanos], cap: Per
   }
 }
 
-fn simulate_column(edit done: Runs, timers: [Timer], slacks: [Nanos], cap: Period) -> Column {
+fn simulate_column(edit cache: RateCache, timers: [Timer], slacks: [Nanos], cap: Period) -> Column {
   require timers.size > 0
   claim is_column_for(result, timers, slacks, cap)
 
   horizon = horizon_within(timers, cap) else return :over_cap
-  :simulated(done.rates_with(timers, horizon, slacks))
+  :simulated(cache.rates_with(timers, horizon, slacks))
 }
 
 // The slack of each row, from the bottom up.
@@ -62,10 +62,10 @@ pub fn simulate_set(set: TimerSet, grid: Grid) -> PhaseMap {
   }
 
   slacks = grid.row_slacks()
-  var done = Runs.new()
+  var cache = RateCache.new()
   columns = List.filled_by(grid.width, column => {
     timers = axes.scaled(set.timers, grid.scales.at(grid.width, column))
-    simulate_column(edit done, timers, slacks, grid.cap)
+    simulate_column(edit cache, timers, slacks, grid.cap)
   })
 
   PhaseMap { set, columns }

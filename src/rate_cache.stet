@@ -1,6 +1,6 @@
-// Runs each different simulation once. Counted in units of their greatest common divisor, a set's
-// periods and offsets are the same at every scale that doesn't round them, and many slacks and
-// limits are the same too.
+// Keeps rates, so that pixels and scales can share a simulation. Counted in units of their greatest
+// common divisor, a set's periods and offsets are the same at every scale that doesn't round them,
+// and many slacks and limits are the same too.
 import parallel
 import ./rates { Rate, is_long_run_rate }
 import ./repeating
@@ -9,12 +9,12 @@ import ./timers { Nanos, Period, Timer, essential, is_common_multiple }
 
 // The rate at each slack that's been simulated for the latest timers. All its times are in units
 // of the greatest common divisor.
-pub type Runs { timers: List<Timer>, horizon: Period, found: Map<Nanos, Rate> }
+pub type RateCache { timers: List<Timer>, horizon: Period, found: Map<Nanos, Rate> }
   claim every slack, rate in @found {
     rate.horizon == @horizon and is_long_run_rate(rate, @timers, slack)
   }
 
-pub fn Runs.new() -> Runs { Runs { timers: [], horizon: 1, found: Map() } }
+pub fn RateCache.new() -> RateCache { RateCache { timers: [], horizon: 1, found: Map() } }
 
 // The longest time that the horizon and all the periods and offsets are whole numbers of.
 fn common_unit(timers: [Timer], horizon: Period) -> Period {
@@ -27,7 +27,7 @@ fn common_unit(timers: [Timer], horizon: Period) -> Period {
 }
 
 // Simulates the slacks that haven't been yet, on all cores.
-fn Runs.look_up(edit self, timers: [Timer], horizon: Period, slacks: [Nanos]) -> List<Rate> {
+fn RateCache.look_up(edit self, timers: [Timer], horizon: Period, slacks: [Nanos]) -> List<Rate> {
   require timers.size > 0
   proved require is_common_multiple(timers, horizon)
   claim result.size == slacks.size
@@ -35,18 +35,23 @@ fn Runs.look_up(edit self, timers: [Timer], horizon: Period, slacks: [Nanos]) ->
     rate.horizon == horizon and is_long_run_rate(rate, timers, slacks[at])
   }
 
-  if @timers != timers or @horizon != horizon { self = Runs { timers, horizon, found: Map() } }
+  if @timers != timers or @horizon != horizon { self = RateCache { timers, horizon, found: Map() } }
 
   var missing = slacks.filter(slack => not @found.has(slack))
   missing.dedup()
-  simulated = parallel.map(missing, slack => rates.run_until_repeat(timers, horizon, slack))
+  simulated = parallel.map(missing, slack => rates.simulate_until_repeat(timers, horizon, slack))
   for at, slack in missing { @found[slack] = simulated[at] }
 
   slacks.map(slack => @found.get(slack) else panic("it has been simulated"))
 }
 
 // The rate with each of the slacks.
-pub fn Runs.rates_with(edit self, timers: [Timer], horizon: Period, slacks: [Nanos]) -> List<Rate> {
+pub fn RateCache.rates_with(
+  edit self,
+  timers: [Timer],
+  horizon: Period,
+  slacks: [Nanos],
+) -> List<Rate> {
   require timers.size > 0
   proved require is_common_multiple(timers, horizon)
   claim result.size == slacks.size
