@@ -128,13 +128,13 @@ pub fn least_slack(timers: [Timer], range: ScaleRange, cap: Period, target: Leve
         scaled,
         min(least, less),
         less,
-        rates.limit_of(target),
+        rates.max_rate_of(target),
       )
       prove every tried: Scale {
         if reaches(timers, tried, less, target) { reaches(timers, tried, least, target) }
       } by {
         if axes.scaled(timers, tried) returns others {
-          averaging.more_slack_stays_within(others, less, least, rates.limit_of(target))
+          averaging.more_slack_stays_within(others, less, least, rates.max_rate_of(target))
         }
       }
     }

@@ -1,5 +1,5 @@
 // Wakeups per second, kept as exact fractions, and the search for the slack that reaches a rate.
-import ./averaging { Limit }
+import ./averaging { MaxRate }
 import ./pacing
 import ./repeating
 import ./schedule { carried_over }
@@ -75,7 +75,7 @@ pub fn simulate_until_repeat(timers: [Timer], horizon: Period, slack: Nanos) -> 
   pacer = pacing.pacer_of(timers, horizon, slack)
 
   // The most horizons that one wakeup can finish, and one for the idle horizon that may come first.
-  spec stride = 2 + slack / horizon
+  spec horizons_per_wakeup = 2 + slack / horizon
   spec var skipped = 0  // The horizons before the mark.
   var from: Nanos = 0, mark = 0, patience = 0
   var wakeups = 0, horizons = 0  // These are counted from the mark.
@@ -91,7 +91,7 @@ pub fn simulate_until_repeat(timers: [Timer], horizon: Period, slack: Nanos) -> 
 
     // Until there's a wakeup, nothing new is carried over.
     invariant wakeups > 0 or from == mark or from == 0
-    invariant horizons <= wakeups * stride + if from == 0 { 1 } else { 0 }
+    invariant horizons <= wakeups * horizons_per_wakeup + if from == 0 { 1 } else { 0 }
 
     proof repeating.span_goes_on(timers, horizon, slack, mark, horizons, wakeups, from)
 
@@ -141,20 +141,20 @@ pub fn rate_with(timers: [Timer], horizon: Period, slack: Nanos) -> Rate {
   rate
 }
 
-pub spec fn limit_of(level: Level) -> Limit {
-  Limit { wakeups: level.units, per: 1_000_000_000_000_000 }
+pub spec fn max_rate_of(level: Level) -> MaxRate {
+  MaxRate { wakeups: level.units, per: 1_000_000_000_000_000 }
 }
 
 // True if timers that never stop get no more than some fixed number of wakeups ahead of the target.
 pub spec fn reaches(timers: [Timer], slack: Nanos, target: Level) -> Bool {
-  averaging.stays_within(timers, slack, limit_of(target))
+  averaging.stays_within(timers, slack, max_rate_of(target))
 }
 
 pub proof fn the_rate_decides(rate: Rate, timers: [Timer], slack: Nanos, target: Level) {
   require is_long_run_rate(rate, timers, slack)
   claim reaches(timers, slack, target) == not is_above(rate, target)
 
-  averaging.the_repeat_decides(timers, slack, rate.wakeups, rate.length(), limit_of(target))
+  averaging.the_repeat_decides(timers, slack, rate.wakeups, rate.length(), max_rate_of(target))
 }
 
 pub proof fn more_slack_never_raises_the_rate(
@@ -168,10 +168,10 @@ pub proof fn more_slack_never_raises_the_rate(
   require less <= more
   claim with_more.wakeups * with_less.length() <= with_less.wakeups * with_more.length()
 
-  limit = Limit { wakeups: with_less.wakeups, per: with_less.length() }
-  averaging.the_repeat_decides(timers, less, with_less.wakeups, with_less.length(), limit)
-  averaging.more_slack_stays_within(timers, less, more, limit)
-  averaging.the_repeat_decides(timers, more, with_more.wakeups, with_more.length(), limit)
+  max_rate = MaxRate { wakeups: with_less.wakeups, per: with_less.length() }
+  averaging.the_repeat_decides(timers, less, with_less.wakeups, with_less.length(), max_rate)
+  averaging.more_slack_stays_within(timers, less, more, max_rate)
+  averaging.the_repeat_decides(timers, more, with_more.wakeups, with_more.length(), max_rate)
 }
 
 pub proof fn same_deadlines_have_the_same_rate(
@@ -204,7 +204,7 @@ pub spec fn is_out_of_reach(timers: [Timer], target: Level) -> Bool {
 proof fn less_slack_falls_short(timers: [Timer], slack: Nanos, target: Level) {
   require not reaches(timers, slack, target)
   claim every less in 0..slack + 1 { not reaches(timers, less, target) } by {
-    averaging.more_slack_stays_within(timers, less, slack, limit_of(target))
+    averaging.more_slack_stays_within(timers, less, slack, max_rate_of(target))
   }
 }
 
@@ -221,7 +221,7 @@ pub fn least_slack(timers: [Timer], horizon: Period, target: Level) -> Nanos? {
   // enough, unless some timer can't wait that long. Then the most slack is the best there is.
   var low = 0, high = (nanos_per_second * 1_000_000).ceil_div(target.units) - 1
   if timers.all(timer => timer.own_slack(high) == high) {
-    proof averaging.enough_slack_stays_within(timers, high, limit_of(target))
+    proof averaging.enough_slack_stays_within(timers, high, max_rate_of(target))
   } else {
     high = max_nanos
     best = rate_with(timers, horizon, high)
