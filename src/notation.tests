@@ -41,7 +41,7 @@ test "no digit of a time is lost or moved, wherever it stands" {
   }
 }
 
-test "a set is a list of periods" {
+test "a set is a list of timers" {
   expect TimerSet.read("4ms, 2500us") == TimerSet { timers: plain([4_000_000, 2_500_000]) }
   expect "{TimerSet { timers: plain([4_000_000, 2_500_000]) }}" == "4ms,2.5ms"
   expect TimerSet.read(each("", "4ms,", "4ms,0", "4ms;5ms")) is none

@@ -110,7 +110,7 @@ fn rows_of(set: TimerSet, low: Int, high: Int, cap: Period, target: Level) -> Li
 
 fn PrintedRow.is_refusal(self) -> Bool { @least_slack is "out of reach" | "over the cap" }
 
-// Rounding makes these periods' horizon, and their best rate, jump about from scale to scale.
+// Rounding makes these timers' horizon, and their best rate, jump about from scale to scale.
 test "an overall row's refusal can always be seen in another row, or at the scale that it names" (
   period: LongPeriod,
   limits: [ShortLimit; 2],

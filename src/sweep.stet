@@ -15,7 +15,7 @@ pub type Column = over_cap | simulated(List<Rate>)
 
 pub data PhaseMap { set: TimerSet, columns: List<Column> }
 
-// True if the column is hatched because these periods' horizon exceeds the cap, or else has their
+// True if the column is hatched because these timers' horizon exceeds the cap, or else has their
 // rate at each slack.
 spec fn is_column_for(column: Column, timers: [Timer], slacks: [Nanos], cap: Period) -> Bool {
   opaque

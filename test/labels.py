@@ -22,12 +22,12 @@ def take_title(picture, panel):
     )
 
 
-def check_title(picture, panel, place, periods):
-    """A title names its own set and no other, by all its periods or else by its place."""
+def check_title(picture, panel, place, timer_set):
+    """A title names its own set and no other, by all its timers or else by its place."""
     title = take_title(picture, panel)
-    if title == f"periods {periods}":
+    if title == f"periods {timer_set}":
         return
-    numbered = f"set {place}: {periods}"
+    numbered = f"set {place}: {timer_set}"
     is_cut = title.endswith("..") and numbered.startswith(title[:-2])
     assert title.startswith(f"set {place}:") and (title == numbered or is_cut), (title, numbered)
     assert len(title) * 12 > panel.right - panel.left, f"{title} had room for more"
@@ -63,9 +63,9 @@ def check(sets, scale, slack, width, height, target="150", cap="60s", levels=Non
     assert len(picture.panels) == len(sets.split())
 
     axes = set()
-    for index, (panel, periods) in enumerate(zip(picture.panels, sets.split())):
+    for index, (panel, timer_set) in enumerate(zip(picture.panels, sets.split())):
         assert (panel.right - panel.left, panel.bottom - panel.top) == (width, height)
-        check_title(picture, panel, index + 1, periods)
+        check_title(picture, panel, index + 1, timer_set)
 
         xs, ys = picture.scale_ticks[index], picture.slack_ticks[index][::-1]
         scales = [picture.take_label_below(x, panel.bottom) for x in xs]
@@ -107,7 +107,7 @@ assert check(sets, "0.93..1.21", "130ns..1.7us", 400, 200, "0.25", "1.5ms", "300
 assert check("4ms,6ms 5ms", "1.1..1.9", "11ns..19ns", 2, 2) == ("1.1", "11ns")
 assert check("4ms,6ms", "3..3", "1ms..1ms", 300, 100) == ("3", "1ms")
 
-# Two long sets that differ only in their last period.
+# Two long sets that differ only in their last timer.
 start = "2ms,4ms,5ms,8ms,10ms,20ms,25ms,40ms,50ms,100ms,200ms"
 options = "--scale 1..1 --slack 0..10ms --target 140 --width 300 --height 40"
 picture = Picture(f"{options} {start},500ms {start},1s")

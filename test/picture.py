@@ -82,7 +82,7 @@ def check(sets, scale, slack, width, height, target, cap, more=""):
         return bands[band_of(rate)][min(round(along * (band_width - 1)), band_width - 2)]
 
     seen = set()
-    for periods, panel, rates in zip(sets.split(), picture.panels, maps):
+    for timer_set, panel, rates in zip(sets.split(), picture.panels, maps):
         for (x, y), rate in rates.items():
             pixel = picture.pixels[panel.left + x, panel.bottom - 1 - y]
             around = [rates.get(at) for at in [(x - 1, y), (x + 1, y), (x, y - 1), (x, y + 1)]]
@@ -98,7 +98,7 @@ def check(sets, scale, slack, width, height, target, cap, more=""):
                 misses = [min(distance(pixel, color) for color in band) for band in bands]
                 is_right = misses.index(min(misses)) == kind
                 is_right = is_right and distance(pixel, color_in_strip(rate)) <= 2
-            assert is_right, f"{periods} at column {x}, row {y}: {kind}, but it's {pixel.hex()}"
+            assert is_right, f"{timer_set} at column {x}, row {y}: {kind}, but it's {pixel.hex()}"
             seen.add(kind)
 
     return levels, seen
