@@ -119,6 +119,8 @@ pub fn count_wakeups(
 
   proof stepping_follows_the_schedule(timers, horizon, slack, from, from, 0)
 
+  // This is only for speed. With no limit below the slack, `earliest_deadline` is always
+  // `due + slack`, and skipping it saves a second pass over the timers at every wakeup.
   is_any_limited = timers.any(timer => timer.own_slack(slack) < slack)
   var count = 0, unserved_from: Int = from
   loop {

@@ -29,6 +29,7 @@ test "a rate that reaches the target isn't rounded up past it" with scenarios {
   expect_table("{options} 1.024ms 512us", expected)
 }
 
+// The exact rates are 1.0125, 100.0125 and 250.0125.
 test "a rate that's exactly between two roundings goes the way that its float does" with scenarios {
   expected = """
     target 150 wakeups/s, horizon cap 80s
