@@ -15,6 +15,12 @@ pub type Millionths = Decimal(6)
 // A rate that the user names, as a target or a contour level.
 pub type Level = Millionths where it > 0, "must be above 0"
 
+// A level's units are millionths of a wakeup per second, so they count the wakeups in this time.
+const nanos_per_million_seconds = nanos_per_second * 1_000_000
+
+// The claims have their own copy, so that a slip in the code's can't change them too.
+const spec_nanos_per_million_seconds = 1_000_000_000_000_000
+
 pub fn level_text(level: Level) -> Text { level.text().without_trailing_zeros() }
 
 // So many wakeups in so many horizons. No two wakeups share a nanosecond, so the rate is at most a
@@ -31,7 +37,7 @@ pub fn Rate.length(self) -> i128 {
 
 // True if wakeups / (length / 10^9) > level.units / 10^6.
 pub spec fn is_above(rate: Rate, level: Level) -> Bool {
-  rate.wakeups * 1_000_000_000_000_000 > level.units * rate.length()
+  rate.wakeups * spec_nanos_per_million_seconds > level.units * rate.length()
 }
 
 pub fn Rate.is_at_most(self, level: Level) -> Bool {
@@ -40,7 +46,7 @@ pub fn Rate.is_at_most(self, level: Level) -> Bool {
 
   // The left side always fits in an i128, so it's below any product that doesn't.
   allowed = @length().checked_mul(level.units) else return true
-  i128(@wakeups) * nanos_per_second * 1_000_000 <= allowed
+  i128(@wakeups) * nanos_per_million_seconds <= allowed
 }
 
 // This is for display. Decisions are made by `is_at_most`, which doesn't round.
@@ -142,7 +148,7 @@ pub fn rate_with(timers: [Timer], horizon: Period, slack: Nanos) -> Rate {
 }
 
 pub spec fn max_rate_of(level: Level) -> MaxRate {
-  MaxRate { wakeups: level.units, per: 1_000_000_000_000_000 }
+  MaxRate { wakeups: level.units, per: spec_nanos_per_million_seconds }
 }
 
 // True if timers that never stop get no more than some fixed number of wakeups ahead of the target.
@@ -219,7 +225,7 @@ pub fn least_slack(timers: [Timer], horizon: Period, target: Level) -> Nanos? {
 
   // Wakeups are more than the slack apart, so a nanosecond less than the target's own interval is
   // enough, unless some timer can't wait that long. Then the most slack is the best there is.
-  var low = 0, high = (nanos_per_second * 1_000_000).ceil_div(target.units) - 1
+  var low = 0, high = nanos_per_million_seconds.ceil_div(target.units) - 1
   if timers.all(timer => timer.own_slack(high) == high) {
     proof averaging.enough_slack_stays_within(timers, high, max_rate_of(target))
   } else {
