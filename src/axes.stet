@@ -80,10 +80,14 @@ spec fn is_scaled(after: Timer, before: Timer, scale: Scale) -> Bool {
     }
 }
 
+// Returns none if the scale takes the period out of range.
+fn scaled_period(period: Period, scale: Scale) -> Period? {
+  Period.of(try period.mul_div(scale.units, 1000, :half_up))
+}
+
 fn scaled_timer(timer: Timer, scale: Scale) -> Timer {
-  out_of_range = PeriodOutOfRange { period: timer.period, scale }
-  product = timer.period.mul_div(scale.units, 1000, :half_up) else fail out_of_range
-  period = Period.of(product) else fail out_of_range
+  period = scaled_period(timer.period, scale)
+    else fail PeriodOutOfRange { period: timer.period, scale }
   offset = timer.offset.mul_div(scale.units, 1000, :half_up) else panic("it's at most the period")
   Timer { ..timer, period, offset: if offset == period { 0 } else { offset } }
 }
@@ -95,6 +99,25 @@ pub fn scaled(timers: [Timer], scale: Scale) -> List<Timer> {
   }
 
   timers.map(timer => scaled_timer(timer, scale))
+}
+
+fn check_scale(timers: [Timer], scale: Scale) {
+  claim succeeds == all_in_range(timers, scale)
+
+  if timers.first_where(timer => scaled_period(timer.period, scale) is none) is some(timer) {
+    fail PeriodOutOfRange { period: timer.period, scale }
+  }
+}
+
+// Fails if any scale in the range takes a period outside 1 to 10^18 ns. A period grows with the
+// scale, so it's enough to try the two ends.
+pub fn check_scales(timers: [Timer], range: ScaleRange) {
+  claim succeeds == every scale: Scale {
+    if range.low <= scale <= range.high { all_in_range(timers, scale) }
+  }
+
+  check_scale(timers, range.low)
+  check_scale(timers, range.high)
 }
 
 fn read_ends<T: Ordered + Copy>(text: Str, read_end: fn(Str) -> T?) -> (T, T)? {

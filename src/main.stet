@@ -40,17 +40,37 @@ Options is cli.Cli {
 
 type Abandoned {}
 
-// Begins a save and abandons it. That fails as the real one would, and leaves any old file alone.
-fn check_savable(path: Path) {
+// Begins a save and abandons it, which leaves any old file alone. Returns what stopped it from
+// beginning, if anything did.
+fn rehearse_save(path: Path) -> io.Error? {
   io.save_with(path, _ => fail Abandoned {}) catch e {
-    io.Error(problem) = e else return
-
-    // `save` writes a path in /dev directly, which `save_with` calls invalid. All that can be tried
-    // of such a file is whether it's there.
-    is_direct = problem.reason is :invalid and not path.text().ends_with("/")
-    if not is_direct { fail io.error(path, problem.reason) }
-    if not io.exists(path) { fail io.error(path, :missing) }
+    if e is io.Error(problem) { return problem }
   }
+
+  none
+}
+
+// True if the rehearsal was refused only because the path is in /dev or /sys. `io.save_with` calls
+// those invalid, but `io.save` writes them directly. A path that ends in a slash is invalid for
+// another reason: it can only name a folder, so `io.save` would refuse it too.
+fn is_device(path: Path, problem: io.Error) -> Bool {
+  problem.reason is :invalid and not path.text().ends_with("/")
+}
+
+// Fails as saving the picture would, as far as that can be known beforehand.
+fn check_savable(path: Path) {
+  problem = rehearse_save(path) else return
+  if not is_device(path, problem) { fail io.error(path, problem.reason) }
+
+  // All that can be tried of a device, without writing to it, is whether it's there.
+  if not io.exists(path) { fail io.error(path, :missing) }
+}
+
+// Refuses what's bound to be refused, so that nobody waits for a simulation first. A scale that's
+// out of range is a wrong command line, which is reported before a picture that can't be saved.
+fn check_before_work(options: Options) {
+  for set in options.sets { axes.check_scales(set.timers, options.scale) }
+  check_savable(options.out.path())
 }
 
 fn run(options: Options) {
@@ -63,6 +83,8 @@ fn run(options: Options) {
   // The table is only printed once the picture has been saved.
   claim before io.with_stdout(_) { io.save returned _ }
 
+  check_before_work(options)
+
   grid = Grid {
     scales: options.scale,
     slacks: options.slack,
@@ -70,14 +92,6 @@ fn run(options: Options) {
     height: options.height,
     cap: options.cap.horizon,
   }
-
-  // What's bound to be refused is refused before the work, and a wrong command line comes first. A
-  // period that's in range at both ends is in range at every scale between.
-  for set in options.sets {
-    for scale in [grid.scales.low, grid.scales.high] { _ = axes.scaled(set.timers, scale) }
-  }
-
-  check_savable(options.out.path())
 
   table = report.table_text(options.sets, grid.scales, grid.cap, options.target, options.overall)
   maps = options.sets.map(set => sweep.simulate_set(set, grid))
