@@ -50,17 +50,17 @@ fn rehearse_save(path: Path) -> io.Error? {
   none
 }
 
-// True if the rehearsal was refused only because the path is in /dev or /sys. `io.save_with` calls
-// those invalid, but `io.save` writes them directly. A path that ends in a slash is invalid for
-// another reason: it can only name a folder, so `io.save` would refuse it too.
-fn is_device(path: Path, problem: io.Error) -> Bool {
+// `io.save_with` calls a path in /dev or /sys invalid, though `io.save` writes it directly. A path
+// that ends in a slash is invalid too, but it can only name a folder, so `io.save` would refuse it
+// as well. The few other invalid paths, such as ".", pass for devices until the real save.
+fn may_be_device(path: Path, problem: io.Error) -> Bool {
   problem.reason is :invalid and not path.text().ends_with("/")
 }
 
 // Fails as saving the picture would, as far as that can be known beforehand.
 fn check_savable(path: Path) {
   problem = rehearse_save(path) else return
-  if not is_device(path, problem) { fail io.error(path, problem.reason) }
+  if not may_be_device(path, problem) { fail io.error(path, problem.reason) }
 
   // All that can be tried of a device, without writing to it, is whether it's there.
   if not io.exists(path) { fail io.error(path, :missing) }
