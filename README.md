@@ -1,6 +1,11 @@
 # Slack Phase Map
 
-Shows how much timer slack buys. For each set of periodic timers, it draws wakeups per second as a PPM picture, with a scale on the periods across and slack up. It also prints the least slack that reaches a target rate.
+This command is for kernel and firmware developers who batch timers to save wakeups. *Slack* is how long a timer may be delayed after it's due. With more slack, one wakeup can serve several timers, so the processor wakes less often.
+
+You give it some sets of periodic timers, and a target in wakeups per second. It prints the least slack that *reaches* the target, which means that it brings the rate down to the target or below. It also draws a map of the rate as the slack and the *scale* vary. The scale multiplies every period, so at scale 2 the timers are due half as often.
+
+## Running it
+These commands build the program and compare two sets, at scales from 0.5 to 2 and slacks up to 10ms:
 
     stet build -o tmp/slack-map
     tmp/slack-map --scale 0.5..2 --slack 0..10ms --target 150 -o map.ppm 4ms,10ms,25ms 5ms,8ms,33ms,41ms
@@ -16,7 +21,13 @@ That saves map.ppm, with a panel for each of the two sets, and prints:
     5ms,8ms,33ms,41ms  1      54.12s   337.768/s      5ms           125.259/s
     5ms,8ms,33ms,41ms  2      108.24s  -              over the cap  -
 
+The sets are alternatives, and never run together. The second row says that timers of 4, 10 and 25ms wake 320 times a second with no slack, and that 4ms of slack brings that down to 150. The least slack is exact to the nanosecond, and may lie outside the range that the map shows.
+
+A set's *horizon* is the time after which its due times repeat, which is the least common multiple of its periods. A long horizon is slow to simulate, so if it exceeds the *cap*, its row says `over the cap` and its column of the map is hatched.
+
 Rates are rounded to three decimals, or to four significant digits if they're below 1. If that would put one on the wrong side of the target, it gets the fewest more decimals that don't, with a half going up. So with `--target 333.333`, a 3ms timer's rate is `333.3333/s`.
+
+The example's four options are required, and these are optional:
 
 | Option | Meaning |
 |-|-|
@@ -26,6 +37,24 @@ Rates are rounded to three decimals, or to four significant digits if they're be
 | `--width 600`, `--height 400` | How many scales and slacks to simulate, from 2 to 4096. Each pair is one pixel. |
 
 Times are in `s`, `ms`, `us` or `ns`, and a bare number is in nanoseconds. Each must be a whole number of nanoseconds, up to 10^18.
+
+## Reading the map
+The picture is a PPM file, with scale across and slack up. Brighter means more wakeups. Dark lines are contours, and the cyan line is where the target is just reached. A title that doesn't fit begins with its set's place on the command line, as in `set 2: 2ms,4ms,5ms,..`.
+
+Scales are whole thousandths, and scaled periods are rounded to the nearest nanosecond. Periods of whole microseconds never need rounding. With others, the horizon can jump from one column to the next, which shows as hatched stripes. To be rid of them, give whole microseconds, such as `122us,976us` for `122.07us,976.56us`.
+
+## Offsets and limits
+A timer is `PERIOD`, `PERIOD+OFFSET`, `PERIOD~LIMIT` or `PERIOD+OFFSET~LIMIT`, as in `4ms,10ms~1ms,25ms+3ms~0`.
+
+- The *offset* is when it's first due. That's 0 by default, and must be below the period. The scale multiplies it.
+- The *limit* is the most that it may be delayed, whatever the slack. It's never scaled. A timer with no limit takes all the slack.
+
+Without limits, enough slack reaches any target. With them, a target can be out of reach. The row then gives the lowest rate that any slack gives. With the first example's options, `4ms,10ms~1ms,25ms` prints:
+
+    set                scale  horizon  with no slack  least slack   with that slack
+    4ms,10ms~1ms,25ms  0.5    50ms     640/s          out of reach  at best 200/s
+    4ms,10ms~1ms,25ms  1      100ms    320/s          6ms           150/s
+    4ms,10ms~1ms,25ms  2      200ms    160/s          2ms           150/s
 
 ## One slack for the whole range
 A system has one slack setting, however its periods are scaled. With `--overall`, each set gets one more row, with the least slack that reaches the target at every scale in the range. That's every whole thousandth, whatever the picture's width, so it can be more than any other row says. With `--scale 1..1.2 --target 100 --overall`, scale 1.199 needs the most:
@@ -42,44 +71,31 @@ If another of the set's rows says `out of reach`, so does this one. Failing that
     16.666667ms,33.333334ms  2      66.666668ms         30/s           0             30/s
     16.666667ms,33.333334ms  1..2   2220000.633294445s  -              over the cap  at scale 1.999
 
-The time it takes follows the number of scales, and the wakeups in each horizon. With `--scale 0.5..2 --target 150`, it adds under a second for `1ms,16.667ms` or `122.07us,976.56us`. Even the simplest set takes a second for every five million scales, so `--scale 0.001..300000` takes a minute. A timer of nanoseconds beside one of seconds is slower, since rounding gives some scales hundreds of millions of due times: `1s,5ns` takes 4 seconds with `--scale 1..1.2 --target 100`. A lower `--cap` cuts that short, and the row then says `over the cap`. The picture is the same as without the option.
+## What can mislead
+- A bare number is in nanoseconds. So `--slack 1..10ms` starts at 1ns, and `--levels 50 100 200` gives one level and adds the two sets `100ns` and `200ns`.
+- The column at a tick is the nearest one. So the column at "1" may be scale 1.001, and may be hatched though the table's row for scale 1 is within the cap.
+- A small panel's axis may show only one number.
+- With `-o /dev/stdout`, the table follows the picture's bytes.
 
-## Offsets and limits
-A timer is `PERIOD`, `PERIOD+OFFSET`, `PERIOD~LIMIT` or `PERIOD+OFFSET~LIMIT`, as in `4ms,10ms~1ms,25ms+3ms~0`.
+## Speed
+Sets of whole microseconds with no offsets or limits usually take under a second, because most of their pixels share a simulation. Other sets are slower if their horizons have many due times, and some take minutes, such as rounded periods of similar length. A smaller picture or a lower `--cap` helps. These times are for four cores, with the first example's options:
 
-- The *offset* is when it's first due. That's 0 by default, and must be below the period. The scale multiplies it.
-- The *limit* is the most that it may be delayed, whatever the slack. It's never scaled. A timer with no limit takes all the slack.
+| Set | What slows it | Seconds |
+|-|-|-:|
+| `1ms,16.667ms` | Nothing | 0.2 |
+| `1ms,16.667ms+1ns` | An offset that's finer than the periods | 1.3 |
+| `1ms,16.667ms` with `--slack 0..1s` | Slacks of many periods | 3 |
+| `100us,1ms~100us,33.333ms` | A limit below the map's top slack | 7 |
+| `20.833us,1ms` | A period that has to be rounded | 13 |
+| `22.676us,1ms,1ms+300us` | A rounded period beside two other timers | 40 |
 
-Limits can put a target beyond any slack. The row then gives the lowest rate that any slack gives. With the options above, `4ms,10ms~1ms,25ms` prints:
+`--overall` tries every scale, and gets through several million a second at best. It adds under a second to the first of these.
 
-    set                scale  horizon  with no slack  least slack   with that slack
-    4ms,10ms~1ms,25ms  0.5    50ms     640/s          out of reach  at best 200/s
-    4ms,10ms~1ms,25ms  1      100ms    320/s          6ms           150/s
-    4ms,10ms~1ms,25ms  2      200ms    160/s          2ms           150/s
-
-## Reading the map
-Each pixel's rate comes from an exact simulation. Each timer is due at its offset and every period after that, and never stops. A due time's *deadline* is that time plus the slack, or plus its timer's limit if that's smaller. A wakeup comes at the earliest deadline of anything not yet served, and serves everything that's due by then. The due times repeat after the *horizon*, which is the periods' least common multiple. Sooner or later the wakeups repeat too, after a whole number of horizons, and the rate is the wakeups in one repeat divided by its length. For `4ms,6ms` with 6ms of slack, they come at 6, 14 and 22ms and repeat every 24ms, which is 125/s.
-
-Brighter means more wakeups. Dark lines are contours, and the cyan line is where the target is just reached. A title that doesn't fit begins with its set's place on the command line, as in `set 2: 2ms,4ms,5ms,..`.
-
-- Scales are whole thousandths, and scaled periods and offsets are rounded to the nearest nanosecond. An offset that then equals its period counts as 0. Periods of whole microseconds never need rounding. With others, the horizon can jump from one column to the next, which shows as hatched stripes. If you get stripes or a slow run, give whole microseconds, such as `122us,976us` for `122.07us,976.56us`.
-- Without limits, enough slack reaches any target, though it may be more than the map shows.
-- Pixels that are bound to have the same count share one simulation, so periods of whole microseconds, with no offsets or limits, usually take under a second. Columns whose periods are rounded share little. A run of wakeups at one timer's steady pace is counted in one step, so their time follows how often the other timers break that pace: `122.07us,976.56us` with `--scale 0.5..2 --slack 0..100us` takes about 10 seconds on four cores. Timers of similar periods break it all the time, and can still take minutes. A lower `--cap` hatches the slow columns.
-- Without offsets, a slack below the shortest period needs only one horizon. With more slack, in the map or to reach the target, a simulation runs on until the wakeups repeat, which can take a few steps for each due time in the horizon. That's slow when the horizon has many due times and the slacks span many periods. On four cores, `1ms,16.667ms` with `--scale 0.5..2` takes under a second with `--slack 0..100ms`, and 3 seconds with `0..1s`. A timer that's only ever due along with another, and whose limit is no tighter, is left out first, so `10us,30s` is as quick as `10us`. A limit at or above the map's top slack adds nothing to the picture's time.
-- Offsets, and limits below the top slack, can make a run much slower, if its horizon has many due times. A limit isn't scaled, so fewer columns share a simulation, and an offset that's finer than the periods has the same effect. Either can also keep a slow timer from being left out. A smaller picture or a lower `--cap` helps. These were measured on four cores at the default size, with `--scale 0.5..2 --slack 0..10ms`:
-
-| Set | Seconds |
-|-|-:|
-| `20us,1ms,30s~1s` | 0.1 |
-| `1ms,16.667ms` | 0.2 |
-| `1ms,16.667ms+1ns` | 1.2 |
-| `100us,1ms~100us,33.333ms` | 8 |
-| `20.833us,1ms` | 12 |
-| `22.676us,1ms` | 16 |
-| `22.676us,1ms,1ms+300us` | 37 |
+## How a rate is found
+Each rate comes from an exact simulation. Each timer is due at its offset and every period after that, and never stops. A due time's *deadline* is that time plus the slack, or plus its timer's limit if that's smaller. A wakeup comes at the earliest deadline of anything not yet served, and serves everything that's due by then. Sooner or later the wakeups repeat, after a whole number of horizons, and the rate is the wakeups in one repeat divided by its length. For `4ms,6ms` with 6ms of slack, they come at 6, 14 and 22ms and repeat every 24ms, which is 125/s.
 
 ## What's proved
-A rate here is the long-run rate of timers that start at their offsets and never stop. A slack is any from 0 to 10^18 ns, and a scale is any whole thousandth. The proofs say that an answer is right. That you get one, and how soon, is only tested.
+`stet prove` checks these for every input. A rate here is the long-run rate of timers that start at their offsets and never stop. A slack is any from 0 to 10^18 ns, and a scale is any whole thousandth.
 
 For any periods, offsets, limits and slack:
 - No timer ever fires early, or later than the slack or its own limit allows.
@@ -110,8 +126,6 @@ For `--overall`:
 - If a refusal comes from those scales, the row names the highest one that it's true of. That scale's own row would have the same verdict and the same horizon. Every other overall row has dashes there.
 - Otherwise its slack reaches the target at every scale in the range, and no smaller slack does. So it's never less than the slack in another of the set's rows.
 
-The table's proofs stop before the text. Working out a printed rate per second from its count is only tested. So are writing each number, laying out the rows, and the horizon that's shown in a row that's over the cap. That a printed rate is above the target exactly when the exact rate is, is checked on every call. The code that reads the number back for that check, and that no decimal could be spared, are only tested.
-
 For each panel:
 - The columns' scales and the rows' slacks are evenly spaced, to the nearest thousandth and nanosecond.
 - A column is hatched exactly when its horizon exceeds the cap.
@@ -120,17 +134,18 @@ For each panel:
 - A pixel is on a level's contour exactly when its rate is at or below that level and a neighbor's is above it. The target's line follows the same rule, and covers any contour. A pixel on neither gets its own rate's color.
 - Each pixel is painted in its own place, with scale across and slack up.
 
-The panel's proofs stop before the finished picture. Which color a rate has, where the panel goes, that nothing is later drawn over it, and writing the PPM file are only tested.
-
 ## What's only tested
-- Reading the command line, including each timer's offset and limit, and passing its options on to the picture.
-- That a repeat is always found. Small sets are compared with a model that runs the timers on, and knows nothing of horizons.
-- The table's spelling and layout. Generated tables are compared with trying each slack in turn.
-- That `--overall` leaves the picture and the exit code as they are.
-- The colors, the automatic levels and the legend's range of rates. test/picture.py matches each pixel of a saved picture with its place in the legend strip, by the levels written there and a separate model's rates.
-- The titles, ticks and labels. test/labels.py reads all the text in a saved picture, and checks what each label says and where it stands.
-- That the picture is saved whole or not at all, under simulated crashes, power cuts and disk failures.
-- That a missing folder, or a scale that's out of range, is refused before any work.
-- The time taken. test/speed.py and test/run.sh limit it for plain sets of whole microseconds, for the same with limits at or above the top slack, for sample clocks beside a tick, for `100us,1ms+250us,30s~1ms`, and for `--overall` with a million scales.
+The proofs say that an answer is right, and not that you get one. They also stop short of the table's text and the finished picture. `stet test --scripts`, which needs python3, tests the rest:
 
-That the drawing stays inside the picture, and uses only the font's characters, is checked at run time. The scripts need python3.
+- The command line is read correctly, including each timer's offset and limit, and its options are passed on to the picture. The tests in src/command run the whole command.
+- A repeat is always found. Small sets are compared with a model that runs the timers on, and knows nothing of horizons.
+- Each printed rate per second follows from its count, and has no decimal that could be spared.
+- Each number is written correctly, including the horizon in a row that's over the cap, and the rows are laid out correctly. Generated tables are compared with trying each slack in turn.
+- `--overall` only adds rows, and widens columns to fit them. It leaves the picture and the exit code as they are.
+- The PPM file has each panel in its place with nothing drawn over it, and the right colors, automatic levels and range of rates. test/picture.py matches each pixel of a saved picture with its place in the legend strip, by the levels written there and a separate model's rates.
+- The titles, ticks and labels are right. test/labels.py reads all the text in a saved picture, and checks what each label says and where it stands.
+- The picture is saved whole or not at all, under simulated crashes, power cuts and disk failures.
+- A missing folder, or a scale that's out of range, is refused before any work. test/refusals.py checks that.
+- An answer comes in good time. test/speed.py limits the time for plain sets of whole microseconds, for the same with limits at or above the top slack, for sample clocks beside a tick, for `100us,1ms+250us,30s~1ms`, and for `--overall` with a million scales.
+
+Two rules are checked on every call. The drawing stays inside the picture, and uses only the font's characters. A printed rate is above the target exactly when the exact rate is, though the code that reads the number back for that check is only tested.
