@@ -64,7 +64,7 @@ A system has one slack setting, however its periods are scaled. With `--overall`
     10ms,25ms  1.2     60ms     100/s          0            100/s
     10ms,25ms  1..1.2  -        -              5.995ms      -
 
-If another of the set's rows says `out of reach`, so does this one. Failing that, if one says `over the cap`, so does this one. Failing both, the scales between the rows are treated in the same way, and the row names the highest scale that its verdict is true of, with that scale's horizon. Rounding can take one of them over the cap, if a period isn't whole microseconds. With `--scale 1..2 --target 100 --overall`:
+If another of the set's rows says `out of reach`, so does this one. Failing that, if one says `over the cap`, so does this one, and the scales between aren't tried, so the target may also be out of reach. Failing both, the scales between the rows are treated in the same way, and the row names the highest scale that its verdict is true of, with that scale's horizon. Rounding can take one of them over the cap, if a period isn't whole microseconds. With `--scale 1..2 --target 100 --overall`:
 
     set                      scale  horizon             with no slack  least slack   with that slack
     16.666667ms,33.333334ms  1      33.333334ms         60/s           0             60/s
@@ -78,7 +78,7 @@ If another of the set's rows says `out of reach`, so does this one. Failing that
 - With `-o /dev/stdout`, the table follows the picture's bytes.
 
 ## Speed
-Sets of whole microseconds with no offsets or limits usually take under a second, because most of their pixels share a simulation. Other sets are slower if their horizons have many due times, and some take minutes, such as rounded periods of similar length. A smaller picture or a lower `--cap` helps. These times are for four cores, with the first example's options:
+Sets of whole microseconds with no offsets or limits usually take under a second, because most of their pixels share a simulation. Other sets are slower if their horizons have many due times, and some take minutes, such as rounded periods of similar length, or nanoseconds beside seconds. A smaller picture or a lower `--cap` helps. These times are for four cores, with the first example's options:
 
 | Set | What slows it | Seconds |
 |-|-|-:|
@@ -89,7 +89,7 @@ Sets of whole microseconds with no offsets or limits usually take under a second
 | `20.833us,1ms` | A period that has to be rounded | 13 |
 | `22.676us,1ms,1ms+300us` | A rounded period beside two other timers | 40 |
 
-`--overall` tries every scale, and gets through several million a second at best. It adds under a second to the first of these.
+`--overall` tries every scale, and gets through several million a second at best. It adds under a second for the table's first set.
 
 ## How a rate is found
 Each rate comes from an exact simulation. Each timer is due at its offset and every period after that, and never stops. A due time's *deadline* is that time plus the slack, or plus its timer's limit if that's smaller. A wakeup comes at the earliest deadline of anything not yet served, and serves everything that's due by then. Sooner or later the wakeups repeat, after a whole number of horizons, and the rate is the wakeups in one repeat divided by its length. For `4ms,6ms` with 6ms of slack, they come at 6, 14 and 22ms and repeat every 24ms, which is 125/s.
